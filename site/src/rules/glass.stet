@@ -1,0 +1,66 @@
+// What typing does to a glass.
+import ./plumbing { Ingredient, Letter, bottle_for }
+
+// A glass is the letters that were typed into it. The lowest `shaken` measures are one blend, and
+// the rest lie on it in the order that they were poured.
+pub type Glass {
+  pub readonly letters: List<Letter>,
+  pub readonly measures: List<Ingredient>,
+  pub readonly shaken: Size,
+}
+  // Each letter has poured exactly one measure, from its own bottle.
+  claim @measures == @letters.map(bottle_for)
+  // The blend reaches up to the last doubled letter, and no further.
+  claim @shaken <= @letters.size
+  claim @shaken == 0 or is_doubled(@letters, @shaken - 1)
+  claim every at in @shaken..@letters.size { not is_doubled(@letters, at) }
+
+fn is_doubled(letters: [Letter], at: Int) -> Bool {
+  1 <= at < letters.size and letters[at] == letters[at - 1]
+}
+
+pub fn Glass.new() -> Glass { Glass { letters: [], measures: [], shaken: 0 } }
+
+pub fn Glass.typed(letters: [Letter]) -> Glass {
+  claim result.letters == letters
+
+  var glass = Glass()
+  for letter in letters { glass.pour(letter) }
+  glass
+}
+
+pub fn Glass.size(self) -> Size { @measures.size }
+
+pub fn Glass.is_empty(self) -> Bool { @measures.is_empty() }
+
+// The second letter of a pair pours its measure too, before the shake.
+pub fn Glass.pour(edit self, letter: Letter) {
+  claim @letters == old @letters + [letter]
+  claim @measures == old @measures + [bottle_for(letter)]
+  claim @shaken == if old @letters.last() == letter { @measures.size } else { old @shaken }
+
+  // What has been shaken never separates again.
+  claim @shaken >= old @shaken
+
+  is_double = @letters.last() == letter
+  @letters.push(letter)
+  @measures.push(bottle_for(letter))
+  if is_double { @shaken = @measures.size }
+}
+
+// A band of the drink, from the measure `from` up to just below `to`. It's all one ingredient,
+// unless it's shaken.
+pub data Layer { from: Size, to: Size, is_shaken: Bool = false }
+
+// The layers from the bottom up. Neighboring measures of one ingredient make a single layer.
+pub fn Glass.layers(self) -> List<Layer> {
+  var layers = List<Layer>(), from = @shaken
+  if @shaken > 0 { layers.push(Layer { from: 0, to: @shaken, is_shaken: true }) }
+  for at in @shaken..@size() {
+    if @measures.get(at + 1) == @measures[at] { continue }
+    layers.push(Layer { from, to: at + 1 })
+    from = at + 1
+  }
+
+  layers
+}
