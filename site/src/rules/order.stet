@@ -1,0 +1,106 @@
+// What a customer can ask for, and whether a glass is it.
+import ./glass { Glass }
+import ./plumbing { Ingredient }
+
+pub data Part { ingredient: Ingredient, count: Int where 1 <= it <= 8 }
+
+// - layered: one layer for each part, in the order given, from the bottom up.
+// - loose: the parts in any order, along with anything else.
+// - plain: the parts in any order, shaken or not, and nothing else.
+// - shaken: the parts all shaken together, and nothing else.
+pub type Style = layered | loose | plain | shaken
+
+// The topping is the top layer, however thick. The parts and the style describe the body, which is
+// everything below the topping.
+pub data Order { parts: List<Part>, style: Style, topping: Ingredient? = none }
+
+pub fn Order.is_filled_by(self, glass: Glass) -> Bool {
+  @has_topping(glass) and @has_ratio(glass) and @has_no_strays(glass) and @has_style(glass)
+}
+
+// A topping that has been shaken in isn't on top any more.
+pub fn Order.has_topping(self, glass: Glass) -> Bool {
+  topping = @topping else return true
+  glass.shaken < glass.size() and glass.measures.last() == topping
+}
+
+// How many measures are below the topping.
+pub fn Order.body_size(self, glass: Glass) -> Size {
+  claim glass.shaken <= result <= glass.size()
+  claim every at in result..glass.size() { @topping == glass.measures[at] }
+  claim result == glass.shaken or @topping != glass.measures[result - 1]
+
+  var size = glass.size()
+  while size > glass.shaken and @topping == glass.measures[size - 1] { size -= 1 }
+  size
+}
+
+pub fn Order.amount_in_body(self, glass: Glass, ingredient: Ingredient) -> Size {
+  glass.measures[..@body_size(glass)].count(measure => measure == ingredient)
+}
+
+// Ratios are compared by multiplying across, so 4:2 is 2:1 and nothing is ever rounded.
+pub fn Order.has_ratio(self, glass: Glass) -> Bool {
+  @parts.all(part => {
+    amount = @amount_in_body(glass, part.ingredient)
+    amount > 0
+      and @parts.all(
+        other => amount * other.count == @amount_in_body(glass, other.ingredient) * part.count
+      )
+  })
+}
+
+pub fn Order.has_no_strays(self, glass: Glass) -> Bool { @stray_in(glass) is none }
+
+// The lowest ingredient in the body that the customer won't have there.
+pub fn Order.stray_in(self, glass: Glass) -> Ingredient? {
+  if @style == :loose { return none }
+  glass.measures[..@body_size(glass)].first_where(measure => not @has_part(measure))
+}
+
+pub fn Order.has_style(self, glass: Glass) -> Bool {
+  match @style {
+    :loose | :plain => true
+    :shaken => glass.shaken > 0 and glass.shaken == @body_size(glass)
+    :layered => glass.shaken == 0
+      and bands(glass.measures[..@body_size(glass)]) == @parts.map(part => part.ingredient)
+  }
+}
+
+pub fn Order.has_part(self, ingredient: Ingredient) -> Bool {
+  @parts.any(part => part.ingredient == ingredient)
+}
+
+// The ingredient of each layer, from the bottom up.
+fn bands(measures: [Ingredient]) -> List<Ingredient> {
+  var found = List<Ingredient>()
+  for measure in measures {
+    if found.last() != measure { found.push(measure) }
+  }
+
+  found
+}
+
+// This is the customer's side of the bargain: nobody is ever satisfied by a drink that's nearly
+// right.
+pub proof fn only_the_exact_drink_will_do(order: Order, glass: Glass) {
+  require order.is_filled_by(glass)
+
+  spec body = glass.measures[..order.body_size(glass)]
+  claim every part in order.parts { body.count(it => it == part.ingredient) > 0 }
+  claim every a in order.parts {
+    every b in order.parts {
+      body.count(it => it == a.ingredient) * b.count
+        == body.count(it => it == b.ingredient) * a.count
+    }
+  }
+
+  claim order.style == :loose or every measure in body {
+    any part in order.parts { part.ingredient == measure }
+  }
+
+  claim if order.style == :shaken { glass.shaken == body.size }
+  claim if order.topping is some(topping) {
+    body.size < glass.size() and glass.measures.last() == topping
+  }
+}

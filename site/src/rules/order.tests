@@ -1,0 +1,51 @@
+import ./plumbing { letters_of }
+
+fn order_of(style: Style, parts: [(Int, Ingredient)], topping: Ingredient? = none) -> Order {
+  Order { parts: parts.map(((count, ingredient)) => Part { ingredient, count }), style, topping }
+}
+
+// Which of these words fill the order.
+fn taken(order: Order, words: Str) -> Text {
+  words.words().list().filter(word => order.is_filled_by(Glass.typed(letters_of(word)))).join(" ")
+}
+
+test "two parts lime to one part soda, with cherry on top" {
+  order = order_of(:plain, [(2, :lime), (1, :soda)], topping: :cherry)
+  expect taken(order, "cuts tugs cut gust huts tufts cutes scuts") == "cuts tugs"
+}
+
+test "a ratio can be scaled up, but not rounded" {
+  order = order_of(:plain, [(2, :mango), (1, :cherry)])
+  expect taken(order, "ear erased dresses dear saw dressed red") == "ear erased"
+}
+
+test "a topping can be of any thickness, but can't be shaken in" {
+  order = order_of(:plain, [(1, :lime), (1, :mango)], topping: :cherry)
+  expect taken(order, "tea teas fess eat") == "tea teas"
+}
+
+test "a loose order lets anything else in" {
+  order = order_of(:loose, [(1, :lime), (1, :cream)])
+  expect taken(order, "got goat toe stone cocktail sea") == "toe stone"
+}
+
+test "a layered order needs its layers in order, and unshaken" {
+  order = order_of(:layered, [(1, :soda), (2, :mango)])
+  expect taken(order, "bed her bee rub reb herd") == "bed her"
+  expect taken(order_of(:layered, [(1, :violet), (1, :cherry)]), "mama") == ""
+}
+
+test "a shaken order needs the whole body shaken" {
+  parts: List<(Int, Ingredient)> = [(1, :soda), (2, :mango)]
+  expect taken(order_of(:shaken, parts), "bee bed eeb") == "bee"
+  expect taken(order_of(:shaken, parts, topping: :lime), "beef beefy bee bert") == "beef beefy"
+}
+
+test "a topping on a blend isn't counted with the same ingredient in the blend" {
+  order = order_of(:shaken, [(1, :soda), (2, :mango)], topping: :mango)
+  expect taken(order, "beer bee herd") == "beer"
+}
+
+test "an empty glass fills no order" {
+  expect not order_of(each(Style.all), [(1, :lime)]).is_filled_by(Glass())
+}
