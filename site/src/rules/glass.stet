@@ -1,5 +1,5 @@
 // What typing does to a glass.
-import ./plumbing { Ingredient, Letter, bottle_for }
+import ./plumbing { Ingredient, Letter, bottle_for, letters_of }
 
 // A glass is the letters that were typed into it. The lowest `shaken` measures are one blend, and
 // the rest lie on it in the order that they were poured.
@@ -29,9 +29,15 @@ pub fn Glass.typed(letters: [Letter]) -> Glass {
   glass
 }
 
+pub fn Glass.spelling(word: Str) -> Glass { Glass.typed(letters_of(word)) }
+
 pub fn Glass.size(self) -> Size { @measures.size }
 
 pub fn Glass.is_empty(self) -> Bool { @measures.is_empty() }
+
+pub fn Glass.amount(self, ingredient: Ingredient) -> Size {
+  @measures.count(measure => measure == ingredient)
+}
 
 // The second letter of a pair pours its measure too, before the shake.
 pub fn Glass.pour(edit self, letter: Letter) {

@@ -1,7 +1,5 @@
-import ./plumbing { letters_of }
-
 fn layers_of(word: Str) -> List<Text> {
-  glass = Glass.typed(letters_of(word))
+  glass = Glass.spelling(word)
   glass.layers().map(layer => {
     name = if layer.is_shaken { "shaken" } else { glass.measures[layer.from].name }
     "{layer.to - layer.from} {name}"

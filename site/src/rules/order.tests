@@ -1,12 +1,10 @@
-import ./plumbing { letters_of }
-
 fn order_of(style: Style, parts: [(Int, Ingredient)], topping: Ingredient? = none) -> Order {
   Order { parts: parts.map(((count, ingredient)) => Part { ingredient, count }), style, topping }
 }
 
 // Which of these words fill the order.
 fn taken(order: Order, words: Str) -> Text {
-  words.words().list().filter(word => order.is_filled_by(Glass.typed(letters_of(word)))).join(" ")
+  words.words().list().filter(word => order.is_filled_by(Glass.spelling(word))).join(" ")
 }
 
 test "two parts lime to one part soda, with cherry on top" {

@@ -1,0 +1,53 @@
+// An order that comes with a word which is known to fill it.
+import ./bottles { Bottles }
+import ./glass { Glass }
+import ./order { Order, Part }
+import ./word_list
+
+pub type Request { pub readonly order: Order, pub readonly answer: Text }
+  claim word_list.has(@answer)
+  claim @order.is_filled_by(Glass.spelling(@answer))
+
+// Finds the best-known word that fills the order from these bottles.
+pub fn Request.find(order: Order, bottles: Bottles) -> Request? {
+  claim if result is some(found) {
+    found.order == order and bottles.can_pour(Glass.spelling(found.answer))
+  }
+
+  claim if result is none {
+    every word in word_list.all { not makes(word, order, bottles) }
+  }
+
+  answer = try word_list.all.first_where(word => makes(word, order, bottles))
+  Request { order, answer }
+}
+
+// Takes the first of the ideas that can be made. If none can, the customer settles for whatever
+// the bottles can still spell.
+pub fn Request.choose(ideas: [Order], bottles: Bottles) -> Request? {
+  claim if result is some(found) { bottles.can_pour(Glass.spelling(found.answer)) }
+  claim if result is none { is_dry(bottles) }
+
+  for idea in ideas {
+    if Request.find(idea, bottles) is some(found) { return found }
+  }
+
+  answer = try word_list.all.first_where(word => can_spell(bottles, word))
+  part = Part { ingredient: Glass.spelling(answer).measures[0], count: 1 }
+  Request { order: Order { parts: [part], style: :loose }, answer }
+}
+
+// Whether there's too little left for any listed word.
+pub spec fn is_dry(bottles: Bottles) -> Bool {
+  every word in word_list.all { not can_spell(bottles, word) }
+}
+
+fn can_spell(bottles: Bottles, word: Str) -> Bool {
+  glass = Glass.spelling(word)
+  not glass.is_empty() and bottles.can_pour(glass)
+}
+
+fn makes(word: Str, order: Order, bottles: Bottles) -> Bool {
+  glass = Glass.spelling(word)
+  order.is_filled_by(glass) and bottles.can_pour(glass)
+}
