@@ -1,0 +1,37 @@
+import ./phrases { order_phrase }
+
+fn said(word: Str, style: Style, has_topping: Bool = false) -> Text? {
+  describe(Glass.spelling(word), Taste { style, has_topping }).map(order => order_phrase(order))
+}
+
+test "a drink is described in lowest terms" {
+  expect said("erased", :plain) == "two parts mango to one part cherry"
+  expect said("can", :layered) == "equal parts lime, cherry and violet, layered in that order"
+  expect said("can", :plain) == "equal parts cherry, lime and violet"
+  expect said("ball", :shaken) == "two parts cream, one part cherry and one part soda, shaken"
+  expect said("cocktail", :loose) == "three parts lime to two parts violet, plus anything you like"
+  expect said("cuts", :plain, has_topping: true)
+    == "two parts lime to one part soda, with cherry on top"
+}
+
+test "a drink isn't described in a way that it doesn't fit" {
+  expect said("can", :shaken) is none and said("ball", :layered) is none
+  expect said("cocktail", :plain) is none
+  expect said("cat", :plain, has_topping: true) is none
+}
+
+// So few words end in a doubled letter that one easy idea can tie with a hard one. That's why this
+// compares all of a guest's ideas.
+test "later nights have orders that fewer words fill" {
+  turn = each(3..8)
+  glasses = word_list.everyday.map(word => Glass.spelling(word))
+  counts = [1, 6].map(night => {
+    ideas = ideas_for(night, turn, Bottles.filled(20), 7)
+    ideas.map(order => glasses.count(glass => order.is_filled_by(glass)))
+  })
+
+  expect counts[0].sum() > counts[1].sum()
+  expect counts[1].all(answers => answers >= 1)
+}
+
+expect ideas_for(2, 0, Bottles.filled(0), 7).is_empty()

@@ -1,0 +1,182 @@
+// One night at the bar: the bottles, the glass, and one guest after another.
+import ./bill { Bill }
+import ./bottles { Bottles }
+import ./glass { Glass }
+import ./ideas { ideas_for }
+import ./order { Order }
+import ./plumbing { Ingredient, Letter, bottle_for, spell }
+import ./request { Request, is_dry }
+import ./word_list
+
+pub const guests_a_night = 8
+pub const bottle_capacity = 20
+
+// A guest stays on the stool after being served or turned down, until the next is called.
+pub type Seat = waiting(Request) | satisfied(Order, Bill) | turned_down(Request) | closed
+
+pub type Outcome = served(word: Text, paid: Int) | missed(answer: Text)
+
+// Why a key pours nothing.
+pub type Jam = nobody_waiting | glass_full | bottle_empty
+
+// Why a drink isn't taken.
+pub type Refusal = nobody_waiting | empty_glass | not_a_word | wrong_drink
+
+pub type Night {
+  pub readonly number: Int,
+  pub readonly bottles: Bottles,
+  pub readonly glass: Glass = Glass(),
+  pub readonly seat: Seat,
+  pub readonly outcomes: List<Outcome> = [],
+  pub readonly hints: Size = 0,
+  pub readonly has_spilled: Bool = false,
+}
+  // Whenever a fresh glass is set down, the order can be made from what's left in the bottles.
+  claim if @seat is :waiting(wanted) and @glass.is_empty() {
+    @bottles.can_pour(Glass.spelling(wanted.answer))
+  }
+  // A guest is satisfied only by a listed word that fills the order.
+  claim if @seat is :satisfied(order, _) {
+    order.is_filled_by(@glass) and word_list.has(spell(@glass.letters))
+  }
+  claim @glass.size() <= word_list.longest
+
+// How many measures each bottle starts with.
+pub table opening_stock(night: Int) -> Size {
+  1    => bottle_capacity
+  2    => 16
+  3    => 14
+  4    => 12
+  else => 10
+}
+
+pub fn Night.new(number: Int, luck: Int) -> Night {
+  bottles = Bottles.filled(opening_stock(number))
+  Night { number, bottles, seat: seat_guest(ideas_for(number, 0, bottles, luck), bottles) }
+}
+
+fn seat_guest(ideas: [Order], bottles: Bottles) -> Seat {
+  claim match result {
+    :waiting(wanted) => bottles.can_pour(Glass.spelling(wanted.answer))
+    :closed => is_dry(bottles)
+    else => false
+  }
+
+  if Request.choose(ideas, bottles) is some(wanted) { :waiting(wanted) } else { :closed }
+}
+
+pub fn Night.word(self) -> Text { spell(@glass.letters) }
+
+pub fn Night.takings(self) -> Int {
+  @outcomes.sum(outcome => if outcome is :served(_, paid) { paid } else { 0 })
+}
+
+// Which of the night's guests is on the stool, counted from 0.
+pub fn Night.turn(self) -> Int {
+  if @seat is :waiting(_) { @outcomes.size } else { @outcomes.size - 1 }
+}
+
+pub fn Night.press(edit self, letter: Letter) {
+  spec poured = bottle_for(letter)
+  spec before = old self
+  claim succeeds
+    == (before.seat is :waiting(_)
+      and before.glass.size() < word_list.longest
+      and before.bottles.left(poured) > 0)
+  claim if fails { identical(self, before) }
+
+  // Exactly one measure leaves that letter's bottle and lands in the glass.
+  claim if succeeds { @glass.measures == before.glass.measures + [poured] }
+  claim if succeeds { @bottles.left(poured) == before.bottles.left(poured) - 1 }
+  claim every other: Ingredient {
+    other == poured or @bottles.left(other) == before.bottles.left(other)
+  }
+
+  claim @glass.shaken >= before.glass.shaken
+
+  if @seat is not :waiting(_) { fail Jam.nobody_waiting }
+  if @glass.size() == word_list.longest { fail Jam.glass_full }
+  if @bottles.left(bottle_for(letter)) == 0 { fail Jam.bottle_empty }
+  @bottles.draw(bottle_for(letter))
+  @glass.pour(letter)
+}
+
+// Pours the whole glass away. If that wasted what the order needed, the guest orders again.
+pub fn Night.tip_out(edit self, luck: Int) {
+  claim @glass.is_empty() or identical(self, old self)
+  claim identical(@bottles, old @bottles)
+
+  :waiting(wanted) = @seat else return
+  if @glass.is_empty() { return }
+  seat: Seat = if @bottles.can_pour(Glass.spelling(wanted.answer)) {
+    :waiting(wanted)
+  } else {
+    @hints = 0
+    seat_guest([wanted.order] + ideas_for(@number, @outcomes.size, @bottles, luck), @bottles)
+  }
+
+  @seat = seat
+  @glass = Glass()
+  @has_spilled = true
+}
+
+pub fn Night.serve(edit self, edit menu: List<Text>) {
+  spec before = old self
+  claim succeeds
+    == (before.seat is :waiting(asked)
+      and not before.glass.is_empty()
+      and word_list.has(before.word())
+      and asked.order.is_filled_by(before.glass))
+  claim if fails { identical(self, before) and menu == old menu }
+  claim if succeeds { @seat is :satisfied(_, _) and menu.has(before.word()) }
+  claim menu == old menu
+    or (menu == old menu + [before.word()] and not (old menu).has(before.word()))
+  claim identical(@glass, before.glass) and identical(@bottles, before.bottles)
+
+  :waiting(wanted) = @seat else fail Refusal.nobody_waiting
+  word = @word()
+  if @glass.is_empty() { fail Refusal.empty_glass }
+  if not word_list.has(word) { fail Refusal.not_a_word }
+  if not wanted.order.is_filled_by(@glass) { fail Refusal.wrong_drink }
+
+  bill = Bill {
+    measures: @glass.size(),
+    is_new_word: not menu.has(word),
+    is_clean_pour: not @has_spilled,
+    hints: @hints,
+  }
+
+  if bill.is_new_word { menu.push(word) }
+  @outcomes.push(:served(word, bill.total()))
+  @seat = :satisfied(wanted.order, bill)
+}
+
+pub fn Night.can_hint(self) -> Bool { @seat is :waiting(wanted) and @hints < wanted.answer.size }
+
+// Gives away one more letter of the answer.
+pub fn Night.hint(edit self) {
+  if @can_hint() { @hints += 1 }
+}
+
+pub fn Night.turn_down(edit self) {
+  :waiting(wanted) = @seat else return
+  @outcomes.push(:missed(wanted.answer))
+  @seat = :turned_down(wanted)
+  @glass = Glass()
+}
+
+pub fn Night.call_next(edit self, luck: Int) {
+  // The bar closes early only if no listed word can be poured.
+  claim if @seat is :closed and old @seat is not :closed {
+    @outcomes.size >= guests_a_night or is_dry(@bottles)
+  }
+
+  if @seat is :waiting(_) | :closed { return }
+  seat: Seat = if @outcomes.size >= guests_a_night {
+    :closed
+  } else {
+    seat_guest(ideas_for(@number, @outcomes.size, @bottles, luck), @bottles)
+  }
+
+  self = Night { number: @number, bottles: @bottles, seat, outcomes: @outcomes }
+}

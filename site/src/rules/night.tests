@@ -1,0 +1,101 @@
+import ./phrases { order_phrase }
+import ./plumbing { letters_of }
+
+fn Night.type_in(edit self, word: Str) {
+  for letter in letters_of(word) { @press(letter) }
+}
+
+fn Night.wanted(self) -> Request {
+  :waiting(wanted) = @seat else panic("nobody is waiting")
+  wanted
+}
+
+fn Night.levels(self) -> List<Size> { Ingredient.all.map(ingredient => @bottles.left(ingredient)) }
+
+fn Night.waste(edit self, letter: Letter, measures: Int) {
+  for _ in 0..measures {
+    @press(letter)
+    @tip_out(1)
+  }
+}
+
+test "a satisfied guest pays, and adds the word to the menu" {
+  var night = Night(1, 1), menu = List<Text>()
+  night.type_in("fan")
+  night.serve(edit menu)
+  expect menu == ["fan"] and night.takings() == 3 + 3 + 2
+  expect night.levels() == [19, 20, 19, 20, 19, 20]
+  expect night.serve(edit menu) fails Refusal.nobody_waiting
+  expect night.press('a') fails Jam.nobody_waiting
+}
+
+test "an old word, a spill and a hint each cost something" {
+  var night = Night(1, 1), menu: List<Text> = ["fan"]
+  night.waste('q', 1)
+  night.hint()
+  night.type_in("fan")
+  night.serve(edit menu)
+  expect menu == ["fan"] and night.takings() == 3 - 2
+
+  night.call_next(1)
+  night.type_in("erased")
+  night.serve(edit menu)
+  expect menu == ["fan", "erased"] and night.takings() == 1 + 6 + 3 + 2
+}
+
+test "only a listed word that fills the order is taken" {
+  var night = Night(1, 1), menu = List<Text>()
+  expect night.serve(edit menu) fails Refusal.empty_glass
+  night.type_in("cqn")
+  expect night.serve(edit menu) fails Refusal.not_a_word
+  night.tip_out(1)
+  night.type_in("cat")
+  expect night.serve(edit menu) fails Refusal.wrong_drink
+}
+
+test "a full glass or an empty bottle jams the key" {
+  var night = Night(1, 1)
+  night.waste('o', 20)
+  expect night.press('p') fails Jam.bottle_empty
+  night.type_in("abcdefgh")
+  expect night.press('a') fails Jam.glass_full
+}
+
+test "a guest orders again only when the last measure that was needed has been wasted" {
+  var night = Night(1, 1)
+  first = night.wanted().order
+  night.waste('t', 19)
+  expect night.wanted().order == first
+  night.waste('t', 1)
+  expect not order_phrase(night.wanted().order).contains("lime")
+}
+
+test "the bar closes early when the bottles are dry" {
+  var night = Night(5, 1)
+  for letter in letters_of("aetuio".repeat(10)) {
+    if night.seat is :waiting(_) { night.waste(letter, 1) }
+  }
+
+  expect night.seat is :closed and night.outcomes.is_empty()
+  expect night.levels().sum() < 4
+}
+
+test "every guest of a night can be served, however much is wasted" {
+  number = each(1, 2, 4, 9)
+  wasted = each("", "ea", "oil", "trust")
+  var night = Night(number, number), menu = List<Text>()
+  while night.seat is :waiting(_) {
+    for letter in letters_of(wasted) {
+      if night.bottles.left(bottle_for(letter)) > 0 { night.press(letter) }
+    }
+
+    night.tip_out(3)
+    if night.seat is :closed { break }
+    night.type_in(night.wanted().answer)
+    night.serve(edit menu)
+    night.call_next(night.takings())
+  }
+
+  expect night.outcomes.size == guests_a_night or Request.choose([], night.bottles) is none
+  expect night.outcomes.size >= 4
+}
