@@ -1,10 +1,13 @@
 // What a satisfied customer pays, in dollars.
+import json { Json }
 
 pub const new_word_bonus = 3
 pub const clean_pour_bonus = 2
 pub const hint_cost = 2
 
 pub data Bill { measures: Size, is_new_word: Bool, is_clean_pour: Bool, hints: Size }
+
+pub Bill is Json
 
 // However many hints it took, a drink is worth a dollar.
 pub fn Bill.total(self) -> Int {

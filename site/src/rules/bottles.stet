@@ -1,8 +1,11 @@
 // What's left in the six bottles.
+import json { Json }
 import ./glass { Glass }
 import ./plumbing { Ingredient }
 
 pub type Bottles { levels: [Size; 6] }
+
+pub Bottles is Json
 
 pub fn Bottles.filled(measures: Size) -> Bottles {
   claim every ingredient: Ingredient { result.left(ingredient) == measures }

@@ -1,4 +1,5 @@
 // What typing does to a glass.
+import json { Json }
 import ./plumbing { Ingredient, Letter, bottle_for, letters_of }
 
 // A glass is the letters that were typed into it. The lowest `shaken` measures are one blend, and
@@ -14,6 +15,8 @@ pub type Glass {
   claim @shaken <= @letters.size
   claim @shaken == 0 or is_doubled(@letters, @shaken - 1)
   claim every at in @shaken..@letters.size { not is_doubled(@letters, at) }
+
+pub Glass is Json
 
 fn is_doubled(letters: [Letter], at: Int) -> Bool {
   1 <= at < letters.size and letters[at] == letters[at - 1]

@@ -1,4 +1,5 @@
 // One night at the bar: the bottles, the glass, and one guest after another.
+import json { Json }
 import ./bill { Bill }
 import ./bottles { Bottles }
 import ./glass { Glass }
@@ -41,6 +42,10 @@ pub type Night {
   }
   claim @glass.size() <= word_list.longest
 
+pub Seat is Json
+pub Outcome is Json
+pub Night is Json
+
 // How many measures each bottle starts with.
 pub table opening_stock(night: Int) -> Size {
   1    => bottle_capacity
@@ -70,6 +75,8 @@ pub fn Night.word(self) -> Text { spell(@glass.letters) }
 pub fn Night.takings(self) -> Int {
   @outcomes.sum(outcome => if outcome is :served(_, paid) { paid } else { 0 })
 }
+
+pub fn Night.guests_served(self) -> Size { @outcomes.count(outcome => outcome is :served(_, _)) }
 
 // Which of the night's guests is on the stool, counted from 0.
 pub fn Night.turn(self) -> Int {

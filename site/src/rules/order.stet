@@ -1,4 +1,5 @@
 // What a customer can ask for, and whether a glass is it.
+import json { Json }
 import ./glass { Glass }
 import ./plumbing { Ingredient }
 
@@ -13,6 +14,10 @@ pub type Style = layered | loose | plain | shaken
 // The topping is the top layer, however thick. The parts and the style describe the body, which is
 // everything below the topping.
 pub data Order { parts: List<Part>, style: Style, topping: Ingredient? = none }
+
+pub Part is Json
+pub Style is Json
+pub Order is Json
 
 pub fn Order.is_filled_by(self, glass: Glass) -> Bool {
   @has_topping(glass) and @has_ratio(glass) and @has_no_strays(glass) and @has_style(glass)

@@ -1,9 +1,12 @@
 // The six ingredients, and the keys that lead to each.
+import json { Json }
 
 pub type Letter = u8 where 'a' <= it <= 'z'
 
 // These are in the order of the keyboard, from left to right.
 pub type Ingredient = cherry | mango | lime | soda | violet | cream
+
+pub Ingredient is Json
 
 // Each bottle has a patch of neighboring keys. Every patch has one of a, e, y, u, i and o, so that
 // no bottle is needed for every word.

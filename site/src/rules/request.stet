@@ -1,4 +1,5 @@
 // An order that comes with a word which is known to fill it.
+import json { Json }
 import ./bottles { Bottles }
 import ./glass { Glass }
 import ./order { Order, Part }
@@ -7,6 +8,8 @@ import ./word_list
 pub type Request { pub readonly order: Order, pub readonly answer: Text }
   claim word_list.has(@answer)
   claim @order.is_filled_by(Glass.spelling(@answer))
+
+pub Request is Json
 
 // Finds the best-known word that fills the order from these bottles.
 pub fn Request.find(order: Order, bottles: Bottles) -> Request? {

@@ -1,0 +1,40 @@
+import ./plumbing { letters_of }
+
+// Serves this many guests, and turns the rest down.
+fn Bar.play_night(edit self, served: Int) {
+  while @night.seat is :waiting(wanted) {
+    if @night.turn() < served {
+      for letter in letters_of(wanted.answer) { @night.press(letter) }
+      @serve()
+    }
+
+    @night.turn_down()
+    @night.call_next(5)
+  }
+}
+
+test "five guests served earn the next night, and four don't" {
+  served = each(4, 5)
+  var bar = Bar()
+  bar.play_night(served)
+  takings = bar.night.takings()
+  bar.open_again(1)
+  bar.open_again(1)
+  expect bar.night.number == served - 3 and bar.night.outcomes.is_empty()
+  expect bar.best_takings == takings and bar.menu.size == served
+}
+
+test "a saved bar reads back as it was" {
+  var bar = Bar()
+  bar.play_night(3)
+  bar.open_again(1)
+  for letter in letters_of("fizzy") { bar.night.press(letter) }
+  expect json.try_decode<Bar>(json.encode(bar)) == bar
+}
+
+test "a save that breaks a rule is refused" {
+  saved = json.encode(Bar())
+  expect json.try_decode<Bar>(saved) is not none
+  expect json.try_decode<Bar>(saved.replace("layered", "shaken")) is none
+  expect json.try_decode<Bar>(saved.replace("20", "0")) is none
+}
