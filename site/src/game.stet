@@ -1,0 +1,66 @@
+// The game's state, and everything that the player can do to it.
+import storage
+import ./remarks
+import ./rules/bar { Bar }
+import ./rules/order { Order }
+import ./rules/plumbing { Letter, bottle_for }
+
+live saved = storage.slot("bar", Bar(), on.outside_change: @remark = "")
+pub live bar = @saved.value
+pub live night = @bar.night
+pub live is_waiting = @night.seat is :waiting(_)
+
+// Why the last thing that the player tried didn't work.
+pub var remark = ""
+
+pub fn press(letter: Letter) {
+  @remark = ""
+  @saved.change(it => it.night.press(letter)) catch jam {
+    @remark = remarks.on_jam(jam, bottle_for(letter))
+    return
+  }
+}
+
+// The return key does whatever comes next.
+pub fn carriage_return() {
+  @remark = ""
+  match @night.seat {
+    :waiting(_) => serve()
+    :satisfied(_, _) | :turned_down(_) => call_next()
+    :closed => open_again()
+  }
+}
+
+fn serve() {
+  @saved.change(it => it.serve()) catch refusal {
+    @remark = remarks.on_refusal(refusal, @night)
+    return
+  }
+}
+
+fn call_next() {
+  luck = roll()
+  @saved.change(it => it.night.call_next(luck))
+}
+
+fn open_again() {
+  luck = roll()
+  @saved.change(it => it.open_again(luck))
+}
+
+pub fn tip_out() {
+  if not @is_waiting or @night.glass.is_empty() { return }
+  before = copy @night
+  luck = roll()
+  @saved.change(it => it.night.tip_out(luck))
+  @remark = remarks.on_spill(before, @night)
+}
+
+pub fn hint() { @saved.change(it => it.night.hint()) }
+
+pub fn turn_down() {
+  @remark = ""
+  @saved.change(it => it.night.turn_down())
+}
+
+fn roll() -> Int { Random.below(1 << 30) }

@@ -1,0 +1,67 @@
+// What the page says when something doesn't go as the player hoped.
+import ./rules/glass { Glass }
+import ./rules/night { Jam, Night, Refusal }
+import ./rules/order { Order }
+import ./rules/plumbing { Ingredient }
+
+pub fn on_jam(jam: Jam, ingredient: Ingredient) -> Text {
+  match jam {
+    :nobody_waiting => "Nobody is waiting for a drink. Press Enter to go on."
+    :glass_full => "The glass is full. Serve it or tip it out."
+    :bottle_empty => "The {ingredient.name} bottle is empty."
+  }
+}
+
+pub fn on_refusal(refusal: Refusal, night: Night) -> Text {
+  :waiting(wanted) = night.seat else return ""
+  match refusal {
+    :nobody_waiting => ""
+    :empty_glass => "The glass is empty. Type a word to pour."
+    :not_a_word => "{night.word().upper_ascii()} isn't in the bar's word list."
+    :wrong_drink => complaint(wanted.order, night.glass)
+  }
+}
+
+fn complaint(order: Order, glass: Glass) -> Text {
+  if order.stray_in(glass) is some(stray) {
+    if order.topping == stray { return "The {stray.name} goes only on top." }
+    return "There's {stray.name} in it, which wasn't ordered."
+  }
+
+  if order.topping is some(top) and not order.has_topping(glass) {
+    return "It needs {top.name} on top."
+  }
+
+  if not order.has_ratio(glass) {
+    poured = order.parts.map(
+      part => "{order.amount_in_body(glass, part.ingredient)} {part.ingredient.name}"
+    )
+    return "That's {poured.join(" to ")}, but the order is {ratio(order)}."
+  }
+
+  if order.style == :shaken {
+    return "It isn't all shaken. A doubled letter shakes what's been poured so far."
+  }
+
+  if glass.shaken > 0 {
+    "It's been shaken, so the layers are gone."
+  } else {
+    "The layers are in the wrong order."
+  }
+}
+
+pub fn ratio(order: Order) -> Text { order.parts.map(part => "{part.count}").join(" : ") }
+
+pub fn on_spill(before: Night, after: Night) -> Text {
+  :waiting(was) = before.seat else return ""
+  :waiting(now) = after.seat else return ""
+  if was.order != now.order {
+    return "There's too little left for that order, so here's a new one."
+  }
+
+  if before.hints > after.hints {
+    "The hinted word can't be poured now, so those hints are free."
+  } else {
+    ""
+  }
+}
