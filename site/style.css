@@ -40,6 +40,10 @@ h1 {
   font: italic 700 1.6rem/1.2 var(--serif);
 }
 
+.stage { grid-area: stage; position: relative }
+.stage canvas { position: absolute; width: 100%; height: 100%; touch-action: manipulation; user-select: none; -webkit-tap-highlight-color: transparent }
+.over-key { cursor: pointer }
+
 aside {
   grid-area: side;
   display: flex;
@@ -139,3 +143,27 @@ button.primary { background: var(--brass); color: var(--ink); font-weight: 700 }
 }
 
 .remark:empty { padding: 0 }
+
+/* On a phone, the order goes above the typewriter and the rest goes below. */
+@media (max-width: 60rem) and (orientation: portrait), (max-width: 40rem) {
+  main {
+    grid-template: "header" "speech" "paper" "stage" "controls" "menu" 1fr / minmax(0, 1fr);
+    height: auto;
+    min-height: 100dvh;
+  }
+
+  main > header { flex-wrap: wrap; gap: 0 0.5rem; padding: 0.25rem 0.6rem }
+  h1 { font-size: 1.15rem }
+  aside { display: contents }
+  .stage { width: 100%; height: min(100vw, 60dvh); min-height: 19rem }
+  .speech { grid-area: speech; min-height: 4.6rem; margin: 0.4rem 0.5rem; padding: 0.35rem 0.75rem }
+  .speech::before { display: none }
+  .speech p { font-size: 1rem }
+
+  /* This height keeps the keys from moving under a thumb as the papers change. */
+  .paper { grid-area: paper; gap: 0.3rem; min-height: 11.5rem; margin: 0 0.5rem 0.3rem; padding: 0.5rem 0.7rem 0.85rem }
+  .parts { gap: 0.15rem }
+  .ticket .checks { display: flex; flex-wrap: wrap; gap: 0.1rem 0.7rem; padding: 0.25rem 0; font-size: 0.85rem }
+  .advice { font-size: 0.9rem }
+  .controls { grid-area: controls; margin: 0.5rem }
+}

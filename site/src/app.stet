@@ -1,7 +1,9 @@
 import ./game
 import ./rules/plumbing { letters_of }
+import ./scene/keyboard { Key }
 import ./views/controls { Controls }
 import ./views/speech { Speech }
+import ./views/stage { Stage }
 import ./views/ticket { Ticket }
 
 view Page() {
@@ -9,6 +11,7 @@ view Page() {
     <header>
       <h1>"The Cocktail Typewriter"</h1>
     </header>
+    <Stage/>
     <aside>
       <Speech night={game.night}/>
       if game.night.seat is :waiting(wanted) { <Ticket wanted={wanted} night={game.night}/> }
@@ -19,18 +22,20 @@ view Page() {
 }
 
 fn hear_key(event: KeyEvent) {
-  // A held key would drain a bottle, or rush past a guest.
-  if event.ctrl or event.meta or event.alt or event.repeat { return }
-  if event.key == "Enter" and event.target_is_self {
-    game.carriage_return()
-  } else if event.key is "Backspace" | "Delete" {
-    game.tip_out()
-  } else if event.key.size == 1 and letters_of(event.key.lower_ascii()) is [letter] {
-    game.press(letter)
-  } else {
-    return
-  }
-
+  key = typewriter_key(event) else return
   event.prevent_default()
   Window.focus("bar")
+
+  // A held key would drain a bottle, or rush past a guest.
+  if not event.repeat { game.strike(key) }
+}
+
+fn typewriter_key(event: KeyEvent) -> Key? {
+  if event.ctrl or event.meta or event.alt { return none }
+
+  // A button that has the focus keeps its own Enter.
+  if event.key == "Enter" and event.target_is_self { return :carriage_return }
+  if event.key is "Backspace" | "Delete" { return :tip_out }
+  if event.key.size != 1 { return none }
+  :letter(try letters_of(event.key.lower_ascii()).first())
 }

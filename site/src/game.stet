@@ -2,8 +2,8 @@
 import storage
 import ./remarks
 import ./rules/bar { Bar }
-import ./rules/order { Order }
 import ./rules/plumbing { Letter, bottle_for }
+import ./scene/keyboard { Key }
 
 live saved = storage.slot("bar", Bar(), on.outside_change: @remark = "")
 pub live bar = @saved.value
@@ -13,7 +13,15 @@ pub live is_waiting = @night.seat is :waiting(_)
 // Why the last thing that the player tried didn't work.
 pub var remark = ""
 
-pub fn press(letter: Letter) {
+pub fn strike(key: Key) {
+  match key {
+    :letter(letter) => press(letter)
+    :tip_out => tip_out()
+    :carriage_return => carriage_return()
+  }
+}
+
+fn press(letter: Letter) {
   @remark = ""
   @saved.change(it => it.night.press(letter)) catch jam {
     @remark = remarks.on_jam(jam, bottle_for(letter))
@@ -22,7 +30,7 @@ pub fn press(letter: Letter) {
 }
 
 // The return key does whatever comes next.
-pub fn carriage_return() {
+fn carriage_return() {
   @remark = ""
   match @night.seat {
     :waiting(_) => serve()
@@ -48,7 +56,7 @@ fn open_again() {
   @saved.change(it => it.open_again(luck))
 }
 
-pub fn tip_out() {
+fn tip_out() {
   if not @is_waiting or @night.glass.is_empty() { return }
   before = copy @night
   luck = roll()

@@ -6,9 +6,11 @@ import ../rules/night { guests_a_night }
 pub view Controls() {
   // The focus goes back to the bar, or the next Enter would press the same button again.
   <div class="controls" on.click={Window.focus("bar")}>
-    <button class="primary" on.click={game.carriage_return()}>{next_step()}</button>
+    <button class="primary" on.click={game.strike(:carriage_return)}>{next_step()}</button>
     if game.is_waiting {
-      <button disabled={game.night.glass.is_empty()} on.click={game.tip_out()}>"Tip out"</button>
+      <button disabled={game.night.glass.is_empty()} on.click={game.strike(:tip_out)}>
+        "Tip out"
+      </button>
       <button disabled={not game.night.can_hint()} on.click={game.hint()}>
         "Hint ${hint_cost}"
       </button>

@@ -1,0 +1,59 @@
+// Where each thing stands, on a wide screen and on a narrow one.
+
+pub data Place { x: F64, y: F64, scale: F64 = 1.0 }
+
+pub fn Place.new(x: F64, y: F64, scale: F64 = 1.0) -> Place { Place { x, y, scale } }
+
+// Takes a point in a thing's own units to the units of what's around it.
+pub fn Place.outward(self, x: F64, y: F64) -> (F64, F64) { (@x + x * @scale, @y + y * @scale) }
+
+pub fn Place.inward(self, x: F64, y: F64) -> (F64, F64) { ((x - @x) / @scale, (y - @y) / @scale) }
+
+// The rack and the typewriter are placed by their top left corners, the glass and the guest by the
+// middle of their bases, and the window by its center.
+pub data Layout {
+  width: F64,
+  height: F64,
+  counter: F64,
+  rack: Place,
+  typewriter: Place,
+  glass: Place,
+  guest: Place,
+  window: Place?,
+}
+
+const wide = Layout {
+  width: 1010,
+  height: 760,
+  counter: 530,
+  rack: Place(22, 40),
+  typewriter: Place(22, 390),
+  glass: Place(722, 728),
+  guest: Place(884, 530, scale: 1.15),
+  window: Place(800, 150),
+}
+
+const narrow = Layout {
+  width: 610,
+  height: 610,
+  counter: 325,
+  rack: Place(4, 6, scale: 0.74),
+  typewriter: Place(5, 258),
+  glass: Place(545, 334, scale: 0.9),
+  guest: Place(72, 325, scale: 0.56),
+  window: none,
+}
+
+// Picks the layout that suits a canvas, and centers it there as large as it will go.
+pub fn fit(width: F64, height: F64) -> (Layout, Place) {
+  layout = if width < 620.0 and width < 1.3 * height { narrow } else { wide }
+  scale = min(width / layout.width, height / layout.height)
+  (
+    layout,
+    Place(
+      (width - layout.width * scale) / 2.0,
+      (height - layout.height * scale) / 2.0,
+      scale: scale,
+    ),
+  )
+}

@@ -1,0 +1,51 @@
+// The canvas, whose typewriter can be clicked or tapped.
+import browser
+import ../game
+import ../scene/keyboard { Key, key_at }
+import ../scene/layout { fit }
+import ../scene/scene { draw_scene }
+
+pub view Stage() {
+  var is_over_key = false
+
+  <div class="stage">
+    <canvas
+      role="img"
+      aria-label="A typewriter"
+      class.over-key={@is_over_key}
+      on.mount={await paint(element)}
+      on.pointermove={@is_over_key = key_under(event) is not none}
+      on.click={if key_under(event) is some(key) { game.strike(key) }}
+    ></canvas>
+  </div>
+}
+
+fn key_under(event: PointerEvent) -> Key? {
+  (plan, frame) = fit(event.width, event.height)
+  (scene_x, scene_y) = frame.inward(event.x, event.y)
+  (x, y) = plan.typewriter.inward(scene_x, scene_y)
+  key_at(x, y)
+}
+
+fn paint(canvas: HTMLCanvasElement) {
+  pen = canvas.get_context("2d") else return
+  loop {
+    _ = await Window.next_frame()
+    (width, height) = (F64(canvas.client_width), F64(canvas.client_height))
+    if width == 0.0 or height == 0.0 { continue }
+    density = window.device_pixel_ratio
+    resize(
+      canvas,
+      (width * density).to_int_clamped(1, 16_384),
+      (height * density).to_int_clamped(1, 16_384),
+    )
+    pen.set_transform(density, 0, 0, density, 0, 0)
+    draw_scene(pen, width, height, game.night)
+  }
+}
+
+// Setting a canvas's size is slow, even if that doesn't change it.
+fn resize(canvas: HTMLCanvasElement, width: Int, height: Int) {
+  if canvas.width != width { canvas.width = width }
+  if canvas.height != height { canvas.height = height }
+}

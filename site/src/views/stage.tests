@@ -1,0 +1,51 @@
+import test_tabs { BrowserTab, css, wait }
+import ../helpers { open_bar, text_of, type_word }
+import ../scene/layout { Layout, Place }
+
+with test_tabs
+
+// Where a point of the typewriter, the rack or the glass is on the canvas.
+fn spot(tab: BrowserTab, thing: fn(Layout) -> Place, x: F64, y: F64) -> (F64, F64) {
+  canvas = tab.bounding_box(css("canvas"))
+  (plan, frame) = fit(canvas.width, canvas.height)
+  (scene_x, scene_y) = thing(plan).outward(x, y)
+  frame.outward(scene_x, scene_y)
+}
+
+fn click_typewriter(tab: BrowserTab, x: F64, y: F64) {
+  point = spot(tab, plan => plan.typewriter, x, y)
+  tab.point_at(css("canvas"), point.0, point.1)
+  tab.pointer_down()
+  tab.pointer_up()
+}
+
+fn color_in(tab: BrowserTab, thing: fn(Layout) -> Place, x: F64, y: F64) -> (Int, Int, Int) {
+  point = spot(tab, thing, x, y)
+  color = tab.color_at(css("canvas"), point.0, point.1)
+  (color.r, color.g, color.b)
+}
+
+const cherry = (240, 78, 98)
+const mango = (255, 168, 46)
+const lime = (150, 214, 64)
+
+test "the drawn keys pour, tip out and serve, on a wide screen and a narrow one" {
+  tab = open_bar()
+  tab.resize(each(1280, 390), 800)
+
+  // These are Q, TIP, the paper, F, A, N and SERVE.
+  for (x, y) in [(57, 196), (59, 300), (300, 40), (242, 248), (80, 248), (394, 300), (528, 300)] {
+    click_typewriter(tab, F64(x), F64(y))
+  }
+
+  expect text_of(tab, ".speech p").starts_with("The FAN!")
+  expect not tab.overflows_horizontally(css("html"))
+}
+
+test "only the keys that the order calls for are lit" {
+  tab = open_bar()
+  wait(1s)
+  expect color_in(tab, plan => plan.typewriter, 57 - 15, 196) == cherry
+  expect color_in(tab, plan => plan.typewriter, 165 - 15, 196) == (29, 30, 36)
+  expect color_in(tab, plan => plan.typewriter, 273 - 15, 196) == lime
+}
