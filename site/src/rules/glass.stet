@@ -73,3 +73,7 @@ pub fn Glass.layers(self) -> List<Layer> {
 
   layers
 }
+
+pub fn Glass.name_of(self, layer: Layer) -> Text {
+  if layer.is_shaken { "shaken" } else { @measures[layer.from].name }
+}

@@ -1,8 +1,11 @@
 // Paints the whole bar, from the back to the front.
 import browser
 import ../rules/night { Night }
+import ./drink { draw_coaster, draw_glass }
 import ./layout { fit }
 import ./pen { Pen, at }
+import ./pipes { draw_spout, draw_tubes }
+import ./rack { draw_rack }
 import ./room { Bounds, draw_counter, draw_wall }
 import ./typewriter { draw_typewriter }
 
@@ -17,7 +20,14 @@ pub fn draw_scene(pen: Pen, width: F64, height: F64, night: Night) {
 
   at(pen, frame, () => {
     draw_wall(pen, plan, bounds)
+    draw_tubes(pen, plan, night)
+    at(pen, plan.rack, () => draw_rack(pen, night))
     draw_counter(pen, plan, bounds)
+    draw_spout(pen, plan)
     at(pen, plan.typewriter, () => draw_typewriter(pen, night))
+    at(pen, plan.glass, () => {
+      draw_coaster(pen)
+      draw_glass(pen, night.glass)
+    })
   })
 }

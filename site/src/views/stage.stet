@@ -1,6 +1,8 @@
 // The canvas, whose typewriter can be clicked or tapped.
 import browser
 import ../game
+import ../rules/night { Night }
+import ../rules/plumbing { Ingredient }
 import ../scene/keyboard { Key, key_at }
 import ../scene/layout { fit }
 import ../scene/scene { draw_scene }
@@ -11,13 +13,28 @@ pub view Stage() {
   <div class="stage">
     <canvas
       role="img"
-      aria-label="A typewriter"
+      aria-label={description(game.night)}
       class.over-key={@is_over_key}
       on.mount={await paint(element)}
       on.pointermove={@is_over_key = key_under(event) is not none}
       on.click={if key_under(event) is some(key) { game.strike(key) }}
     ></canvas>
   </div>
+}
+
+// What the picture shows, for someone who can't see it.
+fn description(night: Night) -> Text {
+  layers =
+    night.glass.layers().map(layer => { "{layer.to - layer.from} {night.glass.name_of(layer)}" })
+
+  drink = if layers.is_empty() {
+    "is empty"
+  } else {
+    "holds {night.word().upper_ascii()}: {layers.join(", then ")}"
+  }
+
+  levels = Ingredient.all.map(ingredient => "{night.bottles.left(ingredient)} {ingredient.name}")
+  "The glass {drink}. The bottles have {levels.join(", ")}."
 }
 
 fn key_under(event: PointerEvent) -> Key? {

@@ -49,3 +49,41 @@ test "only the keys that the order calls for are lit" {
   expect color_in(tab, plan => plan.typewriter, 165 - 15, 196) == (29, 30, 36)
   expect color_in(tab, plan => plan.typewriter, 273 - 15, 196) == lime
 }
+
+// The color of each of the lowest measures, from the bottom up.
+fn glass_colors(tab: BrowserTab, count: Size) -> List<(Int, Int, Int)> {
+  List.filled_by(count, at => color_in(tab, plan => plan.glass, -16, F64(-22 - 29 * at)))
+}
+
+test "the glass fills with layers, and a doubled letter blends them for good" {
+  tab = open_bar()
+  type_word(tab, "tre")
+  wait(2s)
+  expect glass_colors(tab, 3) == [lime, mango, mango]
+  expect glass_colors(tab, 4)[3] != mango
+
+  // This is one part of lime's color to three of mango's.
+  shaken = (229, 180, 51)
+  type_word(tab, "es")
+  wait(2s)
+  expect glass_colors(tab, 5) == [shaken, shaken, shaken, shaken, cherry]
+  expect tab.name_of(css("canvas"))
+    == "The glass holds TREES: 4 shaken, then 1 cherry. "
+      + "The bottles have 19 cherry, 17 mango, 19 lime, 20 soda, 20 violet, 20 cream."
+  tab.reload()
+  wait(2s)
+  expect glass_colors(tab, 5) == [shaken, shaken, shaken, shaken, cherry]
+}
+
+test "a bottle's level drops a mark for each measure, and tipping out puts none back" {
+  tab = open_bar()
+  type_word(tab, "red")
+  tab.press("backspace")
+  wait(2s)
+
+  // The 17th mark is at 60.
+  expect color_in(tab, plan => plan.rack, 150, 66) == mango
+  expect color_in(tab, plan => plan.rack, 150, 57) != mango
+  expect color_in(tab, plan => plan.rack, 50, 42) == cherry
+  expect glass_colors(tab, 1) != [mango]
+}
