@@ -59,25 +59,15 @@ aside li { margin: 0 }
 
 /* The guest's words. */
 .speech {
-  position: relative;
   padding: 0.8rem 1rem;
   border-radius: 1rem;
   background: #1d4a50;
 }
 
-.speech::before {
-  content: "";
-  position: absolute;
-  right: calc(100% - 1px);
-  bottom: 1rem;
-  width: 1.1rem;
-  height: 1.2rem;
-  background: inherit;
-  clip-path: polygon(100% 0, 100% 75%, 0 100%);
-}
-
 .speech h2 { color: #f3d28d; font-size: 0.95rem; font-variant: small-caps; letter-spacing: 0.06em }
 .speech p { font: italic 1.25rem/1.3 var(--serif) }
+.speech p::before { content: "“" }
+.speech p::after { content: "”" }
 
 /* Tickets and bills. */
 .paper {
@@ -87,7 +77,7 @@ aside li { margin: 0 }
   background: var(--paper);
   color: var(--ink);
   font: 700 0.95rem/1.3 var(--typed);
-  mask: conic-gradient(from -45deg at bottom, #0000, #000 1deg 89deg, #0000 90deg) 50% / 14px 100%;
+  mask: conic-gradient(from -45deg at bottom, #0000, #000 1deg 89deg, #0000 90deg) 50% / 14px 100% repeat-x;
 }
 
 .parts { display: grid; gap: 0.35rem }
@@ -157,7 +147,6 @@ button.primary { background: var(--brass); color: var(--ink); font-weight: 700 }
   aside { display: contents }
   .stage { width: 100%; height: min(100vw, 60dvh); min-height: 19rem }
   .speech { grid-area: speech; min-height: 4.6rem; margin: 0.4rem 0.5rem; padding: 0.35rem 0.75rem }
-  .speech::before { display: none }
   .speech p { font-size: 1rem }
 
   /* This height keeps the keys from moving under a thumb as the papers change. */

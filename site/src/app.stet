@@ -35,7 +35,7 @@ fn typewriter_key(event: KeyEvent) -> Key? {
 
   // A button that has the focus keeps its own Enter.
   if event.key == "Enter" and event.target_is_self { return :carriage_return }
-  if event.key is "Backspace" | "Delete" { return :tip_out }
+  if event.key is "Backspace" | "Delete" { return :dump }
   if event.key.size != 1 { return none }
   :letter(try letters_of(event.key.lower_ascii()).first())
 }

@@ -42,7 +42,7 @@ test "a refused drink stays in the glass, and the page says why" {
 test "shortcuts, held keys and other keys pour nothing, but capitals do" {
   tab = open_bar()
   for key in ["ctrl+f", "1", "left", "space"] { tab.press(key) }
-  expect tab.is_disabled("Tip out")
+  expect tab.is_disabled("Dump")
   tab.key_down("f")
   tab.key_repeat("f")
   tab.key_up("f")
@@ -71,7 +71,7 @@ test "wasting a bottle makes the guest order something else" {
   }
 
   expect text_of(tab, ".remark") == "The lime bottle is empty."
-  tab.click("Tip out")
+  tab.click("Dump")
   expect text_of(tab, ".remark") == "There's too little left for that order, so here's a new one."
   expect not text_of(tab, ".parts").contains("lime")
 }

@@ -26,11 +26,18 @@ pub fn Color.toward(self, other: Color, fraction: F64) -> Color {
   )
 }
 
-// Each measure has an equal say in the color of a blend.
+// Colored liquids filter the light in turn, so a blend is their geometric mean. A plain average
+// would look gray.
 pub fn blend(measures: [Ingredient]) -> Color {
-  var color = Color(0, 0, 0)
-  for at, measure in measures { color = color.toward(color_of(measure), 1.0 / F64(at + 1)) }
-  color
+  share = 1.0 / F64(measures.size)
+  var mixed = Color(1, 1, 1)
+  for color in measures.map(color_of) {
+    mixed.red *= color.red.pow(share)
+    mixed.green *= color.green.pow(share)
+    mixed.blue *= color.blue.pow(share)
+  }
+
+  mixed
 }
 
-expect blend([:cherry, :lime]) == Color(195, 146, 81)
+expect blend([:cherry, :lime]).red.is_near((240.0 * 150.0).sqrt(), 0.001)

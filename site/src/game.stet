@@ -16,7 +16,7 @@ pub var remark = ""
 pub fn strike(key: Key) {
   match key {
     :letter(letter) => press(letter)
-    :tip_out => tip_out()
+    :dump => dump()
     :carriage_return => carriage_return()
   }
 }
@@ -56,11 +56,11 @@ fn open_again() {
   @saved.change(it => it.open_again(luck))
 }
 
-fn tip_out() {
+fn dump() {
   if not @is_waiting or @night.glass.is_empty() { return }
   before = copy @night
   luck = roll()
-  @saved.change(it => it.night.tip_out(luck))
+  @saved.change(it => it.night.dump(luck))
   @remark = remarks.on_spill(before, @night)
 }
 

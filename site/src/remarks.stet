@@ -7,7 +7,7 @@ import ./rules/plumbing { Ingredient }
 pub fn on_jam(jam: Jam, ingredient: Ingredient) -> Text {
   match jam {
     :nobody_waiting => "Nobody is waiting for a drink. Press Enter to go on."
-    :glass_full => "The glass is full. Serve it or tip it out."
+    :glass_full => "The glass is full. Serve it or dump it."
     :bottle_empty => "The {ingredient.name} bottle is empty."
   }
 }

@@ -109,7 +109,7 @@ pub fn Night.press(edit self, letter: Letter) {
 }
 
 // Pours the whole glass away. If that wasted what the order needed, the guest orders again.
-pub fn Night.tip_out(edit self, luck: Int) {
+pub fn Night.dump(edit self, luck: Int) {
   claim @glass.is_empty() or identical(self, old self)
   claim identical(@bottles, old @bottles)
 

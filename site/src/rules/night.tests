@@ -15,7 +15,7 @@ fn Night.levels(self) -> List<Size> { Ingredient.all.map(ingredient => @bottles.
 fn Night.waste(edit self, letter: Letter, measures: Int) {
   for _ in 0..measures {
     @press(letter)
-    @tip_out(1)
+    @dump(1)
   }
 }
 
@@ -48,7 +48,7 @@ test "only a listed word that fills the order is taken" {
   expect night.serve(edit menu) fails Refusal.empty_glass
   night.type_in("cqn")
   expect night.serve(edit menu) fails Refusal.not_a_word
-  night.tip_out(1)
+  night.dump(1)
   night.type_in("cat")
   expect night.serve(edit menu) fails Refusal.wrong_drink
 }
@@ -89,7 +89,7 @@ test "every guest of a night can be served, however much is wasted" {
       if night.bottles.left(bottle_for(letter)) > 0 { night.press(letter) }
     }
 
-    night.tip_out(3)
+    night.dump(3)
     if night.seat is :closed { break }
     night.type_in(night.wanted().answer)
     night.serve(edit menu)

@@ -1,7 +1,7 @@
 // Where the keys are, in the typewriter's own units.
 import ../rules/plumbing { Letter, letters_of }
 
-pub type Key = letter(Letter) | tip_out | carriage_return
+pub type Key = letter(Letter) | dump | carriage_return
 
 pub data Keycap { key: Key, x: F64, y: F64, width: F64 = key_size }
 
@@ -12,7 +12,7 @@ pub const keycaps: List<Keycap> = row("qwertyuiop", 57, 196)
   + row("asdfghjkl", 80, 248)
   + row("zxcvbnm", 124, 300)
   + [
-    Keycap { key: :tip_out, x: 59, y: 300, width: 66 },
+    Keycap { key: :dump, x: 59, y: 300, width: 66 },
     Keycap { key: :carriage_return, x: 528, y: 300, width: 94 },
   ]
 

@@ -36,11 +36,11 @@ const wide = Layout {
 const narrow = Layout {
   width: 610,
   height: 610,
-  counter: 325,
-  rack: Place(4, 6, scale: 0.74),
+  counter: 334,
+  rack: Place(8, 6, scale: 0.74),
   typewriter: Place(5, 258),
-  glass: Place(545, 334, scale: 0.9),
-  guest: Place(72, 325, scale: 0.56),
+  glass: Place(543, 344, scale: 0.9),
+  guest: Place(76, 334, scale: 0.56),
   window: none,
 }
 

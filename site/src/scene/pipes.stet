@@ -23,7 +23,7 @@ pub fn draw_tubes(pen: Pen, plan: Layout, night: Night) {
 
 // A tube leaves its bottle straight down, and swings over to enter the typewriter straight down.
 fn tube_points(plan: Layout, ingredient: Ingredient) -> List<(F64, F64)> {
-  inlet = [62.0, 80.0, 150.0, 450.0, 520.0, 538.0][Int(ingredient)]
+  inlet = [130.0, 155.0, 180.0, 420.0, 445.0, 470.0][Int(ingredient)]
   (from_x, from_y) = plan.rack.outward(bottle_x(ingredient), outlet_y)
   (to_x, to_y) = plan.typewriter.outward(inlet, 108)
   List.filled_by(tube_segments + 1, step => {

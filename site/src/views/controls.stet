@@ -8,9 +8,7 @@ pub view Controls() {
   <div class="controls" on.click={Window.focus("bar")}>
     <button class="primary" on.click={game.strike(:carriage_return)}>{next_step()}</button>
     if game.is_waiting {
-      <button disabled={game.night.glass.is_empty()} on.click={game.strike(:tip_out)}>
-        "Tip out"
-      </button>
+      <button disabled={game.night.glass.is_empty()} on.click={game.strike(:dump)}>"Dump"</button>
       <button disabled={not game.night.can_hint()} on.click={game.hint()}>
         "Hint ${hint_cost}"
       </button>

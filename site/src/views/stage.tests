@@ -29,11 +29,11 @@ const cherry = (240, 78, 98)
 const mango = (255, 168, 46)
 const lime = (150, 214, 64)
 
-test "the drawn keys pour, tip out and serve, on a wide screen and a narrow one" {
+test "the drawn keys pour, dump and serve, on a wide screen and a narrow one" {
   tab = open_bar()
   tab.resize(each(1280, 390), 800)
 
-  // These are Q, TIP, the paper, F, A, N and SERVE.
+  // These are Q, DUMP, the paper, F, A, N and SERVE.
   for (x, y) in [(57, 196), (59, 300), (300, 40), (242, 248), (80, 248), (394, 300), (528, 300)] {
     click_typewriter(tab, F64(x), F64(y))
   }
@@ -62,8 +62,8 @@ test "the glass fills with layers, and a doubled letter blends them for good" {
   expect glass_colors(tab, 3) == [lime, mango, mango]
   expect glass_colors(tab, 4)[3] != mango
 
-  // This is one part of lime's color to three of mango's.
-  shaken = (229, 180, 51)
+  // This is the geometric mean of one lime and three mangoes.
+  shaken = (223, 178, 50)
   type_word(tab, "es")
   wait(2s)
   expect glass_colors(tab, 5) == [shaken, shaken, shaken, shaken, cherry]
@@ -75,7 +75,7 @@ test "the glass fills with layers, and a doubled letter blends them for good" {
   expect glass_colors(tab, 5) == [shaken, shaken, shaken, shaken, cherry]
 }
 
-test "a bottle's level drops a mark for each measure, and tipping out puts none back" {
+test "a bottle's level drops a mark for each measure, and dumping puts none back" {
   tab = open_bar()
   type_word(tab, "red")
   tab.press("backspace")
