@@ -1,10 +1,12 @@
 // Paints the whole bar, from the back to the front.
 import browser
+import ../guests { guest_of }
 import ../rules/night { Night }
 import ./drink { draw_coaster, draw_glass }
 import ./layout { fit }
 import ./pen { Pen, at }
 import ./pipes { draw_spout, draw_tubes }
+import ./portrait { draw_guest }
 import ./rack { draw_rack }
 import ./room { Bounds, draw_counter, draw_wall }
 import ./typewriter { draw_typewriter }
@@ -22,6 +24,10 @@ pub fn draw_scene(pen: Pen, width: F64, height: F64, night: Night) {
     draw_wall(pen, plan, bounds)
     draw_tubes(pen, plan, night)
     at(pen, plan.rack, () => draw_rack(pen, night))
+    if guest_of(night) is some(guest) {
+      at(pen, plan.guest, () => draw_guest(pen, guest, night.seat))
+    }
+
     draw_counter(pen, plan, bounds)
     draw_spout(pen, plan)
     at(pen, plan.typewriter, () => draw_typewriter(pen, night))

@@ -10,14 +10,18 @@ import ../scene/scene { draw_scene }
 pub view Stage() {
   var is_over_key = false
 
-  <div class="stage">
+  // The real keyboard does all that the drawn one does, so this needn't take the focus.
+  <div
+    class="stage"
+    class.over-key={@is_over_key}
+    role="presentation"
+    on.pointermove={@is_over_key = key_under(event) is not none}
+    on.click={if key_under(event) is some(key) { game.strike(key) }}
+  >
     <canvas
       role="img"
       aria-label={description(game.night)}
-      class.over-key={@is_over_key}
       on.mount={await paint(element)}
-      on.pointermove={@is_over_key = key_under(event) is not none}
-      on.click={if key_under(event) is some(key) { game.strike(key) }}
     ></canvas>
   </div>
 }

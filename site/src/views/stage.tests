@@ -87,3 +87,17 @@ test "a bottle's level drops a mark for each measure, and dumping puts none back
   expect color_in(tab, plan => plan.rack, 50, 42) == cherry
   expect glass_colors(tab, 1) != [mango]
 }
+
+test "the guest who's drawn is the one who's speaking, until the next is called" {
+  tab = open_bar()
+  fox = (232, 121, 47)
+  rabbit = (230, 220, 207)
+  tab.click("Give up")
+  wait(2s)
+  expect text_of(tab, ".speech h2") == "Mr. Reynard"
+  expect color_in(tab, plan => plan.guest, 0, -175) == fox
+  tab.click("Next guest")
+  wait(2s)
+  expect text_of(tab, ".speech h2") == "Miss Clover"
+  expect color_in(tab, plan => plan.guest, 0, -175) == rabbit
+}
