@@ -40,6 +40,22 @@ h1 {
   font: italic 700 1.6rem/1.2 var(--serif);
 }
 
+.progress { display: flex; align-items: center; gap: 0.9rem; margin: 0; font-size: 1.15rem; white-space: nowrap }
+.progress b { color: var(--brass) }
+.stools { display: flex; gap: 0.3rem }
+
+/* Each guest is a little cocktail glass. */
+.stools span {
+  width: 1.05rem;
+  height: 1.25rem;
+  background: #3d5a5e;
+  clip-path: polygon(0 0, 100% 0, 56% 52%, 56% 90%, 80% 90%, 80% 100%, 20% 100%, 20% 90%, 44% 90%, 44% 52%);
+}
+
+.stools .seated { background: var(--paper) }
+.stools .served { background: #96d640 }
+.stools .missed { background: #f04e62; rotate: 180deg }
+
 .stage { grid-area: stage; position: relative }
 .stage canvas { position: absolute; width: 100%; height: 100%; touch-action: manipulation; user-select: none; -webkit-tap-highlight-color: transparent }
 .over-key { cursor: pointer }
@@ -80,6 +96,11 @@ aside li { margin: 0 }
   mask: conic-gradient(from -45deg at bottom, #0000, #000 1deg 89deg, #0000 90deg) 50% / 14px 100% repeat-x;
 }
 
+.paper dl { display: flex; flex-direction: column; gap: 0.3rem }
+.paper dl div { display: flex; align-items: center; justify-content: space-between }
+.paper :is(dt, dd) { color: inherit; font: inherit }
+.paper dl div:last-child { margin-top: auto; padding-top: 0.4rem; border-top: 1px dashed #2a211c66; font-size: 1.2rem }
+
 .parts { display: grid; gap: 0.35rem }
 .parts li { display: flex; align-items: center; gap: 0.5rem; font-size: 1.05rem }
 .parts b { flex: none; width: 2.6rem; border-radius: 0.3rem; line-height: 1.6rem; text-align: center }
@@ -116,7 +137,35 @@ aside li { margin: 0 }
 
 .controls { display: flex; gap: 0.4rem }
 .controls button { flex: auto; min-height: 2.6rem; padding-inline: 0.5rem; font-size: 1rem; white-space: nowrap }
+.controls button:not(.primary) { background: #1d4a50 }
 button.primary { background: var(--brass); color: var(--ink); font-weight: 700 }
+
+.menu {
+  flex: 1 0 7rem;
+  padding: 0.6rem 0.9rem;
+  border: 6px ridge #7a4a2a;
+  border-radius: 4px;
+  background: #18221f;
+  overflow-y: auto;
+}
+
+.menu h2 { display: flex; align-items: baseline; justify-content: space-between; margin-bottom: 0.5rem; color: var(--brass); font: italic 700 1.3rem var(--serif) }
+.menu :is(small, p) { color: #b9c4bb; font: italic 1rem var(--serif) }
+.menu ul { display: grid; grid-template-columns: repeat(auto-fill, minmax(5.9rem, 1fr)); gap: 0.5rem 0; font: 700 0.9rem var(--typed) }
+.drink { display: flex; align-items: center; gap: 0.35rem }
+
+.tumbler {
+  display: flex;
+  flex: none;
+  flex-direction: column-reverse;
+  width: 1rem;
+  height: 1.55rem;
+  padding-top: 3px;
+  border: 1px solid;
+  border-top: 0;
+  border-radius: 0 0 5px 5px;
+  overflow: hidden;
+}
 
 .remark {
   grid-area: stage;
@@ -154,5 +203,7 @@ button.primary { background: var(--brass); color: var(--ink); font-weight: 700 }
   .parts { gap: 0.15rem }
   .ticket .checks { display: flex; flex-wrap: wrap; gap: 0.1rem 0.7rem; padding: 0.25rem 0; font-size: 0.85rem }
   .advice { font-size: 0.9rem }
+  .menu { grid-area: menu; margin: 0.5rem }
+  .progress { order: 1; width: 100%; justify-content: space-between; font-size: 1rem }
   .controls { grid-area: controls; margin: 0.5rem }
 }

@@ -2,20 +2,27 @@ import ./game
 import ./rules/plumbing { letters_of }
 import ./scene/keyboard { Key }
 import ./views/controls { Controls }
+import ./views/masthead { Masthead }
+import ./views/menu { Menu }
+import ./views/receipts { Closing, NoSale, Receipt }
 import ./views/speech { Speech }
 import ./views/stage { Stage }
 import ./views/ticket { Ticket }
 
 view Page() {
   <main id="bar" class="dark" tabindex="-1" autofocus on.keydown={hear_key(event)}>
-    <header>
-      <h1>"The Cocktail Typewriter"</h1>
-    </header>
+    <Masthead/>
     <Stage/>
     <aside>
       <Speech night={game.night}/>
-      if game.night.seat is :waiting(wanted) { <Ticket wanted={wanted} night={game.night}/> }
+      match game.night.seat {
+        :waiting(wanted) => <Ticket wanted={wanted} night={game.night}/>
+        :satisfied(_, bill) => <Receipt bill={bill}/>
+        :turned_down(wanted) => <NoSale answer={wanted.answer}/>
+        :closed => <Closing bar={game.bar}/>
+      }
       <Controls/>
+      <Menu words={game.bar.menu}/>
     </aside>
     <p class="remark" role="status">{game.remark}</p>
   </main>

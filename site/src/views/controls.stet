@@ -4,15 +4,33 @@ import ../rules/bill { hint_cost }
 import ../rules/night { guests_a_night }
 
 pub view Controls() {
-  // The focus goes back to the bar, or the next Enter would press the same button again.
-  <div class="controls" on.click={Window.focus("bar")}>
-    <button class="primary" on.click={game.strike(:carriage_return)}>{next_step()}</button>
+  var was_waiting = false
+
+  fn click(event: PointerEvent, act: fn()) {
+    // The focus goes back to the bar, or the next Enter would press the same button again.
+    Window.focus("bar")
+
+    // The second half of a double click wasn't meant for the buttons that the first half brought.
+    if event.click_count > 1 and @was_waiting != game.is_waiting { return }
+    @was_waiting = game.is_waiting
+    act()
+  }
+
+  <div class="controls">
+    <button class="primary" on.click={click(event, () => game.strike(:carriage_return))}>
+      {next_step()}
+    </button>
     if game.is_waiting {
-      <button disabled={game.night.glass.is_empty()} on.click={game.strike(:dump)}>"Dump"</button>
-      <button disabled={not game.night.can_hint()} on.click={game.hint()}>
+      <button
+        disabled={game.night.glass.is_empty()}
+        on.click={click(event, () => game.strike(:dump))}
+      >
+        "Dump"
+      </button>
+      <button disabled={not game.night.can_hint()} on.click={click(event, () => game.hint())}>
         "Hint ${hint_cost}"
       </button>
-      <button on.click={game.turn_down()}>"Give up"</button>
+      <button on.click={click(event, () => game.turn_down())}>"Give up"</button>
     }
   </div>
 }
