@@ -4,6 +4,7 @@ import ./remarks
 import ./rules/bar { Bar }
 import ./rules/plumbing { Letter, bottle_for }
 import ./scene/keyboard { Key }
+import ./scene/motion { Motion }
 
 live saved = storage.slot("bar", Bar(), on.outside_change: @remark = "")
 pub live bar = @saved.value
@@ -13,7 +14,16 @@ pub live is_waiting = @night.seat is :waiting(_)
 // Why the last thing that the player tried didn't work.
 pub var remark = ""
 
+pub var motion = Motion {}
+
+pub fn tick(seconds: F64, is_still: Bool) {
+  @motion.now = seconds
+  @motion.is_still = is_still
+}
+
 pub fn strike(key: Key) {
+  @motion.struck = key
+  @motion.struck_at = @motion.now
   match key {
     :letter(letter) => press(letter)
     :dump => dump()
@@ -27,6 +37,8 @@ fn press(letter: Letter) {
     @remark = remarks.on_jam(jam, bottle_for(letter))
     return
   }
+
+  @motion.poured_at[@night.glass.size() - 1] = @motion.now
 }
 
 // The return key does whatever comes next.
@@ -44,21 +56,26 @@ fn serve() {
     @remark = remarks.on_refusal(refusal, @night)
     return
   }
+
+  @motion.served_at = @motion.now
 }
 
 fn call_next() {
   luck = roll()
   @saved.change(it => it.night.call_next(luck))
+  @motion.seated_at = @motion.now
 }
 
 fn open_again() {
   luck = roll()
   @saved.change(it => it.open_again(luck))
+  @motion.seated_at = @motion.now
 }
 
 fn dump() {
   if not @is_waiting or @night.glass.is_empty() { return }
   before = copy @night
+  toss_glass()
   luck = roll()
   @saved.change(it => it.night.dump(luck))
   @remark = remarks.on_spill(before, @night)
@@ -68,7 +85,14 @@ pub fn hint() { @saved.change(it => it.night.hint()) }
 
 pub fn turn_down() {
   @remark = ""
+  toss_glass()
   @saved.change(it => it.night.turn_down())
+}
+
+fn toss_glass() {
+  if @night.glass.is_empty() { return }
+  @motion.dumped = @night.glass
+  @motion.dumped_at = @motion.now
 }
 
 fn roll() -> Int { Random.below(1 << 30) }

@@ -1,6 +1,6 @@
 // The glass and what's in it. The origin is the middle of its base.
 import browser
-import ../colors { Color, blend, color_of }
+import ../colors { blend, color_of }
 import ../rules/glass { Glass, Layer }
 import ../rules/plumbing { spell }
 import ./pen { Pen, box, brass, disc, fill, ink, label, oval, path, shadow, stroke, typewrite }
@@ -16,13 +16,17 @@ pub fn draw_coaster(pen: Pen) {
   stroke(pen, brass, 2)
 }
 
-pub fn draw_glass(pen: Pen, glass: Glass) {
+// Only the lowest `level` measures show, and the latest shake is `blending` of the way through.
+pub fn draw_glass(pen: Pen, glass: Glass, level: F64, blending: F64) {
   outline(pen)
   fill(pen, "#d9f4f22a")
   pen.save()
   path(pen, [(-58, rim), (-46, floor), (46, floor), (58, rim)])
   pen.clip()
-  for layer in glass.layers() { draw_layer(pen, glass, layer) }
+  pen.begin_path()
+  pen.rect(-62, height_of(level), 124, -rim)
+  pen.clip()
+  draw_layers(pen, glass, blending)
   pen.restore()
 
   box(pen, -46, floor, 92, 14, 3, "#d9f4f244")
@@ -42,7 +46,27 @@ fn outline(pen: Pen) {
   pen.line_to(62, rim)
 }
 
-fn height_of(measures: F64) -> F64 { floor - measures * measure_height }
+pub fn height_of(measures: F64) -> F64 { floor - measures * measure_height }
+
+fn draw_layers(pen: Pen, glass: Glass, blending: F64) {
+  for layer in glass.layers() {
+    pen.save()
+    if layer.is_shaken and blending < 1.0 {
+      draw_before_shake(pen, glass)
+      pen.global_alpha = blending
+    }
+
+    draw_layer(pen, glass, layer)
+    pen.restore()
+  }
+}
+
+// The blend fades in over the layers that it was made from.
+fn draw_before_shake(pen: Pen, glass: Glass) {
+  before = Glass.typed(glass.letters[..glass.shaken - 1])
+  for layer in before.layers() { draw_layer(pen, before, layer) }
+  draw_layer(pen, glass, Layer { from: glass.shaken - 1, to: glass.shaken })
+}
 
 fn draw_layer(pen: Pen, glass: Glass, layer: Layer) {
   (bottom, top) = (height_of(F64(layer.from)), height_of(F64(layer.to)))

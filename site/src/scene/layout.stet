@@ -18,6 +18,7 @@ pub data Layout {
   rack: Place,
   typewriter: Place,
   glass: Place,
+  slide_to_guest: F64,
   guest: Place,
   window: Place?,
 }
@@ -29,6 +30,7 @@ const wide = Layout {
   rack: Place(22, 40),
   typewriter: Place(22, 390),
   glass: Place(722, 728),
+  slide_to_guest: 110,
   guest: Place(884, 530, scale: 1.15),
   window: Place(800, 150),
 }
@@ -40,6 +42,7 @@ const narrow = Layout {
   rack: Place(8, 6, scale: 0.74),
   typewriter: Place(5, 258),
   glass: Place(543, 344, scale: 0.9),
+  slide_to_guest: 0,
   guest: Place(76, 334, scale: 0.56),
   window: none,
 }

@@ -5,12 +5,13 @@ import ../rules/night { Night }
 import ../rules/plumbing { Ingredient }
 import ./drink { spout_y }
 import ./layout { Layout }
-import ./pen { Pen, box, brass, dark_brass, path, stroke }
+import ./motion { Motion, is_under_way }
+import ./pen { Pen, box, brass, dark_brass, disc, path, stroke }
 import ./rack { bottle_x, outlet_y }
 
 const tube_segments = 20
 
-pub fn draw_tubes(pen: Pen, plan: Layout, night: Night) {
+pub fn draw_tubes(pen: Pen, plan: Layout, night: Night, motion: Motion) {
   for ingredient in Ingredient.all {
     points = tube_points(plan, ingredient)
     path(pen, points)
@@ -18,6 +19,13 @@ pub fn draw_tubes(pen: Pen, plan: Layout, night: Night) {
     if night.bottles.left(ingredient) > 0 {
       stroke(pen, color_of(ingredient).css(opacity: 0.85), 5.0 * plan.rack.scale)
     }
+  }
+
+  for measure, ingredient in night.glass.measures {
+    if not is_under_way(motion.piping(measure)) { continue }
+    step = (motion.piping(measure) * tube_segments).to_int_clamped(0, tube_segments)
+    (x, y) = tube_points(plan, ingredient)[step]
+    disc(pen, x, y, 10.0 * plan.rack.scale, color_of(ingredient).css())
   }
 }
 

@@ -5,6 +5,7 @@ import ../guests { Guest }
 import ../rules/night { Seat }
 import ./animals { draw_head, mirrored }
 import ./layout { Place }
+import ./motion { Motion, is_under_way }
 import ./pen { Pen, at, box, disc, fill, ink, oval, paper, path, stroke }
 
 type Mood = expectant | delighted | let_down
@@ -28,17 +29,40 @@ table mood_of(seat: Seat) -> Mood {
   :waiting(_) or :closed => :expectant
 }
 
-pub fn draw_guest(pen: Pen, guest: Guest, seat: Seat) {
+pub fn draw_guest(pen: Pen, guest: Guest, seat: Seat, motion: Motion) {
   outfit = outfit_of(guest)
   mood = mood_of(seat)
+
+  // The counter is drawn afterward, so a guest seems to climb up from behind it.
+  pen.translate(0, 180.0 * (1.0 - motion.arriving()))
+  pen.global_alpha = min(1.0, 3.0 * motion.arriving())
   draw_coat(pen, outfit)
-  at(pen, Place(0, if mood == :let_down { -140.0 } else { -148.0 }), () => {
+  if mood == :delighted { draw_hearts(pen, motion.cheering()) }
+  neck = if mood == :let_down { -140.0 } else { -148.0 }
+  at(pen, Place(0, neck + 1.5 * motion.sway(1.7)), () => {
+    pen.rotate(if mood == :delighted { 0.09 * motion.sway(4.0) } else { 0.02 * motion.sway(0.8) })
     draw_head(pen, guest, outfit.fur)
     eye = if guest == :frog { Place(34, -44, scale: 1.3) } else { Place(26, -6) }
-    mirrored(pen, () => at(pen, eye, () => draw_eye(pen, guest, mood)))
+    mirrored(pen, () => at(pen, eye, () => draw_eye(pen, guest, mood, motion)))
     mouth = if guest == :frog { Place(0, 8, scale: 1.8) } else { Place(0, 36) }
     if guest != :owl { at(pen, mouth, () => draw_mouth(pen, mood)) }
   })
+}
+
+fn draw_hearts(pen: Pen, progress: F64) {
+  if not is_under_way(progress) { return }
+  for (x, rise) in [(-96.0, 130.0), (-40.0, 190.0), (30.0, 170.0), (84.0, 120.0)] {
+    at(
+      pen,
+      Place(x * progress, -170.0 - rise * progress, scale: 1.5 * (progress * pi).sin()),
+      () => {
+        path(pen, [(0, 10)])
+        pen.bezier_curve_to(-22, -6, -7, -18, 0, -6)
+        pen.bezier_curve_to(7, -18, 22, -6, 0, 10)
+        fill(pen, "#f04e62")
+      },
+    )
+  }
 }
 
 fn draw_coat(pen: Pen, outfit: Outfit) {
@@ -58,8 +82,10 @@ fn draw_coat(pen: Pen, outfit: Outfit) {
   disc(pen, 0, -76, 6, outfit.tie)
 }
 
-fn draw_eye(pen: Pen, guest: Guest, mood: Mood) {
+fn draw_eye(pen: Pen, guest: Guest, mood: Mood, motion: Motion) {
   if mood == :expectant {
+    is_blinking = motion.sway(1.5) > 0.996
+    if is_blinking { pen.scale(1, 0.15) }
     disc(pen, 0, 0, 11, "#ffffff")
     disc(pen, -1, 1, 7, ink)
     disc(pen, 1, -2, 2.5, "#ffffff")

@@ -4,6 +4,7 @@ import ../colors { color_of }
 import ../rules/night { Night, bottle_capacity }
 import ../rules/plumbing { Ingredient }
 import ./layout { Place }
+import ./motion { Motion, is_under_way }
 import ./pen {
   Pen, at, box, brass, dark_brass, disc, fill, glow, ink, label, paper, stroke, typewrite,
 }
@@ -15,12 +16,21 @@ pub const outlet_y = 264.0
 
 pub fn bottle_x(ingredient: Ingredient) -> F64 { F64(50 + 100 * Int(ingredient)) }
 
-pub fn draw_rack(pen: Pen, night: Night) {
+pub fn draw_rack(pen: Pen, night: Night, motion: Motion) {
   box(pen, -4, 140, 608, 7, 3, dark_brass)
   for ingredient in Ingredient.all {
     at(pen, Place(bottle_x(ingredient), 0), () => {
       draw_bottle(pen, ingredient, night.bottles.left(ingredient))
     })
+  }
+
+  for measure, ingredient in night.glass.measures {
+    draw_bubbles(
+      pen,
+      bottle_x(ingredient),
+      night.bottles.left(ingredient),
+      motion.bubbling(measure),
+    )
   }
 
   box(pen, -4, 0, 608, 30, 8, "#17181d")
@@ -55,6 +65,14 @@ fn draw_liquid(pen: Pen, ingredient: Ingredient, left: Size) {
   surface = floor - F64(left) * measure_height
   box(pen, -40, surface, 80, 260, 0, color_of(ingredient).css())
   box(pen, -40, surface, 80, 2.5, 0, "#ffffff70")
+}
+
+fn draw_bubbles(pen: Pen, x: F64, left: Size, progress: F64) {
+  if left == 0 or not is_under_way(progress) { return }
+  y = floor + 6.0 - F64(left) * measure_height * progress
+  wobble = 5.0 * (progress * 12.0).sin()
+  disc(pen, x + wobble, y, 7, "#ffffff99")
+  disc(pen, x - wobble, y + 16.0, 4, "#ffffff99")
 }
 
 fn outline(pen: Pen) {

@@ -2,16 +2,17 @@
 import browser
 import ../guests { guest_of }
 import ../rules/night { Night }
-import ./drink { draw_coaster, draw_glass }
 import ./layout { fit }
+import ./motion { Motion }
 import ./pen { Pen, at }
 import ./pipes { draw_spout, draw_tubes }
 import ./portrait { draw_guest }
 import ./rack { draw_rack }
 import ./room { Bounds, draw_counter, draw_wall }
+import ./service { draw_service }
 import ./typewriter { draw_typewriter }
 
-pub fn draw_scene(pen: Pen, width: F64, height: F64, night: Night) {
+pub fn draw_scene(pen: Pen, width: F64, height: F64, night: Night, motion: Motion) {
   (plan, frame) = fit(width, height)
   (left, top) = frame.inward(0, 0)
   bounds = Bounds { left, top, width: width / frame.scale, height: height / frame.scale }
@@ -22,18 +23,15 @@ pub fn draw_scene(pen: Pen, width: F64, height: F64, night: Night) {
 
   at(pen, frame, () => {
     draw_wall(pen, plan, bounds)
-    draw_tubes(pen, plan, night)
-    at(pen, plan.rack, () => draw_rack(pen, night))
+    draw_tubes(pen, plan, night, motion)
+    at(pen, plan.rack, () => draw_rack(pen, night, motion))
     if guest_of(night) is some(guest) {
-      at(pen, plan.guest, () => draw_guest(pen, guest, night.seat))
+      at(pen, plan.guest, () => draw_guest(pen, guest, night.seat, motion))
     }
 
     draw_counter(pen, plan, bounds)
     draw_spout(pen, plan)
-    at(pen, plan.typewriter, () => draw_typewriter(pen, night))
-    at(pen, plan.glass, () => {
-      draw_coaster(pen)
-      draw_glass(pen, night.glass)
-    })
+    at(pen, plan.typewriter, () => draw_typewriter(pen, night, motion))
+    at(pen, plan.glass, () => draw_service(pen, plan, night, motion))
   })
 }

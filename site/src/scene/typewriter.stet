@@ -6,6 +6,7 @@ import ../rules/night { Night }
 import ../rules/plumbing { Ingredient, Letter, bottle_for, spell }
 import ./keyboard { Keycap, key_size, keycaps }
 import ./layout { Place }
+import ./motion { Motion }
 import ./pen {
   Pen, at, box, brass, dark_brass, disc, fill, fill_down, ink, label, oval, paper, path, shadow,
   stroke, typewrite,
@@ -14,14 +15,27 @@ import ./pen {
 const letter_width = 21.0
 const steel = "#c9d2d4"
 
-pub fn draw_typewriter(pen: Pen, night: Night) {
+pub fn draw_typewriter(pen: Pen, night: Night, motion: Motion) {
   oval(pen, 300, 338, 318, 14, shadow)
-  shift = (4.0 - F64(night.glass.size())) * letter_width / 2.0
+  shift = (4.0 - motion.level(night.glass)) * letter_width / 2.0
   at(pen, Place(300.0 + shift, 0), () => draw_carriage(pen, night))
   draw_body(pen)
+
+  depth = 1.0 - motion.key_rising()
   for cap in keycaps {
-    at(pen, Place(cap.x, cap.y), () => draw_key(pen, cap, night))
+    is_struck = motion.struck == cap.key and depth > 0.0
+    y = if is_struck { cap.y + 8.0 * depth } else { cap.y }
+    at(pen, Place(cap.x, y), () => draw_key(pen, cap, night))
+    if is_struck and cap.key is :letter(_) { draw_hammer(pen, cap, depth) }
   }
+}
+
+fn draw_hammer(pen: Pen, cap: Keycap, raised: F64) {
+  foot = 300.0 + (cap.x - 300.0) / 5.0
+  (x, y) = (foot + (300.0 - foot) * raised, 124.0 - 66.0 * raised)
+  path(pen, [(foot, 130), (x, y)])
+  stroke(pen, steel, 4)
+  box(pen, x - 5.0, y - 12.0, 10, 16, 2, "#6d777a")
 }
 
 fn draw_carriage(pen: Pen, night: Night) {

@@ -51,7 +51,8 @@ fn key_under(event: PointerEvent) -> Key? {
 fn paint(canvas: HTMLCanvasElement) {
   pen = canvas.get_context("2d") else return
   loop {
-    _ = await Window.next_frame()
+    milliseconds = await Window.next_frame()
+    game.tick(milliseconds / 1000.0, Window.matches_media("(prefers-reduced-motion: reduce)"))
     (width, height) = (F64(canvas.client_width), F64(canvas.client_height))
     if width == 0.0 or height == 0.0 { continue }
     density = window.device_pixel_ratio
@@ -61,7 +62,7 @@ fn paint(canvas: HTMLCanvasElement) {
       (height * density).to_int_clamped(1, 16_384),
     )
     pen.set_transform(density, 0, 0, density, 0, 0)
-    draw_scene(pen, width, height, game.night)
+    draw_scene(pen, width, height, game.night, game.motion)
   }
 }
 

@@ -101,3 +101,23 @@ test "the guest who's drawn is the one who's speaking, until the next is called"
   expect text_of(tab, ".speech h2") == "Miss Clover"
   expect color_in(tab, plan => plan.guest, 0, -175) == rabbit
 }
+
+test "a glass that's dumped in the middle of a shake leaves nothing in the next" {
+  tab = open_bar()
+  type_word(tab, "tree")
+  wait(700ms)
+  tab.press("backspace")
+  type_word(tab, "as")
+  wait(2s)
+  expect glass_colors(tab, 2) == [cherry, cherry]
+}
+
+test "a shake takes a moment, unless less motion has been asked for" {
+  is_still = each(false, true)
+  tab = open_bar()
+  tab.set_reduced_motion(is_still)
+  wait(1s)
+  type_word(tab, "tree")
+  wait(300ms)
+  expect (glass_colors(tab, 1) == [(223, 178, 50)]) == is_still
+}
