@@ -183,6 +183,16 @@ button.primary { background: var(--brass); color: var(--ink); font-weight: 700 }
 
 .remark:empty { padding: 0 }
 
+.tools { display: flex; align-items: center }
+.tools button { font-size: 1rem }
+
+.help { border: 3px double var(--brass); background: #10313a; color: var(--paper); font-size: 1.05rem }
+.help h2 { color: var(--brass); font: italic 700 1.6rem var(--serif) }
+.help dl { display: grid; grid-template-columns: auto 1fr; align-items: center; gap: 0.8rem 1rem; margin-block: 1rem }
+.help dt { color: inherit; font: 700 1rem var(--typed) }
+.help p { margin-block: 0.8rem; color: inherit }
+.help .tumbler { width: 1.7rem; height: 2.8rem }
+
 /* On a phone, the order goes above the typewriter and the rest goes below. */
 @media (max-width: 60rem) and (orientation: portrait), (max-width: 40rem) {
   main {

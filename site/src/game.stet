@@ -5,11 +5,15 @@ import ./rules/bar { Bar }
 import ./rules/plumbing { Letter, bottle_for }
 import ./scene/keyboard { Key }
 import ./scene/motion { Motion }
+import ./sound { Sound }
 
 live saved = storage.slot("bar", Bar(), on.outside_change: @remark = "")
 pub live bar = @saved.value
 pub live night = @bar.night
 pub live is_waiting = @night.seat is :waiting(_)
+
+live muted = storage.slot("muted", false)
+pub live is_muted = @muted.value
 
 // Why the last thing that the player tried didn't work.
 pub var remark = ""
@@ -35,10 +39,13 @@ fn press(letter: Letter) {
   @remark = ""
   @saved.change(it => it.night.press(letter)) catch jam {
     @remark = remarks.on_jam(jam, bottle_for(letter))
+    play(:jam)
     return
   }
 
   @motion.poured_at[@night.glass.size() - 1] = @motion.now
+  play(:pour(bottle_for(letter)))
+  if @night.glass.shaken == @night.glass.size() { play(:shake) }
 }
 
 // The return key does whatever comes next.
@@ -54,10 +61,12 @@ fn carriage_return() {
 fn serve() {
   @saved.change(it => it.serve()) catch refusal {
     @remark = remarks.on_refusal(refusal, @night)
+    play(:jam)
     return
   }
 
   @motion.served_at = @motion.now
+  play(:bell)
 }
 
 fn call_next() {
@@ -93,6 +102,13 @@ fn toss_glass() {
   if @night.glass.is_empty() { return }
   @motion.dumped = @night.glass
   @motion.dumped_at = @motion.now
+  play(:dump)
+}
+
+pub fn toggle_sound() { @muted.set(not @is_muted) }
+
+fn play(noise: Sound) {
+  if not @is_muted { sound.play(noise) }
 }
 
 fn roll() -> Int { Random.below(1 << 30) }

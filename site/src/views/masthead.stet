@@ -1,8 +1,23 @@
 // The title, and how the night is going.
+import icons { Icon }
 import ../game
 import ../rules/night { Night, guests_a_night }
+import ./help { Help }
 
 pub view Masthead() {
+  var shows_help = false
+
+  // The focus goes back to the bar, so that Enter serves a drink and doesn't press this again.
+  fn close_help() {
+    @shows_help = false
+    Window.focus("bar")
+  }
+
+  fn toggle_sound() {
+    game.toggle_sound()
+    Window.focus("bar")
+  }
+
   night = game.night
 
   <header>
@@ -18,7 +33,18 @@ pub view Masthead() {
       </span>
       <b>"${night.takings()}"</b>
     </p>
+    <div class="tools">
+      <button
+        class="ghost icon"
+        aria-label={if game.is_muted { "Turn sound on" } else { "Turn sound off" }}
+        on.click={toggle_sound()}
+      >
+        <Icon name={if game.is_muted { icons.volume_x } else { icons.volume_2 }}/>
+      </button>
+      <button class="ghost" on.click={@shows_help = true}>"Help"</button>
+    </div>
   </header>
+  if @shows_help { <Help on.close={close_help()}/> }
 }
 
 fn stool_class(night: Night, turn: Int) -> Literal {
