@@ -143,7 +143,7 @@ button.primary { background: var(--brass); color: var(--ink); font-weight: 700 }
 .menu {
   flex: 1 0 7rem;
   padding: 0.6rem 0.9rem;
-  border: 6px ridge #7a4a2a;
+  border: 6px solid #6b3a22;
   border-radius: 4px;
   background: #18221f;
   overflow-y: auto;
@@ -185,13 +185,24 @@ button.primary { background: var(--brass); color: var(--ink); font-weight: 700 }
 
 .tools { display: flex; align-items: center }
 .tools button { font-size: 1rem }
+.tools svg { width: 1.3rem; height: 1.3rem }
 
 .help { border: 3px double var(--brass); background: #10313a; color: var(--paper); font-size: 1.05rem }
 .help h2 { color: var(--brass); font: italic 700 1.6rem var(--serif) }
 .help dl { display: grid; grid-template-columns: auto 1fr; align-items: center; gap: 0.8rem 1rem; margin-block: 1rem }
 .help dt { color: inherit; font: 700 1rem var(--typed) }
 .help p { margin-block: 0.8rem; color: inherit }
+.help kbd { border: 1px solid var(--brass); color: inherit; font: 700 0.9rem var(--typed) }
 .help .tumbler { width: 1.7rem; height: 2.8rem }
+
+/* A phone that's held sideways has little height to spare. */
+@media (max-height: 32rem) {
+  :root { font-size: 80% }
+  main > header { padding-block: 0 }
+  aside { gap: 0.5rem; padding: 0.5rem }
+  .speech p { font-size: 1.1rem }
+  .ticket .checks { grid-template-columns: auto auto }
+}
 
 /* On a phone, the order goes above the typewriter and the rest goes below. */
 @media (max-width: 60rem) and (orientation: portrait), (max-width: 40rem) {

@@ -32,7 +32,7 @@ const wide = Layout {
   glass: Place(722, 728),
   slide_to_guest: 110,
   guest: Place(884, 530, scale: 1.15),
-  window: Place(800, 150),
+  window: Place(780, 138),
 }
 
 const narrow = Layout {

@@ -3,7 +3,7 @@ import browser
 import math { pi }
 import ../colors { Color }
 import ./layout { Layout }
-import ./pen { Pen, at, box, brass, dark_brass, disc, fill_down, glow, path, stroke }
+import ./pen { Pen, at, box, brass, dark_brass, disc, fill_down, glow, label, path, stroke }
 
 // The part of the scene that the canvas shows, which reaches past the layout's edges.
 pub data Bounds { left: F64, top: F64, width: F64, height: F64 }
@@ -65,6 +65,16 @@ fn draw_tower(pen: Pen, tower: Int, roof: Int) {
     if (pane * 7 + tower * 3) % 5 > 1 { continue }
     box(pen, left + F64(5 + pane % 3 * 8), F64(roof + 8 + pane / 3 * 12), 3, 5, 0, "#ffd98a")
   }
+}
+
+// This stands on the counter in the guest's place.
+pub fn draw_closed_sign(pen: Pen) {
+  path(pen, [(-48, 0), (-34, -60), (34, -60), (48, 0)])
+  stroke(pen, dark_brass, 6)
+  box(pen, -78, -112, 156, 72, 10, "#17181d")
+  stroke(pen, brass, 3)
+  glow(pen, 0, -76, 130, Color(240, 78, 98), 0.35)
+  label(pen, "Closed", 0, -75, 42, "#ffc2ca")
 }
 
 pub fn draw_counter(pen: Pen, layout: Layout, bounds: Bounds) {

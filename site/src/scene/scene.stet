@@ -8,7 +8,7 @@ import ./pen { Pen, at }
 import ./pipes { draw_spout, draw_tubes }
 import ./portrait { draw_guest }
 import ./rack { draw_rack }
-import ./room { Bounds, draw_counter, draw_wall }
+import ./room { Bounds, draw_closed_sign, draw_counter, draw_wall }
 import ./service { draw_service }
 import ./typewriter { draw_typewriter }
 
@@ -27,6 +27,8 @@ pub fn draw_scene(pen: Pen, width: F64, height: F64, night: Night, motion: Motio
     at(pen, plan.rack, () => draw_rack(pen, night, motion))
     if guest_of(night) is some(guest) {
       at(pen, plan.guest, () => draw_guest(pen, guest, night.seat, motion))
+    } else {
+      at(pen, plan.guest, () => draw_closed_sign(pen))
     }
 
     draw_counter(pen, plan, bounds)
