@@ -32,7 +32,8 @@ test "a refused drink stays in the glass, and the page says why" {
   expect text_of(tab, ".remark") == "The glass is empty. Type a word to pour."
   type_word(tab, "va")
   tab.click("Serve")
-  expect text_of(tab, ".remark") == "VA isn't in the bar's word list."
+  expect text_of(tab, ".remark")
+    == "VA isn't in the bar's word list. Dump it (Backspace) to start over."
   type_word(tab, "n")
   expect text_of(tab, ".remark") == ""
   tab.click("Serve")
@@ -106,4 +107,9 @@ test "the game goes on when the browser can't save it" {
   tab.set_storage_full(true)
   serve_all(tab, ["fan"])
   expect text_of(tab, ".speech h2") == "Miss Clover"
+}
+
+test "nothing that's done at random breaks the page" {
+  set_time_limit(2m)
+  open_bar().run_random_steps(60)
 }

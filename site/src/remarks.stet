@@ -4,6 +4,8 @@ import ./rules/night { Jam, Night, Refusal }
 import ./rules/order { Order }
 import ./rules/plumbing { Ingredient }
 
+const way_out = "Dump it (Backspace) to start over."
+
 pub fn on_jam(jam: Jam, ingredient: Ingredient) -> Text {
   match jam {
     :nobody_waiting => "Nobody is waiting for a drink. Press Enter to go on."
@@ -17,8 +19,8 @@ pub fn on_refusal(refusal: Refusal, night: Night) -> Text {
   match refusal {
     :nobody_waiting => ""
     :empty_glass => "The glass is empty. Type a word to pour."
-    :not_a_word => "{night.word().upper_ascii()} isn't in the bar's word list."
-    :wrong_drink => complaint(wanted.order, night.glass)
+    :not_a_word => "{night.word().upper_ascii()} isn't in the bar's word list. {way_out}"
+    :wrong_drink => "{complaint(wanted.order, night.glass)} {way_out}"
   }
 }
 

@@ -16,7 +16,7 @@ pub view Stage() {
     class.over-key={@is_over_key}
     role="presentation"
     on.pointermove={@is_over_key = key_under(event) is not none}
-    on.click={if key_under(event) is some(key) { game.strike(key) }}
+    on.click={click(event)}
   >
     <canvas
       role="img"
@@ -39,6 +39,14 @@ fn description(night: Night) -> Text {
 
   levels = Ingredient.all.map(ingredient => "{night.bottles.left(ingredient)} {ingredient.name}")
   "The glass {drink}. The bottles have {levels.join(", ")}."
+}
+
+fn click(event: PointerEvent) {
+  key = key_under(event) else return
+
+  // A double click on a letter is a shake, but on SERVE it would skip the bill.
+  if key == :carriage_return and event.click_count > 1 { return }
+  game.strike(key)
 }
 
 fn key_under(event: PointerEvent) -> Key? {

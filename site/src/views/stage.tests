@@ -121,3 +121,19 @@ test "a shake takes a moment, unless less motion has been asked for" {
   wait(300ms)
   expect (glass_colors(tab, 1) == [(223, 178, 50)]) == is_still
 }
+
+fn double_click_typewriter(tab: BrowserTab, x: F64, y: F64) {
+  point = spot(tab, plan => plan.typewriter, x, y)
+  tab.point_at(css("canvas"), point.0, point.1)
+  tab.double_click(css("canvas"))
+}
+
+test "a double click pours a letter twice, but serves only once" {
+  tab = open_bar()
+  double_click_typewriter(tab, 57, 196)
+  expect tab.name_of(css("canvas")).starts_with("The glass holds QQ: 2 shaken.")
+  tab.press("backspace")
+  type_word(tab, "fan")
+  double_click_typewriter(tab, 528, 300)
+  expect tab.is_visible("Next guest")
+}
