@@ -63,6 +63,13 @@ pub data Layer { from: Size, to: Size, is_shaken: Bool = false }
 
 // The layers from the bottom up. Neighboring measures of one ingredient make a single layer.
 pub fn Glass.layers(self) -> List<Layer> {
+  // The blend is one whole layer at the bottom, and no other layer reaches into it.
+  claim if @shaken > 0 {
+    result.first() == Layer { from: 0, to: @shaken, is_shaken: true }
+  }
+
+  claim every at, layer in result { (at == 0 and layer.is_shaken) or layer.from >= @shaken }
+
   var layers = List<Layer>(), from = @shaken
   if @shaken > 0 { layers.push(Layer { from: 0, to: @shaken, is_shaken: true }) }
   for at in @shaken..@size() {

@@ -100,6 +100,7 @@ pub fn Night.press(edit self, letter: Letter) {
   }
 
   claim @glass.shaken >= before.glass.shaken
+  claim @seat == before.seat
 
   if @seat is not :waiting(_) { fail Jam.nobody_waiting }
   if @glass.size() == word_list.longest { fail Jam.glass_full }
@@ -112,6 +113,7 @@ pub fn Night.press(edit self, letter: Letter) {
 pub fn Night.dump(edit self, luck: Int) {
   claim @glass.is_empty() or identical(self, old self)
   claim identical(@bottles, old @bottles)
+  claim if @seat is :closed and old @seat is not :closed { is_dry(@bottles) }
 
   :waiting(wanted) = @seat else return
   if @glass.is_empty() { return }
@@ -173,6 +175,10 @@ pub fn Night.turn_down(edit self) {
 }
 
 pub fn Night.call_next(edit self, luck: Int) {
+  // A new guest always starts with a fresh glass, so the type's first claim covers their order.
+  claim @glass.is_empty() or identical(self, old self)
+  claim identical(@bottles, old @bottles)
+
   // The bar closes early only if no listed word can be poured.
   claim if @seat is :closed and old @seat is not :closed {
     @outcomes.size >= guests_a_night or is_dry(@bottles)

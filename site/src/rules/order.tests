@@ -1,3 +1,5 @@
+import ./plumbing { letters_of }
+
 fn order_of(style: Style, parts: [(Int, Ingredient)], topping: Ingredient? = none) -> Order {
   Order { parts: parts.map(((count, ingredient)) => Part { ingredient, count }), style, topping }
 }
@@ -46,4 +48,44 @@ test "a topping on a blend isn't counted with the same ingredient in the blend" 
 
 test "an empty glass fills no order" {
   expect not order_of(each(Style.all), [(1, :lime)]).is_filled_by(Glass())
+}
+
+// A slow judge that shares no code with the real one. It goes by the layers that are drawn, and
+// tries every whole number of measures to a part.
+fn is_right(order: Order, glass: Glass) -> Bool {
+  var layers = glass.layers()
+  if order.topping is some(topping) {
+    top = layers.pop() else return false
+    if glass.name_of(top) != topping.name { return false }
+  }
+
+  body = glass.measures[..(layers.last()?.to else 0)]
+  names = layers.map(layer => glass.name_of(layer)).join(" ")
+  for scale in 1..=8 {
+    if order.parts.any(part => body.count(it => it == part.ingredient) != part.count * scale) {
+      continue
+    }
+
+    is_pure = body.size == scale * order.parts.sum(part => part.count)
+    return match order.style {
+      :loose => true
+      :plain => is_pure
+      :shaken => is_pure and names == "shaken"
+      :layered => names == order.parts.map(part => "{part.ingredient.name}").join(" ")
+    }
+  }
+
+  false
+}
+
+fn compare_judges(order: Order, glass: Glass) {
+  expect order.is_filled_by(glass) == is_right(order, glass)
+  if glass.size() == 7 { return }
+  for letter in letters_of("erbt") { compare_judges(order, Glass.typed(glass.letters + [letter])) }
+}
+
+test "the slow judge agrees on all that four keys can type in seven strokes" {
+  style = each(Style.all)
+  topping: Ingredient? = if each(true, false) { :lime } else { none }
+  compare_judges(order_of(style, [(1, :soda), (2, :mango)], topping: topping), Glass())
 }
