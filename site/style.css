@@ -219,7 +219,7 @@ button.primary { background: var(--brass); color: var(--ink); font-weight: 700 }
   .speech { grid-area: speech; min-height: 4.6rem; margin: 0.4rem 0.5rem; padding: 0.35rem 0.75rem }
   .speech p { font-size: 1rem }
 
-  /* This height keeps the keys from moving under a thumb as the papers change. */
+  /* Most tickets and bills fit in this height, so the keys seldom move under a thumb. */
   .paper { grid-area: paper; gap: 0.3rem; min-height: 11.5rem; margin: 0 0.5rem 0.3rem; padding: 0.5rem 0.7rem 0.85rem }
   .parts { gap: 0.15rem }
   .ticket .checks { display: flex; flex-wrap: wrap; gap: 0.1rem 0.7rem; padding: 0.25rem 0; font-size: 0.85rem }

@@ -24,13 +24,14 @@ pub fn draw_scene(pen: Pen, width: F64, height: F64, night: Night, motion: Motio
   at(pen, frame, () => {
     draw_wall(pen, plan, bounds)
     draw_tubes(pen, plan, night, motion)
-    at(pen, plan.rack, () => draw_rack(pen, night, motion))
     if guest_of(night) is some(guest) {
       at(pen, plan.guest, () => draw_guest(pen, guest, night.seat, motion))
     } else {
       at(pen, plan.guest, () => draw_closed_sign(pen))
     }
 
+    // On a narrow screen, a guest's ears would otherwise hide a gauge.
+    at(pen, plan.rack, () => draw_rack(pen, night, motion))
     draw_counter(pen, plan, bounds)
     draw_spout(pen, plan)
     at(pen, plan.typewriter, () => draw_typewriter(pen, night, motion))
