@@ -113,3 +113,23 @@ test "nothing that's done at random breaks the page" {
   set_time_limit(2m)
   open_bar().run_random_steps(60)
 }
+
+test "layers and shakes are ticked only while they're right" {
+  tab = open_bar()
+  type_word(tab, "nag")
+  expect text_of(tab, ".checks li:not(.ticked)") == "Layers in order"
+  tab.press("backspace")
+  type_word(tab, "van")
+  expect text_of(tab, ".checks li:not(.ticked)") == ""
+
+  // The fifth guest is the one who wants a drink shaken.
+  for _ in 0..4 {
+    tab.click("Give up")
+    tab.press("enter")
+  }
+
+  type_word(tab, "bee")
+  expect text_of(tab, ".ticked").contains("Shaken")
+  type_word(tab, "f")
+  expect not text_of(tab, ".ticked").contains("Shaken")
+}

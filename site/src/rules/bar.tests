@@ -38,3 +38,10 @@ test "a save that breaks a rule is refused" {
   expect json.try_decode<Bar>(saved.replace("layered", "shaken")) is none
   expect json.try_decode<Bar>(saved.replace("20", "0")) is none
 }
+
+test "a worse night leaves the best takings as they were" {
+  var bar = Bar { ..Bar(), best_takings: 40 }
+  bar.play_night(1)
+  bar.open_again(1)
+  expect bar.best_takings == 40
+}

@@ -99,3 +99,20 @@ test "every guest of a night can be served, however much is wasted" {
   expect night.outcomes.size == guests_a_night or Request.choose([], night.bottles) is none
   expect night.outcomes.size >= 4
 }
+
+test "a guest keeps an order that another word can still fill, and old hints are forgiven" {
+  var night = Night(1, 1)
+  for _ in 0..3 {
+    night.turn_down()
+    night.call_next(1)
+  }
+
+  // This order allows extras, so a bottle that its answer uses can be done without.
+  first = night.wanted()
+  extra =
+    letters_of(first.answer).first_where(letter => not first.order.has_part(bottle_for(letter)))
+  night.hint()
+  night.waste(extra else panic("the answer has no extras"), 20)
+  expect night.wanted().order == first.order and night.wanted().answer != first.answer
+  expect night.hints == 0
+}

@@ -68,3 +68,11 @@ test "following the hints satisfies every guest, and earns a night with less in 
   tab.click("Open for night 2")
   expect tab.name_of(css("canvas")).contains("16 cherry, 16 mango")
 }
+
+test "a menu's glass shows its layers to scale, from the bottom up" {
+  tab = open_bar()
+  serve_all(tab, ["fan", "era"])
+  [mango, cherry] =
+    tab.bounding_boxes(css(".menu li:first-child .tumbler span")) else panic("ERA has two layers")
+  expect mango.y > cherry.y and mango.height.is_near(2.0 * cherry.height, 0.1)
+}
