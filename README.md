@@ -67,10 +67,15 @@ The tests run the code that makes the sounds, but nobody has listened to them.
 | In site/src | |
 |-|-|
 | rules/ | The game, with no vars or views. ideas.stet proposes orders, and request.stet decides which can be made. |
-| rules/words/ | The word lists, by the endings that they take. Adding words is safe. Removing one discards any saved game whose current order rests on it. |
+| rules/words/ | The word lists, by the endings that they take. |
 | game.stet | The state, and what the player can do to it. |
 | scene/ | The drawing on the canvas, and its animation. |
 | views/ | The markup around the canvas. |
+
+A saved game is checked against the word list as it's read, so removing a word discards any save
+whose current order rests on it. Adding words is safe, but Stet has to be told so afterward:
+
+    stet accept site/src/app.stet site/src/rules/night.Night:same site/src/rules/request.Request:same
 
 Of Stet's parts, it uses the look, icons and the dialog. It leaves shortcuts, since every letter is
 a typewriter key and not a command. It leaves toasts, since a remark has to stay until the next key
