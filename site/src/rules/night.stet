@@ -100,7 +100,8 @@ pub fn Night.press(edit self, letter: Letter) {
   }
 
   claim @glass.shaken >= before.glass.shaken
-  claim @seat == before.seat
+  claim if succeeds { @glass.letters == before.glass.letters + [letter] }
+  claim identical(self, Night { ..before, bottles: @bottles, glass: @glass })
 
   if @seat is not :waiting(_) { fail Jam.nobody_waiting }
   if @glass.size() == word_list.longest { fail Jam.glass_full }
@@ -164,10 +165,27 @@ pub fn Night.can_hint(self) -> Bool { @seat is :waiting(wanted) and @hints < wan
 
 // Gives away one more letter of the answer.
 pub fn Night.hint(edit self) {
+  spec before = old self
+  spec has_more = before.seat is :waiting(asked) and before.hints < asked.answer.size
+  claim @hints == if has_more { before.hints + 1 } else { before.hints }
+  claim identical(self, Night { ..before, hints: @hints })
+
   if @can_hint() { @hints += 1 }
 }
 
+// Gives up on the guest. The glass is poured away, and nothing goes back in the bottles.
 pub fn Night.turn_down(edit self) {
+  spec before = old self
+  claim if before.seat is :waiting(asked) {
+    @seat == :turned_down(asked)
+      and @outcomes == before.outcomes + [:missed(asked.answer)]
+      and @glass.letters.is_empty()
+  } else {
+    identical(self, before)
+  }
+
+  claim identical(self, Night { ..before, seat: @seat, outcomes: @outcomes, glass: @glass })
+
   :waiting(wanted) = @seat else return
   @outcomes.push(:missed(wanted.answer))
   @seat = :turned_down(wanted)

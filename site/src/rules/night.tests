@@ -116,3 +116,16 @@ test "a guest keeps an order that another word can still fill, and old hints are
   expect night.wanted().order == first.order and night.wanted().answer != first.answer
   expect night.hints == 0
 }
+
+test "a hint or giving up puts nothing back in the bottles, on any night" {
+  (number, stock) = each((1, 20), (2, 16), (3, 14), (4, 12), (5, 10), (6, 10))
+  var night = Night(number, 1)
+  night.type_in("red")
+  wanted = night.wanted()
+  levels = [stock, stock - 3, stock, stock, stock, stock]
+  night.hint()
+  expect night.levels() == levels and night.word() == "red" and night.wanted() == wanted
+  night.turn_down()
+  expect night.levels() == levels and night.word() == "" and night.takings() == 0
+  expect night.outcomes == [:missed(wanted.answer)]
+}
