@@ -6,7 +6,7 @@ import ./glass { Glass }
 import ./ideas { ideas_for }
 import ./order { Order }
 import ./plumbing { Ingredient, Letter, bottle_for, spell }
-import ./request { Request, is_dry }
+import ./request { Request, can_be_made, is_dry }
 import ./word_list
 
 pub const guests_a_night = 8
@@ -56,6 +56,10 @@ pub table opening_stock(night: Int) -> Size {
 }
 
 pub fn Night.new(number: Int, luck: Int) -> Night {
+  claim identical(result, Night { number, bottles: result.bottles, seat: result.seat })
+  claim every ingredient: Ingredient { result.bottles.left(ingredient) == opening_stock(number) }
+  claim result.seat is :waiting(_) or (result.seat is :closed and is_dry(result.bottles))
+
   bottles = Bottles.filled(opening_stock(number))
   Night { number, bottles, seat: seat_guest(ideas_for(number, 0, bottles, luck), bottles) }
 }
@@ -65,6 +69,10 @@ fn seat_guest(ideas: [Order], bottles: Bottles) -> Seat {
     :waiting(wanted) => bottles.can_pour(Glass.spelling(wanted.answer))
     :closed => is_dry(bottles)
     else => false
+  }
+
+  claim if ideas.first() is some(first) and can_be_made(first, bottles) {
+    result is :waiting(wanted) and wanted.order == first
   }
 
   if Request.choose(ideas, bottles) is some(wanted) { :waiting(wanted) } else { :closed }
@@ -112,9 +120,31 @@ pub fn Night.press(edit self, letter: Letter) {
 
 // Pours the whole glass away. If that wasted what the order needed, the guest orders again.
 pub fn Night.dump(edit self, luck: Int) {
-  claim @glass.is_empty() or identical(self, old self)
-  claim identical(@bottles, old @bottles)
-  claim if @seat is :closed and old @seat is not :closed { is_dry(@bottles) }
+  spec before = old self
+  claim if before.seat is :waiting(_) and not before.glass.letters.is_empty() {
+    @glass.letters.is_empty()
+      and @has_spilled
+      and (@seat is :waiting(_) or (@seat is :closed and is_dry(@bottles)))
+  } else {
+    identical(self, before)
+  }
+
+  claim identical(@bottles, before.bottles)
+  claim @number == before.number and @outcomes == before.outcomes
+
+  // A guest keeps an order for as long as any listed word can fill it.
+  claim if before.seat is :waiting(asked) and can_be_made(asked.order, @bottles) {
+    @seat is :waiting(kept) and kept.order == asked.order
+  }
+
+  // Hints stand while their word can be poured, and are forgiven once it can't.
+  claim if before.seat is :waiting(asked) {
+    if @bottles.can_pour(Glass.spelling(asked.answer)) {
+      @seat == before.seat and @hints == before.hints
+    } else {
+      @hints == 0
+    }
+  }
 
   :waiting(wanted) = @seat else return
   if @glass.is_empty() { return }
@@ -193,13 +223,28 @@ pub fn Night.turn_down(edit self) {
 }
 
 pub fn Night.call_next(edit self, luck: Int) {
-  // A new guest always starts with a fresh glass, so the type's first claim covers their order.
-  claim @glass.is_empty() or identical(self, old self)
-  claim identical(@bottles, old @bottles)
+  spec before = old self
+  spec is_finished = before.seat is :satisfied(_, _) | :turned_down(_)
+  claim if not is_finished { identical(self, before) }
 
-  // The bar closes early only if no listed word can be poured.
-  claim if @seat is :closed and old @seat is not :closed {
-    @outcomes.size >= guests_a_night or is_dry(@bottles)
+  // A new guest starts with a fresh glass and a clean bill, so the type's first claim covers their
+  // order.
+  claim if is_finished {
+    identical(self, Night {
+      number: before.number,
+      bottles: before.bottles,
+      seat: @seat,
+      outcomes: before.outcomes,
+    })
+  }
+
+  // The bar closes after eight guests, and earlier only if no listed word can be poured.
+  claim if is_finished {
+    if @outcomes.size >= 8 {
+      @seat is :closed
+    } else {
+      @seat is :waiting(_) or (@seat is :closed and is_dry(@bottles))
+    }
   }
 
   if @seat is :waiting(_) | :closed { return }

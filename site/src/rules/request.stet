@@ -17,9 +17,7 @@ pub fn Request.find(order: Order, bottles: Bottles) -> Request? {
     found.order == order and bottles.can_pour(Glass.spelling(found.answer))
   }
 
-  claim if result is none {
-    every word in word_list.all { not makes(word, order, bottles) }
-  }
+  claim (result is not none) == can_be_made(order, bottles)
 
   answer = try word_list.all.first_where(word => makes(word, order, bottles))
   Request { order, answer }
@@ -30,6 +28,7 @@ pub fn Request.find(order: Order, bottles: Bottles) -> Request? {
 pub fn Request.choose(ideas: [Order], bottles: Bottles) -> Request? {
   claim if result is some(found) { bottles.can_pour(Glass.spelling(found.answer)) }
   claim if result is none { is_dry(bottles) }
+  claim if ideas.first() is some(first) and can_be_made(first, bottles) { result?.order == first }
 
   for idea in ideas {
     if Request.find(idea, bottles) is some(found) { return found }
@@ -40,9 +39,19 @@ pub fn Request.choose(ideas: [Order], bottles: Bottles) -> Request? {
   Request { order: Order { parts: [part], style: :loose }, answer }
 }
 
+// Whether some listed word fills the order from these bottles. This and `is_dry` don't call the
+// helpers below, so that a slip in one of those can't change what's claimed.
+pub spec fn can_be_made(order: Order, bottles: Bottles) -> Bool {
+  any word in word_list.all {
+    order.is_filled_by(Glass.spelling(word)) and bottles.can_pour(Glass.spelling(word))
+  }
+}
+
 // Whether there's too little left for any listed word.
 pub spec fn is_dry(bottles: Bottles) -> Bool {
-  every word in word_list.all { not can_spell(bottles, word) }
+  every word in word_list.all {
+    Glass.spelling(word).letters.is_empty() or not bottles.can_pour(Glass.spelling(word))
+  }
 }
 
 fn can_spell(bottles: Bottles, word: Str) -> Bool {
