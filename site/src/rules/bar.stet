@@ -1,20 +1,84 @@
 // All that's kept from one visit to the next.
 import json { Json }
-import ./night { Night }
+import ./bill { Bill }
+import ./night { Night, opening_stock }
+import ./plumbing { Ingredient }
+import ./request { is_dry }
+import ./word_list
 
 pub const guests_to_move_on = 5
 
-pub data Bar { night: Night, menu: List<Text> = [], best_takings: Int = 0 }
+// Other files can't write the menu, so the claims here cover every change to it.
+pub type Bar {
+  pub night: Night,
+  pub readonly menu: List<Text> = [],
+  pub readonly best_takings: Int = 0,
+}
+
 pub Bar is Json
 
 // The first order is the same for everyone, so it needs no luck.
 pub fn Bar.new() -> Bar { Bar { night: Night(1, 0) } }
 
-pub fn Bar.serve(edit self) { @night.serve(edit @menu) }
+pub fn Bar.serve(edit self) {
+  spec before = old @night
+  spec word = before.word()
+  spec is_new_word = not (old @menu).has(word)
+
+  // A drink is taken just when it's a listed word that fills the order.
+  claim succeeds
+    == (before.seat is :waiting(asked)
+      and not before.glass.letters.is_empty()
+      and word_list.all.has(word)
+      and asked.order.is_filled_by(before.glass))
+  claim if fails { identical(self, old self) }
+
+  // The word goes on the menu unless it's there already, and nothing comes off.
+  claim if succeeds {
+    @menu == if is_new_word { old @menu + [word] } else { old @menu }
+  }
+
+  // The guest pays once, for this drink.
+  spec bill = Bill {
+    measures: before.glass.letters.size,
+    is_new_word,
+    is_clean_pour: not before.has_spilled,
+    hints: before.hints,
+  }
+
+  claim if succeeds and before.seat is :waiting(asked) {
+    @night.seat == :satisfied(asked.order, bill)
+      and @night.outcomes == before.outcomes + [:served(word, bill.total())]
+  }
+
+  claim identical(@night.bottles, before.bottles) and identical(@night.glass, before.glass)
+  claim @night.number == before.number and @best_takings == old @best_takings
+
+  @night.serve(edit @menu)
+}
 
 // Refills the bottles, once the night before is over.
 pub fn Bar.open_again(edit self, luck: Int) {
+  spec before = old @night
   claim @menu == old @menu
+  claim if before.seat is not :closed { identical(self, old self) }
+
+  // Five guests served earn the next night, and with fewer the same night is played again.
+  spec served = before.outcomes.count(outcome => outcome is :served(_, _))
+  claim if before.seat is :closed {
+    @night.number == if served >= 5 { before.number + 1 } else { before.number }
+  }
+
+  claim if before.seat is :closed {
+    @night.outcomes.is_empty()
+      and (@night.seat is :waiting(_) or is_dry(@night.bottles))
+      and every ingredient: Ingredient {
+        @night.bottles.left(ingredient) == opening_stock(@night.number)
+      }
+  }
+
+  spec takings = before.outcomes.sum(outcome => if outcome is :served(_, paid) { paid } else { 0 })
+  claim if before.seat is :closed { @best_takings == max(old @best_takings, takings) }
 
   if @night.seat is not :closed { return }
   @best_takings = max(@best_takings, @night.takings())

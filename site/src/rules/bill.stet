@@ -12,6 +12,7 @@ pub Bill is Json
 // However many hints it took, a drink is worth a dollar.
 pub fn Bill.total(self) -> Int {
   claim result >= 1
+  claim result == max(@measures + 3 * Int(@is_new_word) + 2 * Int(@is_clean_pour) - 2 * @hints, 1)
 
   var total: Int = @measures - @hints * hint_cost
   if @is_new_word { total += new_word_bonus }

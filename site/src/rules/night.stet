@@ -55,6 +55,9 @@ pub table opening_stock(night: Int) -> Size {
   else => 10
 }
 
+// Up to the fifth night, each has less in the bottles than the one before.
+claim every night in 1..5 { opening_stock(night + 1) < opening_stock(night) }
+
 pub fn Night.new(number: Int, luck: Int) -> Night {
   claim identical(result, Night { number, bottles: result.bottles, seat: result.seat })
   claim every ingredient: Ingredient { result.bottles.left(ingredient) == opening_stock(number) }
