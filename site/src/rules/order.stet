@@ -1,5 +1,6 @@
 // What a customer can ask for, and whether a glass is it.
 import json { Json }
+import ./bargain { below_topping, is_as_ordered, layers_in }
 import ./glass { Glass }
 import ./plumbing { Ingredient }
 
@@ -20,6 +21,9 @@ pub Style is Json
 pub Order is Json
 
 pub fn Order.is_filled_by(self, glass: Glass) -> Bool {
+  // Every right drink is accepted, and no other.
+  claim result == is_as_ordered(self, glass)
+
   @has_topping(glass) and @has_ratio(glass) and @has_no_strays(glass) and @has_style(glass)
 }
 
@@ -34,6 +38,7 @@ pub fn Order.body_size(self, glass: Glass) -> Size {
   claim glass.shaken <= result <= glass.size()
   claim every at in result..glass.size() { @topping == glass.measures[at] }
   claim result == glass.shaken or @topping != glass.measures[result - 1]
+  claim result == below_topping(glass.measures, glass.shaken, @topping)
 
   var size = glass.size()
   while size > glass.shaken and @topping == glass.measures[size - 1] { size -= 1 }
@@ -78,34 +83,14 @@ pub fn Order.has_part(self, ingredient: Ingredient) -> Bool {
 
 // The ingredient of each layer, from the bottom up.
 fn bands(measures: [Ingredient]) -> List<Ingredient> {
+  claim result == layers_in(measures)
+
   var found = List<Ingredient>()
-  for measure in measures {
+  for at, measure in measures {
+    invariant found == layers_in(measures[..at]) and found.last() == measures[..at].last()
+
     if found.last() != measure { found.push(measure) }
   }
 
   found
-}
-
-// This is the customer's side of the bargain: nobody is ever satisfied by a drink that's nearly
-// right.
-pub proof fn only_the_exact_drink_will_do(order: Order, glass: Glass) {
-  require order.is_filled_by(glass)
-
-  spec body = glass.measures[..order.body_size(glass)]
-  claim every part in order.parts { body.count(it => it == part.ingredient) > 0 }
-  claim every a in order.parts {
-    every b in order.parts {
-      body.count(it => it == a.ingredient) * b.count
-        == body.count(it => it == b.ingredient) * a.count
-    }
-  }
-
-  claim order.style == :loose or every measure in body {
-    any part in order.parts { part.ingredient == measure }
-  }
-
-  claim if order.style == :shaken { glass.shaken == body.size }
-  claim if order.topping is some(topping) {
-    body.size < glass.size() and glass.measures.last() == topping
-  }
 }

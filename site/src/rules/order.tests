@@ -1,4 +1,5 @@
 import ./plumbing { letters_of }
+import ./word_list
 
 fn order_of(style: Style, parts: [(Int, Ingredient)], topping: Ingredient? = none) -> Order {
   Order { parts: parts.map(((count, ingredient)) => Part { ingredient, count }), style, topping }
@@ -88,4 +89,52 @@ test "the slow judge agrees on all that four keys can type in seven strokes" {
   style = each(Style.all)
   topping: Ingredient? = if each(true, false) { :lime } else { none }
   compare_judges(order_of(style, [(1, :soda), (2, :mango)], topping: topping), Glass())
+}
+
+test "a layered drink may fill the whole glass" {
+  order = order_of(:layered, [(1, :lime), (3, :violet), (4, :mango)])
+  expect taken(order, "tinkered tinker kindered") == "tinkered"
+}
+
+// The slow judge counts whole measures to a part, so it needs an order in its lowest terms.
+fn reduced(parts: [(Int, Ingredient)]) -> List<(Int, Ingredient)> {
+  for divisor in reverse 2..=8 {
+    if parts.all(((count, _)) => count % divisor == 0) {
+      return parts.map(((count, ingredient)) => (count / divisor, ingredient))
+    }
+  }
+
+  copy parts
+}
+
+// The parts that these measures have, and some that are nearly them.
+fn parts_near(measures: [Ingredient]) -> List<List<(Int, Ingredient)>> {
+  var exact = List<(Int, Ingredient)>()
+  for ingredient in Set.of(measures) {
+    exact.push((measures.count(it => it == ingredient), ingredient))
+  }
+
+  if exact.size < 2 { return [reduced(exact)] }
+  one_more = [(exact[0].0 + 1, exact[0].1)] + exact[1..]
+  [reduced(exact), reduced(exact.reversed()), reduced(exact[1..]), reduced(one_more)]
+}
+
+test "the slow judge agrees on every listed word, for its own drink and for near misses" {
+  style = each(Style.all)
+  has_topping = each(false, true)
+  var sizes_taken = Set<Size>()
+  for word in word_list.all {
+    glass = Glass.spelling(word)
+    top = glass.layers().last() else panic("a word isn't empty")
+    topping = if has_topping { glass.measures.last() } else { none }
+    body = glass.measures[..if has_topping { top.from } else { top.to }]
+    if body.is_empty() { continue }
+    for parts in parts_near(body) {
+      order = order_of(style, parts, topping: topping)
+      expect order.is_filled_by(glass) == is_right(order, glass)
+      if order.is_filled_by(glass) { sizes_taken.add(glass.size()) }
+    }
+  }
+
+  expect sizes_taken.has(4) and sizes_taken.has(8)
 }
