@@ -70,8 +70,8 @@ pub proof fn only_the_exact_drink_will_do(order: Order, glass: Glass) {
   }
 }
 
-// A layered drink is never taken jumbled: each measure lies on its own kind, or on the part that was
-// ordered just before it.
+// A layered drink is never taken jumbled: each measure lies on its own kind, or on the part that
+// was ordered just before it.
 pub proof fn layers_come_in_order(order: Order, glass: Glass) {
   require order.style == :layered and order.is_filled_by(glass)
 

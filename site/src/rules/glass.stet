@@ -32,7 +32,11 @@ pub fn Glass.typed(letters: [Letter]) -> Glass {
   glass
 }
 
-pub fn Glass.spelling(word: Str) -> Glass { Glass.typed(letters_of(word)) }
+pub fn Glass.spelling(word: Str) -> Glass {
+  claim result.letters == letters_of(word)
+
+  Glass.typed(letters_of(word))
+}
 
 pub fn Glass.size(self) -> Size { @measures.size }
 
@@ -61,6 +65,11 @@ pub fn Glass.pour(edit self, letter: Letter) {
 // unless it's shaken.
 pub data Layer { from: Size, to: Size, is_shaken: Bool = false }
 
+spec fn is_whole_run(measures: [Ingredient], layer: Layer) -> Bool {
+  every at in layer.from..layer.to { measures.get(at) == measures.get(layer.from) }
+    and measures.get(layer.to) != measures.get(layer.from)
+}
+
 // The layers from the bottom up. Neighboring measures of one ingredient make a single layer.
 pub fn Glass.layers(self) -> List<Layer> {
   // The blend is one whole layer at the bottom, and no other layer reaches into it.
@@ -70,9 +79,30 @@ pub fn Glass.layers(self) -> List<Layer> {
 
   claim every at, layer in result { (at == 0 and layer.is_shaken) or layer.from >= @shaken }
 
+  // Each layer lies on the one before, and together they hold every measure once.
+  claim every at, layer in result {
+    layer.from == (if at == 0 { 0 } else { result[at - 1].to })
+      and layer.from < layer.to <= @measures.size
+  }
+
+  claim (result.last()?.to else 0) == @measures.size
+
+  // Any other layer is all one ingredient, and the next begins only where that changes.
+  claim every layer in result {
+    layer.is_shaken == (layer.from < @shaken)
+      and (layer.is_shaken or is_whole_run(@measures, layer))
+  }
+
   var layers = List<Layer>(), from = @shaken
   if @shaken > 0 { layers.push(Layer { from: 0, to: @shaken, is_shaken: true }) }
   for at in @shaken..@size() {
+    invariant @shaken <= from <= at and (from == at or at < @measures.size)
+    invariant every poured in from..at { @measures[poured] == @measures[at] }
+    invariant every layer in layers {
+      layer.is_shaken == (layer.from < @shaken)
+        and (layer.is_shaken or is_whole_run(@measures, layer))
+    }
+
     if @measures.get(at + 1) == @measures[at] { continue }
     layers.push(Layer { from, to: at + 1 })
     from = at + 1

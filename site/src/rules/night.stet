@@ -81,7 +81,11 @@ fn seat_guest(ideas: [Order], bottles: Bottles) -> Seat {
   if Request.choose(ideas, bottles) is some(wanted) { :waiting(wanted) } else { :closed }
 }
 
-pub fn Night.word(self) -> Text { spell(@glass.letters) }
+pub fn Night.word(self) -> Text {
+  claim result.bytes == @glass.letters.map(letter => u8(letter))
+
+  spell(@glass.letters)
+}
 
 pub fn Night.takings(self) -> Int {
   @outcomes.sum(outcome => if outcome is :served(_, paid) { paid } else { 0 })

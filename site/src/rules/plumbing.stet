@@ -25,9 +25,15 @@ pub fn Ingredient.letters(self) -> List<Letter> {
 }
 
 // Leaves out anything that the typewriter has no key for.
-pub fn letters_of(text: Str) -> List<Letter> { text.bytes.filter_map(byte => Letter.of(byte)) }
+pub fn letters_of(text: Str) -> List<Letter> {
+  claim result.map(letter => u8(letter)) == text.bytes.filter(byte => 'a' <= byte <= 'z')
+
+  text.bytes.filter_map(byte => Letter.of(byte))
+}
 
 pub fn spell(letters: [Letter]) -> Text {
+  claim result.bytes == letters.map(letter => u8(letter))
+
   var text = ""
   for letter in letters { text.push(letter) }
   text

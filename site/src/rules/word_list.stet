@@ -18,7 +18,11 @@ pub const everyday: List<Text> =
 // Every listed word, with the best known first and the rarest last.
 pub const all: List<Text> = tidy(everyday + inflected() + words_in(rare))
 
-pub fn has(word: Str) -> Bool { all.has(word) }
+pub fn has(word: Str) -> Bool {
+  claim result == any listed in all { listed == word }
+
+  all.has(word)
+}
 
 fn inflected() -> List<Text> {
   var forms = words_in(nouns).map(noun => with_s(noun))
