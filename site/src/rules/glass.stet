@@ -98,10 +98,6 @@ pub fn Glass.layers(self) -> List<Layer> {
   for at in @shaken..@size() {
     invariant @shaken <= from <= at and (from == at or at < @measures.size)
     invariant every poured in from..at { @measures[poured] == @measures[at] }
-    invariant every layer in layers {
-      layer.is_shaken == (layer.from < @shaken)
-        and (layer.is_shaken or is_whole_run(@measures, layer))
-    }
 
     if @measures.get(at + 1) == @measures[at] { continue }
     layers.push(Layer { from, to: at + 1 })

@@ -17,9 +17,9 @@ pub fn a_right_word_is_served(take bar: Bar, word: Str) -> Bool {
   spec start = bar.night
   letters = letters_of(word)
   spec drink = Glass.spelling(word)
-  prove letters.map(letter => u8(letter)) == word.bytes
   prove letters.size == word.size
   for at, letter in letters {
+    // The glass holds the word so far, and the bottles are short by just that much.
     invariant bar.night.seat == start.seat and bar.night.glass.letters == letters[..at]
     invariant every ingredient: Ingredient {
       bar.night.bottles.left(ingredient)
@@ -28,16 +28,11 @@ pub fn a_right_word_is_served(take bar: Bar, word: Str) -> Bool {
 
     spec poured = bottle_for(letter)
     prove drink.measures[at] == poured
-    prove drink.measures[..at].count(it => it == poured) < drink.measures.count(it => it == poured)
-    prove drink.measures.count(it => it == poured) <= start.bottles.left(poured)
     prove bar.night.bottles.left(poured) > 0
     bar.night.press(letter)
   }
 
-  prove bar.night.glass.letters == drink.letters
-  prove bar.night.glass.shaken == drink.shaken
   prove identical(bar.night.glass, drink)
-  prove bar.night.word() == word
 
   bar.serve()
   bar.night.seat is :satisfied(_, _) and bar.menu.has(word)
