@@ -35,3 +35,15 @@ test "later nights have orders that fewer words fill" {
 }
 
 expect ideas_for(2, 0, Bottles.filled(0), 7).is_empty()
+
+// The fifth night allows the longest words, so with full bottles it has every other night's ideas.
+test "guests think only of orders that can be said, and that mean one thing" {
+  tally = tally_orders(each(tastes), 5, Bottles.filled(20))
+  expect tally.size >= ideas_per_guest
+  for (order, _) in tally {
+    expect 2 <= order.parts.size <= 3 and order.parts.sum(part => part.count) <= 8
+    expect Set.of(order.parts.map(part => part.ingredient)).size == order.parts.size
+    expect order.parts.all(part => order.topping != part.ingredient)
+    for divisor in 2..=8 { expect order.parts.any(part => part.count % divisor != 0) }
+  }
+}
