@@ -21,3 +21,22 @@ pub fn serve_all(tab: BrowserTab, words: [Str]) {
 }
 
 pub fn text_of(tab: BrowserTab, selector: Str) -> Text { tab.texts(css(selector)).join(" | ") }
+
+// Opens a game that was saved with a guest waiting, and JULEP on the menu. The text is written out
+// by hand, so these tests also notice if today's saves stop being read.
+pub fn open_saved_bar(night: Int, levels: [Int], order: Str, answer: Str) -> BrowserTab {
+  saved = `{"night":{"number":NIGHT,"bottles":{"levels":[LEVELS]},`
+    + `"glass":{"letters":[],"measures":[],"shaken":0},`
+    + `"seat":{"waiting":{"order":ORDER,"answer":"ANSWER"}},`
+    + `"outcomes":[],"hints":0,"has_spilled":false},"menu":["julep"],"best_takings":45}`
+
+  tab = open_bar()
+  tab.store(
+    :local,
+    "bar",
+    saved.replace("NIGHT", "{night}").replace("LEVELS", levels.map(level => "{level}").join(","))
+      .replace("ORDER", order).replace("ANSWER", answer),
+  )
+  tab.reload()
+  tab
+}

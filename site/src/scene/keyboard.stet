@@ -36,3 +36,6 @@ pub fn key_at(x: F64, y: F64) -> Key? {
 
 expect keycaps.all(cap => key_at(cap.x + 20.0, cap.y - 20.0) == cap.key)
 expect key_at(300, 100) is none
+
+expect letters_of("abcdefghijklmnopqrstuvwxyz")
+  .all(letter => keycaps.count(cap => cap.key == :letter(letter)) == 1)

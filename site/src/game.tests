@@ -1,0 +1,100 @@
+// What the page's keys and buttons do to a game that's under way. The proofs stop at the rules, so
+// these check that the page makes the right move, and only that one.
+import test_tabs { BrowserTab, css }
+import ./helpers { open_bar, open_saved_bar, text_of, type_word }
+
+with test_tabs
+
+const tinkered = `{"parts":[{"ingredient":"lime","count":1},{"ingredient":"violet","count":3},`
+  + `{"ingredient":"mango","count":4}],"style":"layered"}`
+
+const reader = `{"parts":[{"ingredient":"mango","count":5},{"ingredient":"cherry","count":1}],`
+  + `"style":"plain"}`
+
+// The bottles' levels, from cherry to cream.
+fn levels(tab: BrowserTab) -> List<Int> {
+  description = tab.name_of(css("canvas"))
+  (_, some(bottles)) =
+    description.cut_text("The bottles have") else panic("no bottles are described")
+  bottles.words().list().filter_map(word => word.to_int())
+}
+
+test "the guest, the ticket and the judge agree on a layered drink that fills the glass" {
+  tab = open_saved_bar(5, [0, 4, 1, 0, 3, 0], tinkered, "tinkered")
+  expect text_of(tab, ".speech p")
+    .contains(" one part lime, three parts violet and four parts mango, layered in that order")
+  expect text_of(tab, ".parts li").replace(" ", "") == "1limeCFGTVY|3violetIKMN|4mangoDERX"
+  type_word(tab, "tinkered")
+  expect text_of(tab, ".ticked")
+    == "Exactly 1 : 3 : 4 | Nothing else | Layers in order | A listed word"
+  tab.press("enter")
+  expect text_of(tab, ".menu li") == "TINKERED | JULEP"
+
+  // That took the last drop.
+  tab.press("enter")
+  expect text_of(tab, ".speech p")
+    == "We've run dry! You served 1 of 8. Your best till is $45. Serve 5 to move on."
+}
+
+test "a guest who says five parts refuses four" {
+  tab = open_saved_bar(3, [14, 14, 14, 14, 14, 14], reader, "reader")
+  expect text_of(tab, ".speech p").contains(" five parts mango to one part cherry")
+  type_word(tab, "dread")
+  tab.press("enter")
+  expect text_of(tab, ".remark").starts_with("That's 4 mango to 1 cherry, but the order is 5 : 1.")
+  tab.press("backspace")
+  type_word(tab, "reader")
+  tab.press("enter")
+  expect text_of(tab, ".menu li") == "READER | JULEP"
+}
+
+test "on a later night too, only a letter changes the bottles, and only a sale the menu" {
+  set_time_limit(2m)
+  number = each(2, 5)
+  tab = open_saved_bar(number, [3, 9, 5, 6, 7, 8], reader, "reader")
+  speech = text_of(tab, ".speech p")
+  type_word(tab, "red")
+  tab.click("Hint $2")
+  tab.press("enter")
+  expect levels(tab) == [3, 6, 5, 6, 7, 8]
+  expect tab.name_of(css("canvas")).starts_with("The glass holds RED:")
+  tab.click("Dump")
+  expect levels(tab) == [3, 6, 5, 6, 7, 8]
+  expect text_of(tab, ".speech p") == speech and text_of(tab, ".hinted") == "R_____"
+
+  type_word(tab, "up")
+  tab.click("Give up")
+  expect tab.name_of(css("canvas")).starts_with("The glass is empty.")
+  type_word(tab, "a")
+  expect levels(tab) == [3, 6, 5, 5, 7, 7]
+  tab.click("Next guest")
+  tab.reload()
+  expect levels(tab) == [3, 6, 5, 5, 7, 7]
+  expect text_of(tab, ".menu li") == "JULEP" and text_of(tab, ".progress") == "Night {number} $0"
+}
+
+test "each of the 26 letters pours one measure from its own bottle" {
+  tab = open_bar()
+  var expected: List<Int> = [20, 20, 20, 20, 20, 20]
+  for bottle, keys in ["qwasz", "erdx", "tyfgcv", "uhjb", "iknm", "opl"] {
+    type_word(tab, keys)
+    expected[bottle] -= keys.size
+    expect levels(tab) == expected
+    expect tab.name_of(css("canvas")).starts_with("The glass holds {keys.upper_ascii()}:")
+    tab.press("backspace")
+  }
+}
+
+test "a dump that loses the hinted word keeps the order, and forgives the hint" {
+  order = `{"parts":[{"ingredient":"cream","count":1}],"style":"loose"}`
+  tab = open_saved_bar(2, [9, 9, 9, 1, 9, 9], order, "hop")
+  speech = text_of(tab, ".speech p")
+  tab.click("Hint $2")
+  type_word(tab, "u")
+  tab.press("backspace")
+  expect text_of(tab, ".remark") == "The hinted word can't be poured now, so those hints are free."
+  expect text_of(tab, ".speech p") == speech and speech.contains(" some cream, plus anything")
+  type_word(tab, "top")
+  tab.press("enter")
+  expect text_of(tab, "dl div") == "3 measures $3 | New to the menu $3 | Paid $6"
+}
