@@ -20,8 +20,12 @@ It's written in Stet, whose pages are experimental. It has been tried only in Ch
 
 A drink pays $1 a measure, $3 more if it's new to the menu, and $2 more if nothing was dumped. Each
 hint takes off $2, down to a minimum of $1. Serve five of a night's eight guests to reach the next
-night. Up to the fifth, each has less in the bottles, and orders that fewer words fill. There's no
-clock, and the game is saved in the browser at every key.
+night. There's no clock, and the game is saved in the browser at every key.
+
+Up to the fifth night, each has less in the bottles, and later nights are like the fifth. Orders vary
+widely within a night. With full bottles, the median order has the most answers on the second night,
+and fewer on each night from there to the fifth. The first night's has fewer than the second's, but
+more than the fourth's.
 
 ## How an order is read
 

@@ -34,8 +34,11 @@ pub fn open_saved_bar(night: Int, levels: [Int], order: Str, answer: Str) -> Bro
   tab.store(
     :local,
     "bar",
-    saved.replace("NIGHT", "{night}").replace("LEVELS", levels.map(level => "{level}").join(","))
-      .replace("ORDER", order).replace("ANSWER", answer),
+    saved
+      .replace("NIGHT", "{night}")
+      .replace("LEVELS", levels.map(level => "{level}").join(","))
+      .replace("ORDER", order)
+      .replace("ANSWER", answer),
   )
   tab.reload()
   tab

@@ -85,7 +85,7 @@ pub fn Bar.open_again(edit self, luck: Int) {
   @night = Night(@next_night(), luck)
 }
 
-// The orders only get harder after a night when most guests got their drink.
+// The player only moves on after a night when most guests got their drink.
 pub fn Bar.next_night(self) -> Int {
   if @night.guests_served() >= guests_to_move_on { @night.number + 1 } else { @night.number }
 }

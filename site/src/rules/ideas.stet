@@ -12,7 +12,7 @@ const ideas_per_guest = 12
 
 data Taste { style: Style, has_topping: Bool = false }
 
-// Each night runs through these, from the easiest to the hardest.
+// Each night runs through these in turn.
 const tastes = [
   Taste { style: :layered },
   Taste { style: :plain },
@@ -27,7 +27,8 @@ const tastes = [
 // The first night opens with these words' drinks, each of which teaches one thing.
 const lessons: List<Text> = ["can", "ear", "cuts"]
 
-// About how many everyday words should fill an order. The fewer there are, the harder it is.
+// About how many everyday words should fill an order. It's only an aim: no layered or shaken order
+// has as many as the first two nights ask for, and a loose one usually has more.
 table answers_wanted(night: Int) -> Int {
   1    => 40
   2    => 14

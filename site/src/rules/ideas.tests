@@ -22,7 +22,7 @@ test "a drink isn't described in a way that it doesn't fit" {
 
 // So few words end in a doubled letter that one easy idea can tie with a hard one. That's why this
 // compares all of a guest's ideas.
-test "later nights have orders that fewer words fill" {
+test "the last five guests have ideas that fewer words fill on night 6 than on night 1" {
   turn = each(3..8)
   glasses = word_list.everyday.map(word => Glass.spelling(word))
   counts = [1, 6].map(night => {

@@ -129,3 +129,43 @@ test "a hint or giving up puts nothing back in the bottles, on any night" {
   expect night.levels() == levels and night.word() == "" and night.takings() == 0
   expect night.outcomes == [:missed(wanted.answer)]
 }
+
+// How many listed words fill the median order, over 20 draws of all eight guests. Nothing is
+// poured, so the bottles stay full.
+fn median_answers(number: Int) -> Int {
+  glasses = word_list.all.map(word => Glass.spelling(word))
+  var answers = List<Int>()
+  for draw in 0..20 {
+    var night = Night(number, 8 * draw)
+    while night.seat is :waiting(_) {
+      order = night.wanted().order
+      answers.push(glasses.count(glass => order.is_filled_by(glass)))
+      night.turn_down()
+      night.call_next(8 * draw + night.outcomes.size)
+    }
+  }
+
+  expect answers.size == 20 * 8
+  answers.sorted()[answers.size / 2]
+}
+
+// README.md says just this about difficulty, so change the two together.
+test "the median order has most answers on the second night, and fewer each night to the fifth" {
+  set_time_limit(2m)
+  medians = List.filled_by(5, at => median_answers(at + 1))
+  [first, second, third, fourth, fifth] = medians else panic("there are five")
+  expect second > third > fourth > fifth
+  expect second > first > fourth
+}
+
+test "the nights after the fifth are like the fifth" {
+  luck = each(0..3)
+  var fifth = Night(5, luck), later = Night(each(6, 1000), luck)
+  for _ in 0..8 {
+    expect later.wanted() == fifth.wanted() and later.levels() == fifth.levels()
+    fifth.turn_down()
+    fifth.call_next(luck)
+    later.turn_down()
+    later.call_next(luck)
+  }
+}

@@ -28,7 +28,7 @@ pub view Help(on.close) {
       " dumps all of it, and nothing goes back in the bottles."
     </p>
     <p>
-      "There's no clock. Serve {guests_to_move_on} of the {guests_a_night} guests to reach the next night, with less in the bottles and harder orders."
+      "There's no clock. Serve {guests_to_move_on} of the {guests_a_night} guests to reach the next night. Up to the fifth, each has less in the bottles."
     </p>
     <button class="primary" on.click={on.close()}>"Back to the bar"</button>
   </dialog.Dialog>
