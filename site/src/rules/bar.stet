@@ -71,6 +71,9 @@ pub fn Bar.open_again(edit self, luck: Int) {
 
   claim if before.seat is :closed {
     @night.outcomes.is_empty()
+      and @night.glass.letters.is_empty()
+      and @night.hints == 0
+      and not @night.has_spilled
       and (@night.seat is :waiting(_) or is_dry(@night.bottles))
       and every ingredient: Ingredient {
         @night.bottles.left(ingredient) == opening_stock(@night.number)
