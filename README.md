@@ -22,10 +22,10 @@ A drink pays $1 a measure, $3 more if it's new to the menu, and $2 more if nothi
 hint takes off $2, down to a minimum of $1. Serve five of a night's eight guests to reach the next
 night. There's no clock, and the game is saved in the browser at every key.
 
-Up to the fifth night, each has less in the bottles, and later nights are like the fifth. Orders vary
-widely within a night. With full bottles, the median order has the most answers on the second night,
-and fewer on each night from there to the fifth. The first night's has fewer than the second's, but
-more than the fourth's.
+Up to the fifth night, each has less in the bottles, and later nights are like the fifth. Orders
+vary widely within a night. With full bottles, the median order has the most answers on the second
+night, and fewer on each night from there to the fifth. The first night's has fewer than the
+second's, but more than the fourth's.
 
 ## How an order is read
 
@@ -43,26 +43,61 @@ more than the fourth's.
 These are proved, for the code in site/src/rules.
 
 - **Each letter pours exactly one measure.** It leaves that key's bottle and lands in the glass, and
-  no other bottle changes. A key jams, and changes nothing, just when nobody is waiting, the glass is
+  nothing else changes. A key jams, and changes nothing, just when nobody is waiting, the glass is
   full or its bottle is empty.
+- **Nothing goes back in the bottles** until the next night. Serving, dumping, a hint, giving up and
+  calling a guest all leave them as they were.
 - **Shaken layers never separate.** The blend always reaches up to the last doubled letter, no key
-  makes it smaller, and it's one whole layer at the bottom of the glass.
-- **Proportions are exact.** A guest is satisfied only by a listed word whose measures are in exactly
-  the ratio ordered, with the topping and the shake that were asked for, and no unwanted ingredient.
+  makes it smaller, and it's one whole layer at the bottom of the glass. Above it, each run of one
+  ingredient is one layer.
+- **Every right drink is accepted, and no other.** A guest is satisfied just when the glass holds a
+  listed word that fills the order, in the exact ratio, as "How an order is read" says. That covers
+  all four styles, with a topping or without. A refused drink changes nothing.
 - **Every order can be made.** Whenever a guest is waiting at an empty glass, some listed word fills
-  the order from what's left in the bottles. So if you dump what an order needed, the guest orders
-  again. Dumping or calling a guest closes the bar early only if no listed word can be poured.
-- **A satisfied guest's word is on the menu.** Serving never adds a word twice, or removes one.
+  the order from what's left in the bottles. Any such word can be typed without a jam, and is
+  served.
+- **A guest keeps an order that some word can still fill.** Dumping empties the glass, and the guest
+  orders again only if no listed word is left for the order. Hints stand while their word can be
+  poured, and are forgiven once it can't.
+- **A hint only adds to the count of hints,** up to the length of the answer. **Giving up** only
+  empties the glass, and records that guest as missed.
+- **A night has eight guests.** Once one is served or given up on, calling seats the next, with a
+  fresh glass and a clean bill. The bar closes earlier only if no listed word can be poured. Five
+  served earn the next night, and with fewer it's played again.
+- **A satisfied guest's word is on the menu,** and the guest pays once, at the prices above. No word
+  is added twice or removed, and only serving adds one.
+
+The proofs stop at these places.
+
+- They cover each move that there is today, so a new one needs claims of its own.
+- They don't say that the page makes the right move for a key or a button, or shows the result. The
+  compiler does stop it from writing to the menu or the bottles, and from serving or opening a night
+  except through a `Bar`. It could still put a new game or an earlier copy in place of the saved
+  one.
+- They take the word list and the keys' plumbing as they find them. Typing a word assumes that it's
+  one to eight letters from a to z, which a test checks of every listed word.
+- They say nothing of a call that panics, as one could on a save that's been edited by hand.
+
+A saved game is checked as it's read. Its glass has to match its letters, a waiting guest's answer
+has to be listed and fill the order, and a satisfied guest's drink has to be right. Otherwise a new
+game starts. Its menu and its takings aren't checked.
 
 These are only tested.
 
-- That every right drink is accepted, and that layered orders are judged rightly. The judge is
-  compared with a slow one on all that four keys can type in seven strokes.
-- Which keys lead to which bottle, how the word list is put together, and turning text into letters.
-- How unshaken measures are grouped into layers.
-- The wording of orders, their difficulty, the bills, moving from night to night, and saving.
-- What the page does and shows. Page tests play whole nights, and read back the ticket, the bills,
-  the menu, and the pixels of the glass, the bottles and the keys.
+- **That a guest says the order that's judged.** Every order of up to three parts that fits in a
+  glass is put into words, and read back by separate code. Guests are tested to think of no others.
+- Which keys lead to which bottle, how the word list is put together, and how much each night's
+  bottles start with. It's proved that the amount falls on each night up to the fifth.
+- Difficulty. What "How to play" says of the median order is checked on 20 draws of each of the
+  first five nights, counting every listed word. It isn't checked for bottles that have been poured
+  from.
+- That a game reads back as it was saved.
+- What the page does and shows. Page tests play whole nights and saved games from later ones, and
+  read back the guest's words, the ticket, the bills, the menu, the bottles' levels, and the pixels
+  of the glass, the bottles and the keys.
+
+The judge is also compared with a slow one, on every listed word and on all that four keys can type
+in seven strokes.
 
 The tests run the code that makes the sounds, but nobody has listened to them.
 
@@ -71,6 +106,8 @@ The tests run the code that makes the sounds, but nobody has listened to them.
 | In site/src | |
 |-|-|
 | rules/ | The game, with no vars or views. ideas.stet proposes orders, and request.stet decides which can be made. |
+| rules/bargain.stet | What it means to fill an order, written apart from the judge and proved to match it. |
+| rules/promises.stet | Proofs about several moves in a row. |
 | rules/words/ | The word lists, by the endings that they take. |
 | game.stet | The state, and what the player can do to it. |
 | scene/ | The drawing on the canvas, and its animation. |
