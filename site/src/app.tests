@@ -1,5 +1,5 @@
 import test_tabs
-import ./helpers { open_bar, serve_all, text_of, type_word }
+import ./helpers { give_up_on, open_bar, serve_all, text_of, type_word }
 
 with test_tabs
 
@@ -123,10 +123,7 @@ test "layers and shakes are ticked only while they're right" {
   expect text_of(tab, ".checks li:not(.ticked)") == ""
 
   // The fifth guest is the one who wants a drink shaken.
-  for _ in 0..4 {
-    tab.click("Give up")
-    tab.press("enter")
-  }
+  give_up_on(tab, 4)
 
   type_word(tab, "bee")
   expect text_of(tab, ".ticked").contains("Shaken")

@@ -1,7 +1,7 @@
 // What the page's keys and buttons do to a game that's under way. The proofs stop at the rules, so
 // these check that the page makes the right move, and only that one.
 import test_tabs { BrowserTab, css }
-import ./helpers { open_bar, open_saved_bar, text_of, type_word }
+import ./helpers { open_bar, open_saved_bar, some_cream, text_of, type_word }
 
 with test_tabs
 
@@ -86,8 +86,7 @@ test "each of the 26 letters pours one measure from its own bottle" {
 }
 
 test "a dump that loses the hinted word keeps the order, and forgives the hint" {
-  order = `{"parts":[{"ingredient":"cream","count":1}],"style":"loose"}`
-  tab = open_saved_bar(2, [9, 9, 9, 1, 9, 9], order, "hop")
+  tab = open_saved_bar(2, [9, 9, 9, 1, 9, 9], some_cream, "hop")
   speech = text_of(tab, ".speech p")
   tab.click("Hint $2")
   type_word(tab, "u")

@@ -20,7 +20,17 @@ pub fn serve_all(tab: BrowserTab, words: [Str]) {
   }
 }
 
+// Gives up on this many guests, and calls the next.
+pub fn give_up_on(tab: BrowserTab, guests: Int) {
+  for _ in 0..guests {
+    tab.click("Give up")
+    tab.press("enter")
+  }
+}
+
 pub fn text_of(tab: BrowserTab, selector: Str) -> Text { tab.texts(css(selector)).join(" | ") }
+
+pub const some_cream = `{"parts":[{"ingredient":"cream","count":1}],"style":"loose"}`
 
 // Opens a game that was saved with a guest waiting, and JULEP on the menu. The text is written out
 // by hand, so these tests also notice if today's saves stop being read.

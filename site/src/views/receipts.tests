@@ -1,5 +1,7 @@
 import test_tabs { css }
-import ../helpers { open_bar, serve_all, text_of, type_word }
+import ../helpers {
+  give_up_on, open_bar, open_saved_bar, serve_all, some_cream, text_of, type_word,
+}
 
 with test_tabs
 
@@ -39,10 +41,7 @@ test "a double click doesn't skip the bill, or give up on the next guest" {
 test "a poor night is added up, and then played again with the menu kept" {
   tab = open_bar()
   serve_all(tab, ["fan", "ear", "cuts"])
-  for _ in 0..5 {
-    tab.click("Give up")
-    tab.press("enter")
-  }
+  give_up_on(tab, 5)
 
   expect text_of(tab, ".speech p")
     == "Closing time! You served 3 of 8. That's your best till yet. Serve 5 to move on."
@@ -75,4 +74,12 @@ test "a menu's glass shows its layers to scale, from the bottom up" {
   [mango, cherry] =
     tab.bounding_boxes(css(".menu li:first-child .tumbler span")) else panic("ERA has two layers")
   expect mango.y > cherry.y and mango.height.is_near(2.0 * cherry.height, 0.1)
+}
+
+test "a double click doesn't skip the night's takings" {
+  tab = open_saved_bar(5, [0, 0, 0, 1, 0, 2], some_cream, "hop")
+  type_word(tab, "hop")
+  tab.press("enter")
+  tab.double_click("Next guest")
+  expect text_of(tab, ".speech p").starts_with("We've run dry!")
 }

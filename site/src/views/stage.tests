@@ -1,5 +1,5 @@
 import test_tabs { BrowserTab, css, wait }
-import ../helpers { open_bar, text_of, type_word }
+import ../helpers { give_up_on, open_bar, text_of, type_word }
 import ../scene/layout { Layout, Place }
 
 with test_tabs
@@ -136,4 +136,14 @@ test "a double click pours a letter twice, but serves only once" {
   type_word(tab, "fan")
   double_click_typewriter(tab, 528, 300)
   expect tab.is_visible("Next guest")
+}
+
+test "a double click on NEXT pours nothing when a tall ticket moves the keys" {
+  tab = open_bar()
+  tab.resize(320, 800)
+  give_up_on(tab, 1)
+  tab.click("Give up")
+  double_click_typewriter(tab, 500, 280)
+  expect tab.is_visible("Serve")
+  expect tab.name_of(css("canvas")).starts_with("The glass is empty.")
 }
