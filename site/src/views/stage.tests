@@ -147,3 +147,53 @@ test "a double click on NEXT pours nothing when a tall ticket moves the keys" {
   expect tab.is_visible("Serve")
   expect tab.name_of(css("canvas")).starts_with("The glass is empty.")
 }
+
+// What a click could have changed. It leaves out the order, which depends on luck.
+fn standing(tab: BrowserTab) -> Text {
+  stools = tab.name_of(css(".stools"))
+  buttons = text_of(tab, ".controls button")
+  "{stools}. {buttons}. {text_of(tab, ".hinted")}. {tab.name_of(css("canvas"))}"
+}
+
+// Clicks the top of the drawn return key, or else the button that does the same.
+fn click_to_go_on(tab: BrowserTab, is_drawn: Bool, is_double: Bool) {
+  target = css(if is_drawn { "canvas" } else { ".controls .primary" })
+  point = if is_drawn { spot(tab, plan => plan.typewriter, 500, 280) } else { (60.0, 4.0) }
+  tab.point_at(target, point.0, point.1)
+  if is_double {
+    tab.double_click(target)
+  } else {
+    tab.pointer_down()
+    tab.pointer_up()
+  }
+}
+
+test "a double click goes on just as far as a single one, at every step of a night" {
+  set_time_limit(3m)
+
+  // A taller ticket moves the keys on the first of these, and scrolls the page on the second.
+  (width, height) = each((320, 800), (360, 640))
+  is_drawn = each(true, false)
+  tab = open_bar()
+  tab.set_frame_rate(1)
+  tab.resize(width, height)
+  type_word(tab, "fan")
+
+  // That's one drink to serve, eight guests to see out, and the next night to open.
+  for step in 0..10 {
+    if step > 0 and tab.is_visible("Give up") { tab.click("Give up") }
+    saved = tab.stored(:local, "bar")
+    before = standing(tab)
+    click_to_go_on(tab, is_drawn, is_double: false)
+    after = standing(tab)
+    expect after != before
+
+    tab.store(:local, "bar", saved)
+    wait(1s)
+    click_to_go_on(tab, is_drawn, is_double: true)
+    expect standing(tab) == after
+    wait(1s)
+  }
+
+  expect standing(tab).starts_with("0 served, 8 to go.")
+}
