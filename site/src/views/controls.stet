@@ -2,20 +2,9 @@
 import ../game
 import ../rules/bill { hint_cost }
 import ../rules/night { guests_a_night }
+import ./clicks
 
 pub view Controls() {
-  var was_waiting = false
-
-  fn click(event: PointerEvent, act: fn()) {
-    // The focus goes back to the bar, or the next Enter would press the same button again.
-    Window.focus("bar")
-
-    // The second half of a double click wasn't meant for the buttons that the first half brought.
-    if event.click_count > 1 and @was_waiting != game.is_waiting { return }
-    @was_waiting = game.is_waiting
-    act()
-  }
-
   <div class="controls">
     <button class="primary" on.click={click(event, () => game.strike(:carriage_return))}>
       {next_step()}
@@ -33,6 +22,12 @@ pub view Controls() {
       <button on.click={click(event, () => game.turn_down())}>"Give up"</button>
     }
   </div>
+}
+
+fn click(event: PointerEvent, act: fn()) {
+  // The focus goes back to the bar, or the next Enter would press the same button again.
+  Window.focus("bar")
+  if clicks.is_meant(event) { act() }
 }
 
 fn next_step() -> Text {

@@ -6,6 +6,7 @@ import ../rules/plumbing { Ingredient }
 import ../scene/keyboard { Key, key_at }
 import ../scene/layout { fit }
 import ../scene/scene { draw_scene }
+import ./clicks
 
 pub view Stage() {
   var is_over_key = false
@@ -42,11 +43,7 @@ fn description(night: Night) -> Text {
 }
 
 fn click(event: PointerEvent) {
-  key = key_under(event) else return
-
-  // A double click on a letter is a shake, but on SERVE it would skip the bill.
-  if key == :carriage_return and event.click_count > 1 { return }
-  game.strike(key)
+  if clicks.is_meant(event) and key_under(event) is some(key) { game.strike(key) }
 }
 
 fn key_under(event: PointerEvent) -> Key? {
