@@ -1,7 +1,7 @@
 // What the page's keys and buttons do to a game that's under way. The proofs stop at the rules, so
 // these check that the page makes the right move, and only that one.
 import test_tabs { BrowserTab, css }
-import ./helpers { open_bar, open_saved_bar, some_cream, text_of, type_word }
+import ./helpers { give_up_on, open_bar, open_saved_bar, some_cream, text_of, type_word }
 
 with test_tabs
 
@@ -96,4 +96,14 @@ test "a dump that loses the hinted word keeps the order, and forgives the hint" 
   type_word(tab, "top")
   tab.press("enter")
   expect text_of(tab, "dl div") == "3 measures $3 | New to the menu $3 | Paid $6"
+}
+
+test "a save whose answer has left the word list keeps its menu, its night and its best till" {
+  tab = open_saved_bar(4, [9, 9, 9, 9, 9, 9], some_cream, "hopx")
+  expect text_of(tab, ".menu li") == "JULEP" and text_of(tab, ".progress") == "Night 4 $0"
+  expect levels(tab) == [12, 12, 12, 12, 12, 12]
+  give_up_on(tab, 8)
+  tab.reload()
+  expect text_of(tab, ".menu li") == "JULEP"
+  expect text_of(tab, ".speech p").contains("Your best till is $45.")
 }
