@@ -1,7 +1,7 @@
 // What the page's keys and buttons do to a game that's under way. The proofs stop at the rules, so
 // these check that the page makes the right move, and only that one.
 import test_tabs { BrowserTab, css }
-import ./helpers { give_up_on, open_bar, open_saved_bar, some_cream, text_of, type_word }
+import ./helpers { give_up_on, open_bar, open_saved_bar, serve_all, some_cream, text_of, type_word }
 
 with test_tabs
 
@@ -106,4 +106,43 @@ test "a save whose answer has left the word list keeps its menu, its night and i
   tab.reload()
   expect text_of(tab, ".menu li") == "JULEP"
   expect text_of(tab, ".speech p").contains("Your best till is $45.")
+}
+
+// A second guest's night, saved at each of the three things that a guest can be doing.
+fn saves_of_a_night(tab: BrowserTab) -> List<Text> {
+  serve_all(tab, ["fan"])
+  type_word(tab, "ear")
+  waiting = tab.stored(:local, "bar") else panic("a key saves the game")
+  tab.press("enter")
+  satisfied = tab.stored(:local, "bar") else panic("a key saves the game")
+  tab.store(:local, "bar", waiting)
+  tab.click("Give up")
+  [waiting, satisfied, tab.stored(:local, "bar") else panic("a button saves the game")]
+}
+
+// The save with a letter put before each name or word of its night, one at a time.
+fn misspelled(saved: Str) -> List<Text> {
+  (tonight, some(rest)) = saved.cut_text(`"menu"`) else panic("the menu comes after the night")
+  pieces = tonight.split('"').list()
+  var saves = List<Text>()
+  for at in 1..pieces.size by 2 {
+    saves.push(pieces[..at].join(`"`) + `"x` + pieces[at..].join(`"`) + `"menu"` + rest)
+  }
+
+  saves
+}
+
+test "whatever part of a saved night can't be read, the menu is kept" {
+  set_time_limit(3m)
+  tab = open_bar()
+  for saved in saves_of_a_night(tab) {
+    tab.store(:local, "bar", saved)
+    menu = text_of(tab, ".menu li")
+    expect menu.ends_with("FAN")
+    for damaged in misspelled(saved) {
+      tab.store(:local, "bar", damaged)
+      tab.reload()
+      expect text_of(tab, ".menu li") == menu
+    }
+  }
 }
