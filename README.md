@@ -79,8 +79,9 @@ The proofs stop at these places.
 - They say nothing of a call that panics, as one could on a save that's been edited by hand.
 
 A saved game is checked as it's read. Its glass has to match its letters, a waiting guest's answer
-has to be listed and fill the order, and a satisfied guest's drink has to be right. Otherwise a new
-game starts. Its menu and its takings aren't checked.
+has to be listed and fill the order, and a satisfied guest's drink has to be right. Otherwise that
+night starts over, and it's proved that the menu and the best till are kept. Only if those two can't
+be read does a new game start. Its menu and its takings aren't checked.
 
 These are only tested.
 
@@ -113,8 +114,8 @@ The tests run the code that makes the sounds, but nobody has listened to them.
 | scene/ | The drawing on the canvas, and its animation. |
 | views/ | The markup around the canvas. |
 
-A saved game is checked against the word list as it's read, so removing a word discards any save
-whose current order rests on it. Adding words is safe, but Stet has to be told so afterward:
+A saved game is checked against the word list as it's read, so removing a word restarts any night
+whose current order rests on it. Stet has to be told after any change to the list:
 
     stet accept site/src/app.stet site/src/rules/night.Night:same site/src/rules/request.Request:same
 

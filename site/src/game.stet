@@ -7,7 +7,7 @@ import ./scene/keyboard { Key }
 import ./scene/motion { Motion }
 import ./sound { Sound }
 
-live saved = storage.slot("bar", Bar(), on.outside_change: @remark = "")
+live saved = storage.slot("bar", Bar(), from_text: Bar.read, on.outside_change: @remark = "")
 pub live bar = @saved.value
 pub live night = @bar.night
 pub live is_waiting = @night.seat is :waiting(_)

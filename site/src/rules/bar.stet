@@ -20,6 +20,30 @@ pub Bar is Json
 // The first order is the same for everyone, so it needs no luck.
 pub fn Bar.new() -> Bar { Bar { night: Night(1, 0) } }
 
+// The parts of a save that the word list and the rules have no say in.
+data Keepsakes { menu: List<Text>, best_takings: Int }
+data Progress { night: Numbered }
+data Numbered { number: Int }
+
+Keepsakes is Json
+Progress is Json
+Numbered is Json
+
+// A night can't be read if it rests on a word that's no longer listed. It's then started over, so
+// that the player loses nothing else.
+pub fn Bar.read(saved: Str) -> Bar? {
+  claim if json.try_decode<Bar>(saved) is some(whole) {
+    result == whole
+  } else if json.try_decode<Keepsakes>(saved) is some(kept) {
+    result is some(bar) and bar.menu == kept.menu and bar.best_takings == kept.best_takings
+  }
+
+  if json.try_decode<Bar>(saved) is some(whole) { return whole }
+  kept = try json.try_decode<Keepsakes>(saved)
+  number = json.try_decode<Progress>(saved)?.night.number else 1
+  Bar { night: Night(number, 0), menu: kept.menu, best_takings: kept.best_takings }
+}
+
 pub fn Bar.serve(edit self) {
   spec before = old @night
   spec word = before.word()
