@@ -146,3 +146,13 @@ test "whatever part of a saved night can't be read, the menu is kept" {
     }
   }
 }
+
+test "a saved order with no parts starts the night over" {
+  tab = open_saved_bar(3, [9, 9, 9, 9, 9, 9], `{"parts":[],"style":"loose"}`, "hop")
+  expect text_of(tab, ".progress") == "Night 3 $0" and levels(tab) == [14, 14, 14, 14, 14, 14]
+}
+
+test "a saved night whose number is out of range gives way to the first" {
+  tab = open_saved_bar(each(Int.max_value(), 0), [9, 9, 9, 9, 9, 9], some_cream, "hop")
+  expect text_of(tab, ".progress") == "Night 1 $0" and text_of(tab, ".menu li") == "JULEP"
+}
