@@ -1,6 +1,7 @@
 // What the page's keys and buttons do to a game that's under way. The proofs stop at the rules, so
 // these check that the page makes the right move, and only that one.
-import test_tabs { BrowserTab, css }
+import json
+import test_tabs { BrowserTab, css, wait }
 import ./helpers { give_up_on, open_bar, open_saved_bar, serve_all, some_cream, text_of, type_word }
 
 with test_tabs
@@ -155,4 +156,37 @@ test "a saved order with no parts starts the night over" {
 test "a saved night whose number is out of range gives way to the first" {
   tab = open_saved_bar(each(Int.max_value(), 0), [9, 9, 9, 9, 9, 9], some_cream, "hop")
   expect text_of(tab, ".progress") == "Night 1 $0" and text_of(tab, ".menu li") == "JULEP"
+}
+
+// The save with one of its numbers at an extreme, or one of its innermost lists emptied.
+fn stretched(saved: Str) -> List<Text> {
+  var saves = List<Text>()
+  for from in 1..saved.size {
+    (before, after) = (saved.bytes[..from], saved.bytes[from..])
+    if saved[from].is_digit() and not saved[from - 1].is_digit() {
+      rest = after[after.skip(0, digits)..]
+      for number in [0, 1 << 56, Int.max_value(), Int.min_value()] {
+        saves.push(concat([before, "{number}", rest]).utf8_lossy())
+      }
+    } else if saved[from - 1] == '[' and after.find(']') is some(end) {
+      if not after[..end].has('[') { saves.push(concat([before, after[end..]]).utf8_lossy()) }
+    }
+  }
+
+  saves
+}
+
+const digits = ascii_set("0123456789")
+
+test "no number or empty list in a save breaks the page" {
+  set_time_limit(3m)
+  tab = open_saved_bar(3, [9, 9, 9, 9, 9, 9], some_cream, "top")
+  by_hand = tab.stored(:local, "bar") else panic("it's just been stored")
+  tab.store(:local, "bar", json.encode(Bar()))
+  [_, satisfied, _] = saves_of_a_night(tab) else panic("there are three")
+  for damaged in stretched(by_hand) + stretched(satisfied) {
+    tab.store(:local, "bar", damaged)
+    wait(250ms)
+    expect tab.is_visible(css(".speech p")) and tab.is_visible(css(".progress"))
+  }
 }
