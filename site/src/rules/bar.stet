@@ -1,7 +1,7 @@
 // All that's kept from one visit to the next.
 import json { Json }
 import ./bill { Bill }
-import ./night { Night, opening_stock }
+import ./night { Night, NightNumber, opening_stock }
 import ./plumbing { Ingredient }
 import ./request { is_dry }
 import ./word_list
@@ -23,7 +23,7 @@ pub fn Bar.new() -> Bar { Bar { night: Night(1, 0) } }
 // The parts of a save that the word list and the rules have no say in.
 data Keepsakes { menu: List<Text>, best_takings: Int }
 data Progress { night: Numbered }
-data Numbered { number: Int }
+data Numbered { number: NightNumber }
 
 Keepsakes is Json
 Progress is Json

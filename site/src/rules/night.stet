@@ -23,6 +23,8 @@ pub type Jam = nobody_waiting | glass_full | bottle_empty
 // Why a drink isn't taken.
 pub type Refusal = nobody_waiting | empty_glass | not_a_word | wrong_drink
 
+pub type NightNumber = Size where it >= 1
+
 pub type Night {
   pub readonly number: Int,
   pub readonly bottles: Bottles,
@@ -41,6 +43,12 @@ pub type Night {
     order.is_filled_by(@glass) and word_list.has(spell(@glass.letters))
   }
   claim @glass.size() <= word_list.longest
+  // There's never a ninth guest, and none pays more than a full glass with both bonuses costs.
+  claim @outcomes.size + Int(@seat is :waiting(_)) <= 8
+  claim every outcome in @outcomes {
+    if outcome is :served(_, paid) { 1 <= paid <= 13 }
+  }
+  claim NightNumber.of(@number) is not none
 
 pub Seat is Json
 pub Outcome is Json
@@ -58,7 +66,7 @@ pub table opening_stock(night: Int) -> Size {
 // Up to the fifth night, each has less in the bottles than the one before.
 claim every night in 1..5 { opening_stock(night + 1) < opening_stock(night) }
 
-pub fn Night.new(number: Int, luck: Int) -> Night {
+pub fn Night.new(number: NightNumber, luck: Int) -> Night {
   claim identical(result, Night { number, bottles: result.bottles, seat: result.seat })
   claim every ingredient: Ingredient { result.bottles.left(ingredient) == opening_stock(number) }
   claim result.seat is :waiting(_) or (result.seat is :closed and is_dry(result.bottles))

@@ -6,6 +6,7 @@ import ./order { Order, Part }
 import ./word_list
 
 pub type Request { pub readonly order: Order, pub readonly answer: Text }
+  claim not @order.parts.is_empty()
   claim word_list.has(@answer)
   claim @order.is_filled_by(Glass.spelling(@answer))
 
@@ -13,6 +14,7 @@ pub Request is Json
 
 // Finds the best-known word that fills the order from these bottles.
 pub fn Request.find(order: Order, bottles: Bottles) -> Request? {
+  require not order.parts.is_empty()
   claim if result is some(found) {
     found.order == order and bottles.can_pour(Glass.spelling(found.answer))
   }
