@@ -109,7 +109,7 @@ test "a save whose answer has left the word list keeps its menu, its night and i
   expect text_of(tab, ".speech p").contains("Your best till is $45.")
 }
 
-// A second guest's night, saved at each of the three things that a guest can be doing.
+// The first night, saved with its second guest waiting, satisfied and turned down.
 fn saves_of_a_night(tab: BrowserTab) -> List<Text> {
   serve_all(tab, ["fan"])
   type_word(tab, "ear")
@@ -136,13 +136,15 @@ fn misspelled(saved: Str) -> List<Text> {
 test "whatever part of a saved night can't be read, the menu is kept" {
   set_time_limit(3m)
   tab = open_bar()
+  new_game = json.encode(Bar())
   for saved in saves_of_a_night(tab) {
     tab.store(:local, "bar", saved)
     menu = text_of(tab, ".menu li")
     expect menu.ends_with("FAN")
     for damaged in misspelled(saved) {
+      // An open tab keeps what it has if it can't read a save, so it's given an empty menu first.
+      tab.store(:local, "bar", new_game)
       tab.store(:local, "bar", damaged)
-      tab.reload()
       expect text_of(tab, ".menu li") == menu
     }
   }
