@@ -21,4 +21,9 @@ test "endings aren't put on words that don't take them" {
   }
 }
 
+test "words that look regular, and aren't, are spelled as a dictionary has them" {
+  for word in ["incured", "incuring", "unziped", "unziping", "loches"] { expect not all.has(word) }
+  for word in ["incurs", "incurred", "unzips", "unzipped", "lochs"] { expect all.has(word) }
+}
+
 expect everyday.has("lime") and not everyday.has("limes") and not everyday.has("julep")
