@@ -74,7 +74,7 @@ knob knoll koala lab lace lad ladder ladle lady ladybug lager lagoon lair lake l
 language lantern lapel laptop lark laser lass latte lavender law lawn lawyer layer layout leader
 leaflet league leather lecture ledge leech leek leg legend legion lemon lemonade lemur length lens
 lentil leopard lesson letter lettuce lever liar liberty library lid lien lilac lily limb lime limo
-linen liner lion lip liquid liquor liter litter liver lizard llama loader lobby lobe lobster loch
+linen liner lion lip liquid liquor liter litter liver lizard llama loader lobby lobe lobster
 locker locket locust loft logo loin lollipop loom loon lord loser loss lot lotion lottery lotus
 lounge lout lover low luau lullaby lunch lung lute luxury lyre lyric macaw mace machine magazine
 maggot magician magnet magpie maid maiden mailbox maker male mall mallet malt mama mammal manager

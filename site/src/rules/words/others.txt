@@ -38,14 +38,16 @@ halfway halves handful handsome happily hardly harmful harmless has haste hath h
 haze heady health heard heavily hectic held hell hello helpful hemp hence her herbal here hereby
 hero heroes heroic hers herself hey hid hidden hideous highly him himself his hoarse hoe hoed hollow
 homemade homework honest honesty hoof hooray hooves hopeful horrible horrid hostile hourly how
-however huh humid hundred hung hunger hurrah ideal idles iffy ill illegal illness immense immune
+however huh humid hundred hung hunger hurrah ideal idles
+iffy ill illegal illness immense immune incur incurred incurs
 indeed indigo indoor inept infer initial inland innate inner innocent inside instant instead intact
 intense intent into invert invoke inward irate ironic irony italic its itself jagged jealous jeans
 jewelry jovial joyful joyous judo jumbo junior just justice kale karma kelp kept ketchup keyed khaki
 kin kindly kneed knelt knew knife knives known labor laden lain lard largely larva lately latent
 later latter laughter laundry lava lavish lawful lax lazily leapt least leaves led left legacy legal
 leisure lengthy lent less lesser lest lethal liable libel lice lie lied lies life linear lint lit
-lithe litre little livid loaves local locale locals locus logic logical lone lore lost loudly lowest
+lithe litre little livid loaves local locale locals loch
+lochs locus logic logical lone lore lost loudly lowest
 loyal loyalty lucid luck luckily luggage lunar lying madam made madly madness magic magical magma
 main mainly maize majestic major majors man mania manly manned many marriage massive material math
 maths matrix mauve maximum may maybe meager meant media medical meek melted men mental mercy mere
@@ -91,7 +93,8 @@ towards toxic traffic tragedy tragic tribal triple trivial tropical trousers tru
 twelve twenty twice twilight tying typical tyre tyres ultra unable unaware uncut under undid undo
 undoes undone undue uneasy uneven unfair unfit unhappy unique unity unjust unkind unknown unless
 unlike unlit unlucky unpaid unread unreal unsafe unseen unsure untidy untie untied until unto untold
-untrue unused unusual unwell unwise unwrap upbeat uphill upload upon upper upright upset upstairs
+untrue unused unusual unwell unwise unwrap unzip unzipped
+unzips upbeat uphill upload upon upper upright upset upstairs
 upward urban urgent usable usage useful useless usual usually utmost utter utterly vacant valid
 valor valuable various vastly veal venom verbal verge versus very veto via viable vibrant vie vigor
 vintage vinyl violent viral virtual visa visas visible visual vital vivid vocal vogue volcano wan

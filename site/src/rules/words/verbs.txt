@@ -48,7 +48,7 @@ haggle hail halt hammer hand handle happen harden hark harm harvest hash hasten 
 haunt hawk head heal heap heat heave heed heel help hem herd hex hike hinder hint hire hiss hitch
 hoard hoax hobble hog hoist hole holler hone honk honor hood hook hoop hoot hop hope horn hose host
 house hover howl huddle huff hug hum humor hunt hurl hurry hush hustle hype ice idle ignite ignore
-imagine imitate imply import impose impress improve inch include incur induce indulge infect inflate
+imagine imitate imply import impose impress improve inch include induce indulge infect inflate
 inform inhale inherit inject injure ink inquire insert insist inspect inspire install insult insure
 intend invade invent invest invite involve irk iron issue itch jab jail jam jar jazz jeer jell jerk
 jest jet jig jiggle jilt jingle jinx jive job jog join joke jolt jostle jot joust judge juggle juice
@@ -108,7 +108,7 @@ tool toot top topple toss total tote totter touch tour tow tower toy trace track
 tramp trample trap trash travel trawl treat trek tremble trick trickle trigger trill trim trip
 triumph troop trot trouble trudge trust try tuck tuft tug tumble tune turn tutor tweak tweet twin
 twine twinkle twirl twist twitch type uncover unfold unify unite unload unlock unpack unroll
-untangle unveil unzip update upgrade urge use vacuum value vanish vary veer veil vent venture verify
+untangle unveil update upgrade urge use vacuum value vanish vary veer veil vent venture verify
 vest vet vex view visit voice void vote vouch vow wad waddle wade waft wag wage wager waggle wail
 wait waken walk wall wallow waltz wander wane want warble ward warm warn warp wash waste watch water
 wave waver wax weaken wean weather web wed wedge weed weigh welcome weld wend wet whack wheel wheeze
