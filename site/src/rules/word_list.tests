@@ -26,6 +26,16 @@ test "words that look regular, and aren't, are spelled as a dictionary has them"
   for word in ["incurs", "incurred", "unzips", "unzipped", "lochs"] { expect all.has(word) }
 }
 
+test "words that any child knows are listed" {
+  known = """
+    dog dogs cat cow pig hen horse sheep goat duck fish bird mouse rat fox bear lion frog owl bee
+    hair head face eye ear nose mouth neck arm hand leg foot toe light lights three threes business
+    laid fought taught bought caught thought across although admitted forgets wrapping
+    """
+
+  expect words_in(known).filter(word => not all.has(word)) == []
+}
+
 expect everyday.has("lime") and not everyday.has("limes") and not everyday.has("julep")
 
 // Spelling can't show which syllable is stressed, or how "ch" is said, so these have been checked
