@@ -54,12 +54,12 @@ intend invade invent invest invite involve irk iron issue itch jab jail jam jar 
 jest jet jig jiggle jilt jingle jinx jive job jog join joke jolt jostle jot joust judge juggle juice
 jumble jump junk jut kick kid kill kindle kink kiss knead knit knock knot label lace lack ladle lag
 lament land lap lapse lash last latch laud laugh launch layer laze leaf leak lean leap learn lease
-leash leer lessen level lick lift lighten like limb limit limp line linger link lisp list listen
-live load loaf loan lob locate lock lodge loft log loiter loll long look loom loop loosen loot lop
-love lower lug lull lumber lump lurch lure lurk mail maim manage mangle map mar march mark marry
-marvel mash mask mass master mat match mate matter mature maul measure meddle meld mellow melt mend
-mention meow merge merit mesh mess mew migrate milk mill mince mind mine mingle mint miss mist mix
-moan mob mock model modify mold molt monitor moo moor mop mope mount mourn move mow muck muddle
+leash leer lessen level lick lift light lighten like limb limit limp line linger link lisp list
+listen live load loaf loan lob locate lock lodge loft log loiter loll long look loom loop loosen
+loot lop love lower lug lull lumber lump lurch lure lurk mail maim manage mangle map mar march mark
+marry marvel mash mask mass master mat match mate matter mature maul measure meddle meld mellow melt
+mend mention meow merge merit mesh mess mew migrate milk mill mince mind mine mingle mint miss mist
+mix moan mob mock model modify mold molt monitor moo moor mop mope mount mourn move mow muck muddle
 muffle mug mull mumble munch murmur muse muster mute mutter nab nag nail name nap narrow near need
 neglect nest nestle net nibble nick nip nod note notice notify nourish nudge numb nurse nuzzle obey
 observe obtain occupy offend offer ogle oil oink ooze open operate oppose opt orbit order oust
@@ -108,11 +108,11 @@ tool toot top topple toss total tote totter touch tour tow tower toy trace track
 tramp trample trap trash travel trawl treat trek tremble trick trickle trigger trill trim trip
 triumph troop trot trouble trudge trust try tuck tuft tug tumble tune turn tutor tweak tweet twin
 twine twinkle twirl twist twitch type uncover unfold unify unite unload unlock unpack unroll
-untangle unveil update upgrade urge use vacuum value vanish vary veer veil vent venture verify
-vest vet vex view visit voice void vote vouch vow wad waddle wade waft wag wage wager waggle wail
-wait waken walk wall wallow waltz wander wane want warble ward warm warn warp wash waste watch water
-wave waver wax weaken wean weather web wed wedge weed weigh welcome weld wend wet whack wheel wheeze
-whet whimper whine whip whir whirl whisk whisper whistle whiten widen wield wiggle will wilt wince
-wing wink wipe wire wish wither witness wobble wolf wonder woo woof word work worry worsen worship
-wound wow wreck wrench wrestle wriggle wrinkle yank yap yawn yearn yell yelp yield yodel yoke zap
-zest zip zoom
+untangle unveil update upgrade urge use vacuum value vanish vary veer veil vent venture verify vest
+vet vex view visit voice void vote vouch vow wad waddle wade waft wag wage wager waggle wail wait
+waken walk wall wallow waltz wander wane want warble ward warm warn warp wash waste watch water wave
+waver wax weaken wean weather web wed wedge weed weigh welcome weld wend wet whack wheel wheeze whet
+whimper whine whip whir whirl whisk whisper whistle whiten widen wield wiggle will wilt wince wing
+wink wipe wire wish wither witness wobble wolf wonder woo woof word work worry worsen worship wound
+wow wreck wrench wrestle wriggle wrinkle yank yap yawn yearn yell yelp yield yodel yoke zap zest zip
+zoom
