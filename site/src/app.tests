@@ -1,5 +1,7 @@
-import test_tabs
+import json
+import test_tabs { css }
 import ./helpers { give_up_on, open_bar, serve_all, text_of, type_word }
+import ./rules/word_list
 
 with test_tabs
 
@@ -62,6 +64,28 @@ test "hints spell out an answer, and Enter serves it instead of asking for anoth
   tab.press_in("Hint $2", "enter")
   tab.click("Hint $2")
   expect text_of(tab, ".hinted") == "CAM" and tab.is_disabled("Hint $2")
+}
+
+test "Enter serves from wherever Tab leads, unless that's a button" {
+  set_time_limit(2m)
+  tab = open_bar()
+  type_word(tab, "fan")
+
+  // A menu that's long enough to scroll can take the focus.
+  menu = json.encode(word_list.all[..60].map(word => copy word))
+  saved = tab.stored(:local, "bar") else panic("a key saves the game")
+  var served_from_menu = false
+  for presses in 1..=8 {
+    tab.store(:local, "bar", saved.replace(`"menu":[]`, `"menu":` + menu))
+    tab.reload()
+    for _ in 0..presses { tab.press("tab") }
+    if tab.count(css("button:focus")) > 0 { continue }
+    if tab.is_focused(css(".menu")) { served_from_menu = true }
+    tab.press("enter")
+    expect tab.is_visible("Next guest")
+  }
+
+  expect served_from_menu
 }
 
 test "wasting a bottle makes the guest order something else" {
