@@ -1,3 +1,4 @@
+import browser
 import ./game
 import ./rules/plumbing { letters_of }
 import ./scene/keyboard { Key }
@@ -41,7 +42,8 @@ fn typewriter_key(event: KeyEvent) -> Key? {
   if event.ctrl or event.meta or event.alt { return none }
 
   // A button that has the focus keeps its own Enter.
-  if event.key == "Enter" and event.target_is_self { return :carriage_return }
+  is_on_button = document.active_element?.matches("button") else false
+  if event.key == "Enter" and not is_on_button { return :carriage_return }
   if event.key is "Backspace" | "Delete" { return :dump }
   if event.key.size != 1 { return none }
   :letter(try letters_of(event.key.lower_ascii()).first())
