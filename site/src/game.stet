@@ -1,7 +1,8 @@
 // The game's state, and everything that the player can do to it.
 import storage
 import ./remarks
-import ./rules/bar { Bar }
+import ./rules/bar { Bar, Move }
+import ./rules/night { Jam, Refusal }
 import ./rules/plumbing { Letter, bottle_for }
 import ./scene/keyboard { Key }
 import ./scene/motion { Motion }
@@ -35,14 +36,24 @@ pub fn strike(key: Key) {
   }
 }
 
-fn press(letter: Letter) {
-  @remark = ""
-  @saved.change(it => it.night.press(letter)) catch jam {
-    @remark = remarks.on_jam(jam, bottle_for(letter))
+// This is the only place where the game is changed. If the move is refused, it says why.
+fn make(move: Move) -> ignorable Bool {
+  @saved.change(it => it.play(move)) catch failure {
+    @remark = match failure {
+      Jam(jam) => remarks.on_jam(jam)
+      Refusal(refusal) => remarks.on_refusal(refusal, @night)
+    }
+
     play(:jam)
-    return
+    return false
   }
 
+  true
+}
+
+fn press(letter: Letter) {
+  @remark = ""
+  if not make(:press(letter)) { return }
   @motion.poured_at[@night.glass.size() - 1] = @motion.now
   play(:pour(bottle_for(letter)))
   if @night.glass.shaken == @night.glass.size() { play(:shake) }
@@ -59,25 +70,18 @@ fn carriage_return() {
 }
 
 fn serve() {
-  @saved.change(it => it.serve()) catch refusal {
-    @remark = remarks.on_refusal(refusal, @night)
-    play(:jam)
-    return
-  }
-
+  if not make(:serve) { return }
   @motion.served_at = @motion.now
   play(:bell)
 }
 
 fn call_next() {
-  luck = roll()
-  @saved.change(it => it.night.call_next(luck))
+  make(:call_next(roll()))
   @motion.seated_at = @motion.now
 }
 
 fn open_again() {
-  luck = roll()
-  @saved.change(it => it.open_again(luck))
+  make(:open_again(roll()))
   @motion.seated_at = @motion.now
 }
 
@@ -85,17 +89,16 @@ fn dump() {
   if not @is_waiting or @night.glass.is_empty() { return }
   before = copy @night
   toss_glass()
-  luck = roll()
-  @saved.change(it => it.night.dump(luck))
+  make(:dump(roll()))
   @remark = remarks.on_spill(before, @night)
 }
 
-pub fn hint() { @saved.change(it => it.night.hint()) }
+pub fn hint() { make(:hint) }
 
 pub fn turn_down() {
   @remark = ""
   toss_glass()
-  @saved.change(it => it.night.turn_down())
+  make(:turn_down)
 }
 
 fn toss_glass() {

@@ -2,15 +2,14 @@
 import ./rules/glass { Glass }
 import ./rules/night { Jam, Night, Refusal }
 import ./rules/order { Order }
-import ./rules/plumbing { Ingredient }
 
 const way_out = "Dump it (Backspace) to start over."
 
-pub fn on_jam(jam: Jam, ingredient: Ingredient) -> Text {
+pub fn on_jam(jam: Jam) -> Text {
   match jam {
     :nobody_waiting => "Nobody is waiting for a drink. Press Enter to go on."
     :glass_full => "The glass is full. Serve it or dump it."
-    :bottle_empty => "The {ingredient.name} bottle is empty."
+    :bottle_empty(ingredient) => "The {ingredient.name} bottle is empty."
   }
 }
 

@@ -2,15 +2,15 @@
 import json { Json }
 import ./bill { Bill }
 import ./night { Night, NightNumber, opening_stock }
-import ./plumbing { Ingredient }
+import ./plumbing { Ingredient, Letter, bottle_for }
 import ./request { is_dry }
 import ./word_list
 
 pub const guests_to_move_on = 5
 
-// Other files can't write the menu, so the claims here cover every change to it.
+// Other files can't write any of this, so the claims on `play` cover every change to it.
 pub type Bar {
-  pub night: Night,
+  pub readonly night: Night,
   pub readonly menu: List<Text> = [],
   pub readonly best_takings: Int = 0,
 }
@@ -44,7 +44,55 @@ pub fn Bar.read(saved: Str) -> Bar? {
   Bar { night: Night(number, 0), menu: kept.menu, best_takings: kept.best_takings }
 }
 
-pub fn Bar.serve(edit self) {
+// All that a player can do. Those that may bring a new order need some luck to choose it by.
+pub type Move =
+  | press(Letter)
+  | dump(luck: Int)
+  | hint
+  | serve
+  | turn_down
+  | call_next(luck: Int)
+  | open_again(luck: Int)
+
+// Each move has claims of its own. These are the harms that none may do, even one that's added
+// later.
+pub fn Bar.play(edit self, move: Move) {
+  spec before = old @night
+  spec is_new_night = move is :open_again(_) and before.seat is :closed
+  claim if fails { identical(self, old self) }
+
+  // Within a night, nothing goes back in the bottles, and only a letter takes anything out.
+  claim is_new_night or every ingredient: Ingredient {
+    before.bottles.left(ingredient) - @night.bottles.left(ingredient)
+      == Int(succeeds and move is :press(letter) and bottle_for(letter) == ingredient)
+  }
+
+  // Only a letter adds to the glass. What's there stays, and stays shaken, until all of it goes.
+  claim if succeeds and move is :press(letter) {
+    @night.glass.letters == before.glass.letters + [letter]
+      and @night.glass.shaken >= before.glass.shaken
+  } else {
+    @night.glass.letters.is_empty() or identical(@night.glass, before.glass)
+  }
+
+  // Nothing that's been earned is taken away, and only serving earns anything.
+  claim @menu == old @menu or (move is :serve and @menu == old @menu + [before.word()])
+  claim is_new_night or @night.outcomes.starts_with(before.outcomes)
+  claim is_new_night or move is :serve or @night.takings() == before.takings()
+  claim @night.number >= before.number and @best_takings >= old @best_takings
+
+  match move {
+    :press(letter) => @night.press(letter)
+    :dump(luck) => @night.dump(luck)
+    :hint => @night.hint()
+    :serve => @serve()
+    :turn_down => @night.turn_down()
+    :call_next(luck) => @night.call_next(luck)
+    :open_again(luck) => @open_again(luck)
+  }
+}
+
+fn Bar.serve(edit self) {
   spec before = old @night
   spec word = before.word()
   spec is_new_word = not (old @menu).has(word)
@@ -82,7 +130,7 @@ pub fn Bar.serve(edit self) {
 }
 
 // Refills the bottles, once the night before is over.
-pub fn Bar.open_again(edit self, luck: Int) {
+fn Bar.open_again(edit self, luck: Int) {
   spec before = old @night
   claim @menu == old @menu
   claim if before.seat is not :closed { identical(self, old self) }

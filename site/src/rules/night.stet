@@ -18,7 +18,7 @@ pub type Seat = waiting(Request) | satisfied(Order, Bill) | turned_down(Request)
 pub type Outcome = served(word: Text, paid: Int) | missed(answer: Text)
 
 // Why a key pours nothing.
-pub type Jam = nobody_waiting | glass_full | bottle_empty
+pub type Jam = nobody_waiting | glass_full | bottle_empty(Ingredient)
 
 // Why a drink isn't taken.
 pub type Refusal = nobody_waiting | empty_glass | not_a_word | wrong_drink
@@ -128,7 +128,7 @@ pub fn Night.press(edit self, letter: Letter) {
 
   if @seat is not :waiting(_) { fail Jam.nobody_waiting }
   if @glass.size() == word_list.longest { fail Jam.glass_full }
-  if @bottles.left(bottle_for(letter)) == 0 { fail Jam.bottle_empty }
+  if @bottles.left(bottle_for(letter)) == 0 { fail Jam.bottle_empty(bottle_for(letter)) }
   @bottles.draw(bottle_for(letter))
   @glass.pour(letter)
 }

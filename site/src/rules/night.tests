@@ -56,7 +56,7 @@ test "only a listed word that fills the order is taken" {
 test "a full glass or an empty bottle jams the key" {
   var night = Night(1, 1)
   night.waste('o', 20)
-  expect night.press('p') fails Jam.bottle_empty
+  expect night.press('p') fails Jam.bottle_empty(:cream)
   night.type_in("abcdefgh")
   expect night.press('a') fails Jam.glass_full
 }

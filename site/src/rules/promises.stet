@@ -29,12 +29,12 @@ pub fn a_right_word_is_served(take bar: Bar, word: Str) -> Bool {
     spec poured = bottle_for(letter)
     prove drink.measures[at] == poured
     prove bar.night.bottles.left(poured) > 0
-    bar.night.press(letter)
+    bar.play(:press(letter))
   }
 
   prove identical(bar.night.glass, drink)
 
-  bar.serve()
+  bar.play(:serve)
   bar.night.seat is :satisfied(_, _) and bar.menu.has(word)
 }
 
