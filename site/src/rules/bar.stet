@@ -80,6 +80,7 @@ pub fn Bar.play(edit self, move: Move) {
   claim is_new_night or @night.outcomes.starts_with(before.outcomes)
   claim is_new_night or move is :serve or @night.takings() == before.takings()
   claim @night.number >= before.number and @best_takings >= old @best_takings
+  claim is_new_night or (@night.number == before.number and @best_takings == old @best_takings)
 
   match move {
     :press(letter) => @night.press(letter)
