@@ -10,12 +10,26 @@ It's written in Stet, whose pages are experimental. It has been tried only in Ch
     stet test           # needs Chromium too
     stet prove
 
+## Questions for the owner
+
+SPEC.md doesn't settle these, so the game does as each says until you decide otherwise.
+
+- **Should the first night be the easiest?** It's harder than the second. Its third guest always
+  orders the spec's example, which only four words fill, against about 17 on the second night.
+  Its fifth and eighth want shaken drinks, which about four fill. Those could come on a later night.
+- **Should orders within a night be more even?** On the first night, over a thousand words fill the
+  fourth guest's "plus anything you like". Such orders could be rarer, or stricter.
+- **Should the word list be a real dictionary?** It's written by hand, and most words in others.txt
+  and rare.txt have no endings, so BYLAW is taken and BYLAWS isn't. A refused word costs the player
+  its measures. A published list would end that, but would have a license, and would let in
+  offensive words unless they were taken out.
+
 ## How to play
 
 - **Type,** or tap the drawn keys. Each letter pours a measure of its key's color, and a doubled
   letter shakes all that's in the glass. The ticket ticks off what's right so far.
 - **Enter** serves the drink, and calls the next guest. A satisfied guest adds the word to your menu.
-- **Backspace** dumps the whole glass. Nothing goes back in the bottles.
+- **Backspace** or **Delete** dumps the whole glass. Nothing goes back in the bottles.
 - **Hint** gives away the next letter of an answer, and **Give up** shows all of it.
 
 A drink pays $1 a measure, $3 more if it's new to the menu, and $2 more if nothing was dumped. Each
@@ -57,8 +71,8 @@ These are proved, for the code in site/src/rules.
   the order from what's left in the bottles. Any such word can be typed without a jam, and is
   served.
 - **A guest keeps an order that some word can still fill.** Dumping empties the glass, and the guest
-  orders again only if no listed word is left for the order. Hints stand while their word can be
-  poured, and are forgiven once it can't.
+  orders again only if no listed word is left for the order. After a dump, hints stand if their word
+  can still be poured, and are forgiven if it can't.
 - **A hint only adds to the count of hints,** up to the length of the answer. **Giving up** only
   empties the glass, and records that guest as missed.
 - **A night has eight guests.** Once one is served or given up on, calling seats the next, with a
@@ -67,21 +81,26 @@ These are proved, for the code in site/src/rules.
 - **A satisfied guest's word is on the menu,** and the guest pays once, at the prices above. No word
   is added twice or removed, and only serving adds one.
 
+Every move goes through `Bar.play`, so one that's added later is held to some of this too. It can't
+change the bottles, the menu, the takings or the night's number, add to the glass or unshake it, or
+seat a ninth guest.
+
 The proofs stop at these places.
 
-- They cover each move that there is today, so a new one needs claims of its own.
+- They don't say what a new move should do, or that `Bar.play` passes each move to the right code.
 - They don't say that the page makes the right move for a key or a button, or shows the result. The
-  compiler does stop it from writing to the menu or the bottles, and from serving or opening a night
-  except through a `Bar`. It could still put a new game or an earlier copy in place of the saved
-  one.
+  compiler does stop it from changing any part of a `Bar` except by a move. game.stet could still
+  put a whole other game in place of the saved one.
 - They take the word list and the keys' plumbing as they find them. Typing a word assumes that it's
   one to eight letters from a to z, which a test checks of every listed word.
-- They say nothing of a call that panics, as one could on a save that's been edited by hand.
+- They say nothing of a call that panics.
 
 A saved game is checked as it's read. Its glass has to match its letters, a waiting guest's answer
-has to be listed and fill the order, and a satisfied guest's drink has to be right. Otherwise that
-night starts over, and it's proved that the menu and the best till are kept. Only if those two can't
-be read does a new game start. Its menu and its takings aren't checked.
+has to be listed and fill the order, a satisfied guest's drink has to be right, and each price has
+to be possible. Otherwise that night starts over, and it's proved that the menu and the best till
+are kept. Only if those two can't be read does a new game start. The player isn't told of either.
+The menu's words, the best till and the bottles' levels are taken on trust, so someone who edits
+their own save can cheat.
 
 These are only tested.
 
@@ -92,10 +111,12 @@ These are only tested.
 - Difficulty. What "How to play" says of the median order is checked on 20 draws of each of the
   first five nights, counting every listed word. It isn't checked for bottles that have been poured
   from.
-- That a game reads back as it was saved.
+- That a game reads back as it was saved, that a night which starts over keeps its number, and that
+  a damaged save doesn't break the page.
 - What the page does and shows. Page tests play whole nights and saved games from later ones, and
   read back the guest's words, the ticket, the bills, the menu, the bottles' levels, and the pixels
-  of the glass, the bottles and the keys.
+  of the glass, the bottles and the keys. They also check that a double click goes on no further
+  than a single one.
 
 The judge is also compared with a slow one, on every listed word and on all that four keys can type
 in seven strokes.
@@ -115,7 +136,8 @@ The tests run the code that makes the sounds, but nobody has listened to them.
 | views/ | The markup around the canvas. |
 
 A saved game is checked against the word list as it's read, so removing a word restarts any night
-whose current order rests on it. Stet has to be told after any change to the list:
+whose current order rests on it. A test asks for a check by ear of any new word whose endings the
+rules might misspell. Stet has to be told after any change to the list:
 
     stet accept site/src/app.stet site/src/rules/night.Night:same site/src/rules/request.Request:same
 
