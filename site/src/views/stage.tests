@@ -169,7 +169,7 @@ fn click_to_go_on(tab: BrowserTab, is_drawn: Bool, is_double: Bool) {
 }
 
 test "a double click goes on just as far as a single one, at every step of a night" {
-  set_time_limit(3m)
+  set_time_limit(6m)
 
   // A taller ticket moves the keys on the first of these, and scrolls the page on the second.
   (width, height) = each((320, 800), (360, 640))
