@@ -10,20 +10,6 @@ It's written in Stet, whose pages are experimental. It has been tried only in Ch
     stet test           # needs Chromium too
     stet prove
 
-## Questions for the owner
-
-SPEC.md doesn't settle these, so the game does as each says until you decide otherwise.
-
-- **Should the first night be the easiest?** It's harder than the second. Its third guest always
-  orders the spec's example, which only four words fill, against about 17 on the second night.
-  Its fifth and eighth want shaken drinks, which about four fill. Those could come on a later night.
-- **Should orders within a night be more even?** On the first night, over a thousand words fill the
-  fourth guest's "plus anything you like". Such orders could be rarer, or stricter.
-- **Should the word list be a real dictionary?** It's written by hand, and most words in others.txt
-  and rare.txt have no endings, so BYLAW is taken and BYLAWS isn't. A refused word costs the player
-  its measures. A published list would end that, but would have a license, and would let in
-  offensive words unless they were taken out.
-
 ## How to play
 
 - **Type,** or tap the drawn keys. Each letter pours a measure of its key's color, and a doubled
@@ -36,10 +22,25 @@ A drink pays $1 a measure, $3 more if it's new to the menu, and $2 more if nothi
 hint takes off $2, down to a minimum of $1. Serve five of a night's eight guests to reach the next
 night. There's no clock, and the game is saved in the browser at every key.
 
-Up to the fifth night, each has less in the bottles, and later nights are like the fifth. Orders
-vary widely within a night. With full bottles, the median order has the most answers on the second
-night, and fewer on each night from there to the fifth. The first night's has fewer than the
-second's, but more than the fourth's.
+Up to the fifth night, each has less in the bottles, and later nights are like the fifth.
+
+## What guests order
+
+An answer is a listed word that fills the order from what's left in the bottles.
+
+- No order has more than 150 answers, and on the first night each has at least 8.
+- Both limits apply when an order is given. If the bottles are too low for such an order, any that
+  can be made will do. A guest keeps an order for as long as some word can fill it.
+- The first night brings a layered order, a plain one, a topping and "plus anything you like".
+  Shaken orders wait for the second, which opens with the order at the top of this page.
+- With full bottles, the median order has fewer answers on each night than on the one before, up to
+  the fifth.
+
+## When a save can't be read
+
+If only its night can't be read, that night starts over, and the page says "Your saved night
+couldn't be read, so it starts over. Your menu is safe." If the menu is lost too, it says "Your saved
+game couldn't be read, so this is a new one." Either remark stays until the next key.
 
 ## How an order is read
 
@@ -50,7 +51,8 @@ second's, but more than the fourth's.
   that's below the topping to be one blend. Other orders take the parts in any arrangement.
 - Both letters of a pair pour before the shake. Two different keys of one bottle don't shake.
 - A glass holds eight measures. The list has about 15,000 words of three to eight letters. It was
-  written for this game and isn't a full dictionary, so some real words are refused.
+  written for this game and can't be complete, so some real words are refused. A noun comes with its
+  plural, and a verb with its forms, where English has them and they fit.
 
 ## The rules that it keeps
 
@@ -98,7 +100,7 @@ The proofs stop at these places.
 A saved game is checked as it's read. Its glass has to match its letters, a waiting guest's answer
 has to be listed and fill the order, a satisfied guest's drink has to be right, and each price has
 to be possible. Otherwise that night starts over, and it's proved that the menu and the best till
-are kept. Only if those two can't be read does a new game start. The player isn't told of either.
+are kept. Only if those two can't be read does a new game start.
 The menu's words, the best till and the bottles' levels are taken on trust, so someone who edits
 their own save can cheat.
 
