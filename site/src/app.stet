@@ -2,6 +2,7 @@ import browser
 import ./game
 import ./rules/plumbing { letters_of }
 import ./scene/keyboard { Key }
+import ./sound
 import ./views/controls { Controls }
 import ./views/masthead { Masthead }
 import ./views/menu { Menu }
@@ -9,6 +10,10 @@ import ./views/receipts { Closing, NoSale, Receipt }
 import ./views/speech { Speech }
 import ./views/stage { Stage }
 import ./views/ticket { Ticket }
+
+// The saved game changes only by a move, and no move takes away what's been earned. The sound's
+// switch is saved too, by a file that can't reach the game's slot.
+claim never uses Storage.set except [game.make, sound.toggle]
 
 view Page() {
   <main id="bar" class="dark" tabindex="-1" autofocus on.keydown={hear_key(event)}>

@@ -6,15 +6,12 @@ import ./rules/night { Jam, Refusal }
 import ./rules/plumbing { Letter, bottle_for }
 import ./scene/keyboard { Key }
 import ./scene/motion { Motion }
-import ./sound { Sound }
+import ./sound { play }
 
 live saved = storage.slot("bar", Bar(), from_text: Bar.read, on.outside_change: @remark = "")
 pub live bar = @saved.value
 pub live night = @bar.night
 pub live is_waiting = @night.seat is :waiting(_)
-
-live muted = storage.slot("muted", false)
-pub live is_muted = @muted.value
 
 // Why the last thing that the player tried didn't work.
 pub var remark = ""
@@ -108,10 +105,6 @@ fn toss_glass() {
   play(:dump)
 }
 
-pub fn toggle_sound() { @muted.set(not @is_muted) }
-
-fn play(noise: Sound) {
-  if not @is_muted { sound.play(noise) }
-}
+pub fn toggle_sound() { sound.toggle() }
 
 fn roll() -> Int { Random.below(1 << 30) }

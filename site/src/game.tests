@@ -192,3 +192,42 @@ test "no number or empty list in a save breaks the page" {
     expect tab.is_visible(css(".speech p")) and tab.is_visible(css(".progress"))
   }
 }
+
+// All that the page shows of the guest, the glass, the bottles and the menu.
+fn state_of_play(tab: BrowserTab) -> Text {
+  "{text_of(tab, ".progress, .speech, .ticket, .menu li")} | {tab.name_of(css("canvas"))}"
+}
+
+test "the sound's switch and the help leave the game as it was" {
+  tab = open_saved_bar(2, [3, 9, 5, 6, 7, 8], reader, "reader")
+  type_word(tab, "r")
+  before = state_of_play(tab)
+  expect before.contains("five parts mango") and before.contains("JULEP | The glass holds R:")
+  for button in ["Turn sound off", "Turn sound on", "Help", "Back to the bar"] {
+    tab.click(button)
+    expect state_of_play(tab) == before
+  }
+
+  tab.reload()
+  expect state_of_play(tab) == before
+}
+
+test "a later night that's played again keeps the menu and the best till" {
+  set_time_limit(2m)
+  (number, stock) = each((3, 14), (5, 10))
+  tab = open_saved_bar(number, [9, 9, 9, 9, 9, 9], reader, "reader")
+  give_up_on(tab, 8)
+  tab.click("Open for night {number}")
+  expect text_of(tab, ".progress") == "Night {number} $0" and levels(tab) == [stock; 6]
+  expect text_of(tab, ".menu li") == "JULEP"
+  give_up_on(tab, 8)
+  expect text_of(tab, ".speech p").contains("Your best till is $45.")
+}
+
+test "nothing that's done at random takes a word off the menu or lowers the best till" {
+  set_time_limit(3m)
+  tab = open_saved_bar(each(2, 4), [9, 9, 9, 9, 9, 9], reader, "reader")
+  tab.run_random_steps(40)
+  kept = json.decode<Bar>(tab.stored(:local, "bar") else panic("it's been stored"))
+  expect kept.menu.first() == "julep" and kept.best_takings >= 45
+}

@@ -1,8 +1,14 @@
 // The bar's noises, which are all made from plain tones.
 import browser
+import storage
 import ./rules/plumbing { Ingredient }
 
 pub type Sound = pour(Ingredient) | shake | jam | dump | bell
+
+live muted = storage.slot("muted", false)
+pub live is_muted = @muted.value
+
+pub fn toggle() { @muted.set(not @is_muted) }
 
 // A browser allows sound only after a click or a key press, so this is made for the first one.
 var audio: AudioContext? = none
@@ -44,6 +50,7 @@ fn tones_of(sound: Sound) -> List<Tone> {
 }
 
 pub fn play(sound: Sound) {
+  if @is_muted { return }
   if @audio is none and window.supports("AudioContext") { @audio = AudioContext() }
   context = @audio else return
   for tone in tones_of(sound) { play_tone(context, tone) }

@@ -2,6 +2,7 @@
 import icons { Icon }
 import ../game
 import ../rules/night { Night, guests_a_night }
+import ../sound
 import ./help { Help }
 
 pub view Masthead() {
@@ -36,10 +37,10 @@ pub view Masthead() {
     <div class="tools">
       <button
         class="ghost icon"
-        aria-label={if game.is_muted { "Turn sound on" } else { "Turn sound off" }}
+        aria-label={if sound.is_muted { "Turn sound on" } else { "Turn sound off" }}
         on.click={toggle_sound()}
       >
-        <Icon name={if game.is_muted { icons.volume_x } else { icons.volume_2 }}/>
+        <Icon name={if sound.is_muted { icons.volume_x } else { icons.volume_2 }}/>
       </button>
       <button class="ghost" on.click={@shows_help = true}>"Help"</button>
     </div>
