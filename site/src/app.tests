@@ -118,10 +118,13 @@ test "a half-poured drink outlasts a reload, and two tabs share one glass" {
   expect text_of(tab, ".speech p").starts_with("The FAN!")
 }
 
-test "a damaged save starts a new bar" {
+test "a damaged save starts a new bar, and says so" {
+  set_time_limit(2m)
   tab = open_bar()
-  tab.store(:local, "bar", `{"night": 3}`)
+  tab.store(:local, "bar", each(`{"night": 3}`, "nonsense", ""))
   tab.reload()
+  expect text_of(tab, ".progress") == "Night 1 $0"
+  expect text_of(tab, ".remark") == "Your saved game couldn't be read, so this is a new one."
   serve_all(tab, ["fan"])
   expect text_of(tab, ".speech h2") == "Miss Clover"
 }

@@ -1,22 +1,37 @@
 // The game's state, and everything that the player can do to it.
 import storage
 import ./remarks
-import ./rules/bar { Bar, Move }
+import ./rules/bar { Bar, Loss, Move, loss_in }
 import ./rules/night { Jam, Refusal }
 import ./rules/plumbing { Letter, bottle_for }
 import ./scene/keyboard { Key }
 import ./scene/motion { Motion }
 import ./sound { play }
 
-live saved = storage.slot("bar", Bar(), from_text: Bar.read, on.outside_change: @remark = "")
+const save_key = "bar"
+
+live saved = storage.slot(save_key, Bar(), from_text: Bar.read, on.outside_change: hear_other_tab())
 pub live bar = @saved.value
 pub live night = @bar.night
 pub live is_waiting = @night.seat is :waiting(_)
 
 // Why the last thing that the player tried didn't work.
-pub var remark = ""
+var reply = ""
+
+// What couldn't be read of the save. Any key ends this, even one that does nothing else.
+var loss = loss_in_save()
+
+pub live remark: Text = if @loss is some(lost) { remarks.on_loss(lost) } else { @reply }
 
 pub var motion = Motion {}
+
+fn loss_in_save() -> Loss? { loss_in(try Storage.get(:local, save_key)) }
+
+// An open tab keeps its own game if it can read nothing of a save, so only a night can be lost.
+fn hear_other_tab() {
+  @reply = ""
+  @loss = if loss_in_save() == :night { :night } else { none }
+}
 
 pub fn tick(seconds: F64, is_still: Bool) {
   @motion.now = seconds
@@ -24,6 +39,7 @@ pub fn tick(seconds: F64, is_still: Bool) {
 }
 
 pub fn strike(key: Key) {
+  @loss = none
   @motion.struck = key
   @motion.struck_at = @motion.now
   match key {
@@ -36,7 +52,7 @@ pub fn strike(key: Key) {
 // This is the only place where the game is changed. If the move is refused, it says why.
 fn make(move: Move) -> ignorable Bool {
   @saved.change(it => it.play(move)) catch failure {
-    @remark = match failure {
+    @reply = match failure {
       Jam(jam) => remarks.on_jam(jam)
       Refusal(refusal) => remarks.on_refusal(refusal, @night)
     }
@@ -49,7 +65,7 @@ fn make(move: Move) -> ignorable Bool {
 }
 
 fn press(letter: Letter) {
-  @remark = ""
+  @reply = ""
   if not make(:press(letter)) { return }
   @motion.poured_at[@night.glass.size() - 1] = @motion.now
   play(:pour(bottle_for(letter)))
@@ -58,7 +74,7 @@ fn press(letter: Letter) {
 
 // The return key does whatever comes next.
 fn carriage_return() {
-  @remark = ""
+  @reply = ""
   match @night.seat {
     :waiting(_) => serve()
     :satisfied(_, _) | :turned_down(_) => call_next()
@@ -87,13 +103,14 @@ fn dump() {
   before = copy @night
   toss_glass()
   make(:dump(roll()))
-  @remark = remarks.on_spill(before, @night)
+  @reply = remarks.on_spill(before, @night)
 }
 
 pub fn hint() { make(:hint) }
 
 pub fn turn_down() {
-  @remark = ""
+  @loss = none
+  @reply = ""
   toss_glass()
   make(:turn_down)
 }

@@ -109,6 +109,42 @@ test "a save whose answer has left the word list keeps its menu, its night and i
   expect text_of(tab, ".speech p").contains("Your best till is $45.")
 }
 
+const night_lost = "Your saved night couldn't be read, so it starts over. Your menu is safe."
+
+test "a night that starts over says so until a letter is typed, and not after a reload" {
+  tab = open_saved_bar(4, [9, 9, 9, 9, 9, 9], some_cream, "hopx")
+  wait(5s)
+  expect text_of(tab, ".remark") == night_lost
+  type_word(tab, "a")
+  expect text_of(tab, ".remark") == ""
+  tab.reload()
+  expect text_of(tab, ".remark") == "" and text_of(tab, ".menu li") == "JULEP"
+}
+
+test "the remark on a lost night outlasts the help, but not a key that does nothing" {
+  tab = open_saved_bar(4, [9, 9, 9, 9, 9, 9], some_cream, "hopx")
+  for button in ["Help", "Back to the bar", "Turn sound off"] { tab.click(button) }
+  expect text_of(tab, ".remark") == night_lost
+  tab.press("backspace")
+  expect text_of(tab, ".remark") == ""
+}
+
+test "a first visit and a good save bring no remark" {
+  expect text_of(open_bar(), ".remark") == ""
+  expect text_of(open_saved_bar(4, [9, 9, 9, 9, 9, 9], some_cream, "hop"), ".remark") == ""
+}
+
+test "an open tab says so if another's save costs it the night, and not if it costs nothing" {
+  tab = open_saved_bar(4, [9, 9, 9, 9, 9, 9], some_cream, "hop")
+  good = tab.stored(:local, "bar") else panic("it's just been stored")
+  tab.store(:local, "bar", "nonsense")
+  expect text_of(tab, ".remark") == "" and levels(tab) == [9; 6]
+  tab.store(:local, "bar", good.replace("hop", "hopx"))
+  expect text_of(tab, ".remark") == night_lost and levels(tab) == [12; 6]
+  tab.store(:local, "bar", good)
+  expect text_of(tab, ".remark") == "" and levels(tab) == [9; 6]
+}
+
 // The first night, saved with its second guest waiting, satisfied and turned down.
 fn saves_of_a_night(tab: BrowserTab) -> List<Text> {
   serve_all(tab, ["fan"])

@@ -1,9 +1,15 @@
 // What the page says when something doesn't go as the player hoped.
+import ./rules/bar { Loss }
 import ./rules/glass { Glass }
 import ./rules/night { Jam, Night, Refusal }
 import ./rules/order { Order }
 
 const way_out = "Dump it (Backspace) to start over."
+
+pub table on_loss(loss: Loss) -> Str {
+  :night => "Your saved night couldn't be read, so it starts over. Your menu is safe."
+  :game  => "Your saved game couldn't be read, so this is a new one."
+}
 
 pub fn on_jam(jam: Jam) -> Text {
   match jam {

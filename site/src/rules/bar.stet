@@ -44,6 +44,22 @@ pub fn Bar.read(saved: Str) -> Bar? {
   Bar { night: Night(number, 0), menu: kept.menu, best_takings: kept.best_takings }
 }
 
+pub type Loss = night | game
+
+// What `Bar.read` has to give up of this save, if anything.
+pub fn loss_in(saved: Str) -> Loss? {
+  claim (result is none) == (json.try_decode<Bar>(saved) is not none)
+  claim (result == :game) == (Bar.read(saved) is none)
+
+  // A player who's told that the menu is safe does have the one that was saved.
+  claim if result == :night {
+    json.try_decode<Keepsakes>(saved) is some(kept) and Bar.read(saved)?.menu == kept.menu
+  }
+
+  if json.try_decode<Bar>(saved) is not none { return none }
+  if json.try_decode<Keepsakes>(saved) is none { :game } else { :night }
+}
+
 // All that a player can do. Those that may bring a new order need some luck to choose it by.
 pub type Move =
   | press(Letter)
