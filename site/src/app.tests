@@ -1,6 +1,6 @@
 import json
 import test_tabs { css }
-import ./helpers { give_up_on, open_bar, serve_all, text_of, type_word }
+import ./helpers { give_up_on, open_bar, open_second_night, serve_all, text_of, type_word }
 import ./rules/word_list
 
 with test_tabs
@@ -16,8 +16,8 @@ test "the first guest is satisfied by the word that the ticket suggests" {
 }
 
 test "the ticket lists each part's keys, and is ticked off as the glass fills" {
-  tab = open_bar()
-  serve_all(tab, ["fan", "ear"])
+  tab = open_second_night()
+  expect text_of(tab, ".speech p").contains(" two parts lime to one part soda, with cherry on top")
   expect text_of(tab, ".parts li").replace(" ", "") == "2limeCFGTVY|1sodaBHJU|topcherryAQSWZ"
   expect text_of(tab, ".ticked") == ""
   type_word(tab, "cu")
@@ -149,11 +149,12 @@ test "layers and shakes are ticked only while they're right" {
   type_word(tab, "van")
   expect text_of(tab, ".checks li:not(.ticked)") == ""
 
-  // The fifth guest is the one who wants a drink shaken.
-  give_up_on(tab, 4)
+  // The second night's fifth guest is the first who wants a drink shaken.
+  later = open_second_night()
+  give_up_on(later, 4)
 
-  type_word(tab, "bee")
-  expect text_of(tab, ".ticked").contains("Shaken")
-  type_word(tab, "f")
-  expect not text_of(tab, ".ticked").contains("Shaken")
+  type_word(later, "bee")
+  expect text_of(later, ".ticked").contains("Shaken")
+  type_word(later, "f")
+  expect not text_of(later, ".ticked").contains("Shaken")
 }

@@ -1,4 +1,6 @@
+import json
 import test_tabs { BrowserTab, css, open_blank_tab }
+import ./rules/night { Night }
 
 pub fn open_bar() -> BrowserTab {
   tab = open_blank_tab()
@@ -50,6 +52,14 @@ pub fn open_saved_bar(night: Int, levels: [Int], order: Str, answer: Str) -> Bro
       .replace("ORDER", order)
       .replace("ANSWER", answer),
   )
+  tab.reload()
+  tab
+}
+
+// Opens the second night at its first guest, with JULEP on the menu.
+pub fn open_second_night() -> BrowserTab {
+  tab = open_bar()
+  tab.store(:local, "bar", `{"night":` + json.encode(Night(2, 0)) + `,"menu":["julep"]}`)
   tab.reload()
   tab
 }

@@ -5,6 +5,7 @@ import ./bottles { Bottles }
 import ./glass { Glass }
 import ./order { Order, Part, Style }
 import ./plumbing { Ingredient }
+import ./request { fewest_answers, most_answers, some_of }
 import ./word_list
 
 const most_parts = 3
@@ -24,17 +25,22 @@ const tastes = [
   Taste { style: :shaken, has_topping: true },
 ]
 
-// The first night opens with these words' drinks, each of which teaches one thing.
-const lessons: List<Text> = ["can", "ear", "cuts"]
+// These guests order a word's drink, which teaches one thing.
+table lesson(night: Int, turn: Int) -> Order? {
+  1 | 0 => describe(Glass.spelling("can"), Taste { style: :layered })
+  1 | 1 => describe(Glass.spelling("ear"), Taste { style: :plain })
+  2 | 0 => describe(Glass.spelling("cuts"), Taste { style: :plain, has_topping: true })
+  _ | _ => none
+}
 
-// About how many everyday words should fill an order. It's only an aim: no layered or shaken order
-// has as many as the first two nights ask for, and a loose one usually has more.
+// About how many listed words should fill an order. It's only an aim: few layered or shaken orders
+// have as many as the first two nights ask for.
 table answers_wanted(night: Int) -> Int {
   1    => 40
-  2    => 14
-  3    => 8
-  4    => 5
-  else => 3
+  2    => 16
+  3    => 10
+  4    => 6
+  else => 4
 }
 
 table longest_wanted(night: Int) -> Int {
@@ -43,44 +49,99 @@ table longest_wanted(night: Int) -> Int {
   else   => word_list.longest
 }
 
-// Orders that would suit the guest at `turn`, who is counted from 0.
+// An order, the shortest everyday word that it describes, and its answers with full bottles.
+data Idea { order: Order, word: Text, answers: Int }
+
+// Counting answers is too slow for a guest to do, so this is worked out when the page is built.
+const repertoire: List<Idea> = Style.all.flat_map(style => {
+  think_up(Taste { style }) + think_up(Taste { style, has_topping: true })
+})
+
+// Orders for the guest at `turn`, who is counted from 0. Those that suit the hour come first, and
+// the rest are for when the bottles are low.
 pub fn ideas_for(night: Int, turn: Size, bottles: Bottles, luck: Int) -> List<Order> {
-  taste = tastes[turn % tastes.size]
-  var tally = tally_orders(taste, night, bottles), rng = random.new(luck)
+  taste = taste_at(night, turn)
+  var rng = random.new(luck)
+  var possible = repertoire.filter(idea => {
+    idea.answers >= fewest_answers(night) and bottles.can_pour(Glass.spelling(idea.word))
+  })
 
   // The first shuffle breaks ties, and the second picks among the closest.
-  rng.shuffle(edit tally)
-  tally.sort_by(((_, answers)) => (answers - answers_wanted(night)).abs())
-  tally.truncate(ideas_per_guest)
-  var ideas = tally.map(((order, _)) => order)
-  rng.shuffle(edit ideas)
+  rng.shuffle(edit possible)
+  possible.sort_by(idea => {
+    (not idea.suits(taste, night), (idea.answers - answers_wanted(night)).abs())
+  })
 
-  if night == 1 and lesson(turn) is some(order) { ideas.insert(0, order) }
-  ideas
+  var ideas = possible.map(idea => idea.order)
+  closest = min(possible.count(idea => idea.suits(taste, night)), ideas_per_guest)
+  rng.shuffle(edit ideas[..closest])
+
+  if lesson(night, turn) is some(order) { ideas.insert(0, order) }
+  ideas + Ingredient.all.filter(ingredient => bottles.left(ingredient) > 0).map(some_of)
 }
 
-fn lesson(turn: Size) -> Order? {
-  describe(Glass.spelling(try lessons.get(turn)), tastes[turn])
+fn Idea.suits(self, taste: Taste, night: Int) -> Bool {
+  @order.style == taste.style
+    and (@order.topping is not none) == taste.has_topping
+    and @word.size <= longest_wanted(night)
 }
 
-// The orders that describe some everyday word's drink, with how many words each describes.
-fn tally_orders(taste: Taste, night: Int, bottles: Bottles) -> List<(Order, Int)> {
-  var tally = Map<Order, Int>()
-  for word in word_list.everyday {
-    if word.size > longest_wanted(night) { continue }
-    glass = Glass.spelling(word)
-    if bottles.can_pour(glass) and describe(glass, taste) is some(order) {
-      tally.get_or_insert(order, 0) += 1
+// So few words are shaken that those orders wait for the second night.
+fn taste_at(night: Int, turn: Size) -> Taste {
+  taste = tastes[turn % tastes.size]
+  if night == 1 and taste.style == :shaken { Taste { ..taste, style: :plain } } else { taste }
+}
+
+// The orders of this taste that describe an everyday word's drink, and haven't too many answers.
+fn think_up(taste: Taste) -> List<Idea> {
+  var answers = Map<Order, Int>(), words = Map<Order, Text>()
+  for word in word_list.all {
+    for order in orders_filled_by(Glass.spelling(word), taste) {
+      answers.get_or_insert(order, 0) += 1
     }
   }
 
-  tally.map((order, answers) => (order, answers))
+  for word in word_list.everyday.sorted_by(word => word.size) {
+    if describe(Glass.spelling(word), taste) is some(order) { _ = words.get_or_insert(order, word) }
+  }
+
+  var ideas = List<Idea>()
+  for order, word in words {
+    count = answers.get(order) else panic("its own word fills an order")
+    if count <= most_answers { ideas.push(Idea { order, word, answers: count }) }
+  }
+
+  ideas
+}
+
+// A drink has only one description, but fills a loose order for any two of its ingredients.
+fn orders_filled_by(glass: Glass, taste: Taste) -> List<Order> {
+  if taste.style != :loose { return describe(glass, taste).map(order => [order]) else [] }
+  (blank, amounts) = take_stock(glass, taste)
+  var orders = List<Order>()
+  for second in 1..amounts.size {
+    for first in 0..second {
+      orders.push(Order { ..blank, parts: in_lowest_terms([amounts[first], amounts[second]]) })
+    }
+  }
+
+  orders.filter(order => order.is_filled_by(glass))
 }
 
 // The order that someone of this taste would give for this drink, unless it's too fussy to say.
 fn describe(glass: Glass, taste: Taste) -> Order? {
+  var (order, amounts) = take_stock(glass, taste)
+  if taste.style == :loose { amounts.truncate(2) }
+  if not (2 <= amounts.size <= most_parts) { return none }
+  order.parts = in_lowest_terms(amounts)
+  if order.topping is some(top) and order.has_part(top) { return none }
+  if order.is_filled_by(glass) { order } else { none }
+}
+
+// An order of this taste with no parts yet, and the amounts below its topping to choose them from.
+fn take_stock(glass: Glass, taste: Taste) -> (Order, List<(Ingredient, Int)>) {
   topping = if taste.has_topping { glass.measures.last() } else { none }
-  var order = Order { parts: [], style: taste.style, topping }
+  order = Order { parts: [], style: taste.style, topping }
   var amounts = amounts_in(glass.measures[..order.body_size(glass)])
 
   // Sorting by name as well keeps the order from giving away how its word is spelled.
@@ -88,11 +149,7 @@ fn describe(glass: Glass, taste: Taste) -> Order? {
     amounts.sort_by(((ingredient, amount)) => (-amount, Int(ingredient)))
   }
 
-  if taste.style == :loose { amounts.truncate(2) }
-  if not (2 <= amounts.size <= most_parts) { return none }
-  order.parts = in_lowest_terms(amounts)
-  if topping is some(top) and order.has_part(top) { return none }
-  if order.is_filled_by(glass) { order } else { none }
+  (order, amounts)
 }
 
 // How much there is of each ingredient, in the order that they first appear.

@@ -21,12 +21,12 @@ test "a drink isn't described in a way that it doesn't fit" {
 }
 
 // So few words end in a doubled letter that one easy idea can tie with a hard one. That's why this
-// compares all of a guest's ideas.
+// compares all the ideas that a guest picks among.
 test "the last five guests have ideas that fewer words fill on night 6 than on night 1" {
   turn = each(3..8)
   glasses = word_list.everyday.map(word => Glass.spelling(word))
   counts = [1, 6].map(night => {
-    ideas = ideas_for(night, turn, Bottles.filled(20), 7)
+    ideas = ideas_for(night, turn, Bottles.filled(20), 7)[..ideas_per_guest]
     ideas.map(order => glasses.count(glass => order.is_filled_by(glass)))
   })
 
@@ -34,16 +34,25 @@ test "the last five guests have ideas that fewer words fill on night 6 than on n
   expect counts[1].all(answers => answers >= 1)
 }
 
-expect ideas_for(2, 0, Bottles.filled(0), 7).is_empty()
+expect ideas_for(3, 0, Bottles.filled(0), 7).is_empty()
 
-// The fifth night allows the longest words, so with full bottles it has every other night's ideas.
 test "guests think only of orders that can be said, and that mean one thing" {
-  tally = tally_orders(each(tastes), 5, Bottles.filled(20))
-  expect tally.size >= ideas_per_guest
-  for (order, _) in tally {
+  for taste in tastes {
+    expect repertoire.count(idea => idea.suits(taste, 5)) >= ideas_per_guest
+  }
+
+  for order in repertoire.map(idea => idea.order) {
     expect 2 <= order.parts.size <= 3 and order.parts.sum(part => part.count) <= 8
     expect Set.of(order.parts.map(part => part.ingredient)).size == order.parts.size
     expect order.parts.all(part => order.topping != part.ingredient)
     for divisor in 2..=8 { expect order.parts.any(part => part.count % divisor != 0) }
+  }
+}
+
+test "each idea has as many answers as the judge finds" {
+  set_time_limit(2m)
+  glasses = word_list.all.map(word => Glass.spelling(word))
+  for idea in repertoire {
+    expect idea.answers == glasses.count(glass => idea.order.is_filled_by(glass))
   }
 }

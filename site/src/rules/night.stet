@@ -72,21 +72,18 @@ pub fn Night.new(number: NightNumber, luck: Int) -> Night {
   claim result.seat is :waiting(_) or (result.seat is :closed and is_dry(result.bottles))
 
   bottles = Bottles.filled(opening_stock(number))
-  Night { number, bottles, seat: seat_guest(ideas_for(number, 0, bottles, luck), bottles) }
+  Night { number, bottles, seat: seat_guest(number, 0, bottles, luck) }
 }
 
-fn seat_guest(ideas: [Order], bottles: Bottles) -> Seat {
+fn seat_guest(night: Int, turn: Size, bottles: Bottles, luck: Int) -> Seat {
   claim match result {
     :waiting(wanted) => bottles.can_pour(Glass.spelling(wanted.answer))
     :closed => is_dry(bottles)
     else => false
   }
 
-  claim if ideas.first() is some(first) and can_be_made(first, bottles) {
-    result is :waiting(wanted) and wanted.order == first
-  }
-
-  if Request.choose(ideas, bottles) is some(wanted) { :waiting(wanted) } else { :closed }
+  ideas = ideas_for(night, turn, bottles, luck)
+  if Request.choose(ideas, night, bottles) is some(wanted) { :waiting(wanted) } else { :closed }
 }
 
 pub fn Night.word(self) -> Text {
@@ -167,7 +164,10 @@ pub fn Night.dump(edit self, luck: Int) {
     :waiting(wanted)
   } else {
     @hints = 0
-    seat_guest([wanted.order] + ideas_for(@number, @outcomes.size, @bottles, luck), @bottles)
+    match Request.find(wanted.order, @bottles) {
+      some(kept) => :waiting(kept)
+      none => seat_guest(@number, @outcomes.size, @bottles, luck)
+    }
   }
 
   @seat = seat
@@ -266,7 +266,7 @@ pub fn Night.call_next(edit self, luck: Int) {
   seat: Seat = if @outcomes.size >= guests_a_night {
     :closed
   } else {
-    seat_guest(ideas_for(@number, @outcomes.size, @bottles, luck), @bottles)
+    seat_guest(@number, @outcomes.size, @bottles, luck)
   }
 
   self = Night { number: @number, bottles: @bottles, seat, outcomes: @outcomes }

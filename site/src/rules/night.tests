@@ -96,7 +96,7 @@ test "every guest of a night can be served, however much is wasted" {
     night.call_next(night.takings())
   }
 
-  expect night.outcomes.size == guests_a_night or Request.choose([], night.bottles) is none
+  expect night.outcomes.size == guests_a_night or Request.choose([], 2, night.bottles) is none
   expect night.outcomes.size >= 4
 }
 
@@ -130,32 +130,94 @@ test "a hint or giving up puts nothing back in the bottles, on any night" {
   expect night.outcomes == [:missed(wanted.answer)]
 }
 
-// How many listed words fill the median order, over 20 draws of all eight guests. Nothing is
-// poured, so the bottles stay full.
-fn median_answers(number: Int) -> Int {
+// The orders of all eight guests, who are given up on, so that the bottles stay full.
+fn orders_of(number: Int, draw: Int) -> List<Order> {
+  var night = Night(number, 8 * draw), orders = List<Order>()
+  while night.seat is :waiting(_) {
+    orders.push(night.wanted().order)
+    night.turn_down()
+    night.call_next(8 * draw + night.outcomes.size)
+  }
+
+  expect orders.size == 8
+  orders
+}
+
+// How many listed words fill each order, over 20 draws of the night, with the fewest first.
+fn answers_on(number: Int) -> List<Int> {
   glasses = word_list.all.map(word => Glass.spelling(word))
-  var answers = List<Int>()
-  for draw in 0..20 {
-    var night = Night(number, 8 * draw)
-    while night.seat is :waiting(_) {
-      order = night.wanted().order
-      answers.push(glasses.count(glass => order.is_filled_by(glass)))
-      night.turn_down()
-      night.call_next(8 * draw + night.outcomes.size)
+  orders = List.filled_by(20, draw => draw).flat_map(draw => orders_of(number, draw))
+  orders.map(order => glasses.count(glass => order.is_filled_by(glass))).sorted()
+}
+
+test "with full bottles every order is within the limits, and the median falls each night" {
+  set_time_limit(3m)
+  nights = List.filled_by(5, at => answers_on(at + 1))
+  expect nights[0].all(answers => answers >= 8)
+  expect nights.all(night => night.all(answers => 1 <= answers <= 150))
+  [first, second, third, fourth, fifth] =
+    nights.map(night => night[night.size / 2]) else panic("there are five")
+  expect first > second > third > fourth > fifth
+}
+
+test "the first night brings every kind of order but a shaken one" {
+  orders = orders_of(1, each(0..10))
+  expect orders.map(order => order.style)
+    == [:layered, :plain, :plain, :loose, :plain, :layered, :loose, :plain]
+  expect orders.count(order => order.topping is not none) == 3
+}
+
+test "the second night opens with the spec's example" {
+  var night = Night(2, each(0..5)), menu = List<Text>()
+  expect order_phrase(night.wanted().order) == "two parts lime to one part soda, with cherry on top"
+  night.type_in("guys")
+  night.serve(edit menu)
+  expect night.takings() == 9
+}
+
+// No order has more answers than there are words with its first part in them. So the bottles are
+// too low for the first night's limit if no ingredient is in eight words that can be poured.
+fn Night.expect_fair_order(self) {
+  drinks = word_list.all.map(word => Glass.spelling(word)).filter(drink => @bottles.can_pour(drink))
+  if drinks.is_empty() { return }
+  order = @wanted().order
+  answers = drinks.count(drink => order.is_filled_by(drink))
+  is_too_low = Ingredient.all.all(it => drinks.count(drink => drink.measures.has(it)) < 8)
+  expect 1 <= answers <= 150
+  expect @number > 1 or answers >= 8 or is_too_low
+}
+
+test "each order is within the limits when it's given, while the bottles are drained one by one" {
+  set_time_limit(3m)
+  number = each(1, 2, 5)
+  keys = each("aetuio", "oiutea", "eaoitu", "tuiaoe")
+  var night = Night(number, 1)
+  for letter in letters_of(keys) {
+    while night.seat is :waiting(before) and night.bottles.left(bottle_for(letter)) > 0 {
+      order = copy before.order
+      night.waste(letter, 1)
+      if night.seat is not :waiting(_) or night.wanted().order != order {
+        night.expect_fair_order()
+      }
     }
   }
 
-  expect answers.size == 20 * 8
-  answers.sorted()[answers.size / 2]
+  expect night.seat is :closed
 }
 
-// README.md says just this about difficulty, so change the two together.
-test "the median order has most answers on the second night, and fewer each night to the fifth" {
-  set_time_limit(2m)
-  medians = List.filled_by(5, at => median_answers(at + 1))
-  [first, second, third, fourth, fifth] = medians else panic("there are five")
-  expect second > third > fourth > fifth
-  expect second > first > fourth
+test "a new guest's order is within the limits, whatever is left in the bottles" (
+  levels: [u8; 6],
+  turn: u8,
+  luck: u16,
+) {
+  set_time_limit(3m)
+  var bottles = Bottles.filled(5)
+  for ingredient in Ingredient.all {
+    for _ in 0..5 - levels[Int(ingredient)] % 6 { bottles.draw(ingredient) }
+  }
+
+  number = each(1, 5)
+  Night { number, bottles, seat: seat_guest(number, turn % 8, bottles, luck) }.expect_fair_order()
 }
 
 test "the nights after the fifth are like the fifth" {

@@ -3,7 +3,15 @@ import json { Json }
 import ./bottles { Bottles }
 import ./glass { Glass }
 import ./order { Order, Part }
+import ./plumbing { Ingredient }
 import ./word_list
+
+// How many answers an order may have when it's given, if the bottles allow.
+pub const most_answers = 150
+
+pub fn fewest_answers(night: Int) -> Int {
+  if night == 1 { 8 } else { 1 }
+}
 
 pub type Request { pub readonly order: Order, pub readonly answer: Text }
   claim not @order.parts.is_empty()
@@ -25,20 +33,37 @@ pub fn Request.find(order: Order, bottles: Bottles) -> Request? {
   Request { order, answer }
 }
 
-// Takes the first of the ideas that can be made. If none can, the customer settles for whatever
-// the bottles can still spell.
-pub fn Request.choose(ideas: [Order], bottles: Bottles) -> Request? {
+// Takes the first of the ideas that has neither too few answers nor too many. If there's none, the
+// customer settles for whatever the bottles can still spell.
+pub fn Request.choose(ideas: [Order], night: Int, bottles: Bottles) -> Request? {
   claim if result is some(found) { bottles.can_pour(Glass.spelling(found.answer)) }
   claim if result is none { is_dry(bottles) }
-  claim if ideas.first() is some(first) and can_be_made(first, bottles) { result?.order == first }
+  claim if ideas.first_where(idea => is_fair(idea, night, bottles)) is some(first) {
+    result?.order == first
+  }
 
+  drinks = word_list.all.map(word => Glass.spelling(word)).filter(drink => bottles.can_pour(drink))
   for idea in ideas {
-    if Request.find(idea, bottles) is some(found) { return found }
+    answers = drinks.count(drink => idea.is_filled_by(drink))
+    if fewest_answers(night) <= answers <= most_answers { return Request.find(idea, bottles) }
   }
 
   answer = try word_list.all.first_where(word => can_spell(bottles, word))
-  part = Part { ingredient: Glass.spelling(answer).measures[0], count: 1 }
-  Request { order: Order { parts: [part], style: :loose }, answer }
+  Request { order: some_of(Glass.spelling(answer).measures[0]), answer }
+}
+
+// The least that anyone can ask for.
+pub fn some_of(ingredient: Ingredient) -> Order {
+  Order { parts: [Part { ingredient, count: 1 }], style: :loose }
+}
+
+// Whether a guest may give this order, going by how many listed words fill it from these bottles.
+pub spec fn is_fair(order: Order, night: Int, bottles: Bottles) -> Bool {
+  answers = word_list.all.count(word => {
+    order.is_filled_by(Glass.spelling(word)) and bottles.can_pour(Glass.spelling(word))
+  })
+
+  1 <= answers <= 150 and (night != 1 or answers >= 8)
 }
 
 // Whether some listed word fills the order from these bottles. This and `is_dry` don't call the

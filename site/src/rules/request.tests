@@ -21,11 +21,23 @@ test "an order can be made with exactly enough, but not with a measure less" {
 }
 
 test "a customer whose ideas can't be made takes what there is" {
-  request = Request.choose([shaken_bee], bottles_of([(:cream, 3)])) else panic("LOP can be poured")
+  request =
+    Request.choose([shaken_bee], 2, bottles_of([(:cream, 3)])) else panic("LOP can be poured")
   expect request.answer == "lop"
   expect request.order == Order { parts: [Part { ingredient: :cream, count: 1 }], style: :loose }
 }
 
 test "nobody orders when no word can be poured" {
-  expect Request.choose([shaken_bee], bottles_of([(:cream, 1), (:lime, 1)])) is none
+  expect Request.choose([shaken_bee], 2, bottles_of([(:cream, 1), (:lime, 1)])) is none
+}
+
+test "an idea with too many answers is passed over, and so is one with too few on night 1" {
+  plain_ear = Order {
+    parts: [Part { ingredient: :mango, count: 2 }, Part { ingredient: :cherry, count: 1 }],
+    style: :plain,
+  }
+
+  ideas = [some_of(:lime), shaken_bee, plain_ear]
+  expect Request.choose(ideas, 1, Bottles.filled(9))?.order == plain_ear
+  expect Request.choose(ideas, 2, Bottles.filled(9))?.order == shaken_bee
 }

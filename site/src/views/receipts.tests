@@ -1,4 +1,4 @@
-import test_tabs { css }
+import test_tabs { BrowserTab, css }
 import ../helpers {
   give_up_on, open_bar, open_saved_bar, serve_all, some_cream, text_of, type_word,
 }
@@ -38,9 +38,32 @@ test "a double click doesn't skip the bill, or give up on the next guest" {
   expect tab.is_visible(css(".advice"))
 }
 
-test "a poor night is added up, and then played again with the menu kept" {
+// This was saved while the first night's third guest still ordered the spec's example.
+fn open_third_guest() -> BrowserTab {
+  saved = `{"night":{"number":1,"bottles":{"levels":[18,18,19,20,19,20]},`
+    + `"glass":{"letters":[],"measures":[],"shaken":0},"seat":{"waiting":{"order":{"parts":`
+    + `[{"ingredient":"lime","count":2},{"ingredient":"soda","count":1}],"style":"plain",`
+    + `"topping":"cherry"},"answer":"guts"}},"outcomes":[{"served":["fan",8]},{"served":["ear",8]}],`
+    + `"hints":0,"has_spilled":false},"menu":["fan","ear"],"best_takings":0}`
+
   tab = open_bar()
-  serve_all(tab, ["fan", "ear", "cuts"])
+  tab.store(:local, "bar", saved)
+  tab.reload()
+  tab
+}
+
+test "a save opens as it was, even if no guest would give its order now" {
+  tab = open_third_guest()
+  expect text_of(tab, ".speech h2") == "Professor Tawny"
+  expect text_of(tab, ".speech p").contains(" two parts lime to one part soda, with cherry on top")
+  expect tab.name_of(css("canvas"))
+    .ends_with("18 cherry, 18 mango, 19 lime, 20 soda, 19 violet, 20 cream.")
+  expect text_of(tab, ".menu li") == "EAR | FAN" and text_of(tab, ".remark") == ""
+}
+
+test "a poor night is added up, and then played again with the menu kept" {
+  tab = open_third_guest()
+  serve_all(tab, ["cuts"])
   give_up_on(tab, 5)
 
   expect text_of(tab, ".speech p")
