@@ -49,6 +49,17 @@ test "a guest who says five parts refuses four" {
   expect text_of(tab, ".menu li") == "READER | JULEP"
 }
 
+const boxers = `{"parts":[{"ingredient":"mango","count":3},{"ingredient":"soda","count":1}],`
+  + `"style":"loose"}`
+
+test "the plural of a rarer word is served and paid for" {
+  tab = open_saved_bar(2, [9, 9, 9, 9, 9, 9], boxers, "boxer")
+  expect text_of(tab, ".speech p").contains(" three parts mango to one part soda, plus anything")
+  type_word(tab, "boxers")
+  tab.press("enter")
+  expect text_of(tab, "dl div:last-child") == "Paid $11"
+}
+
 test "on a later night too, only a letter changes the bottles, and only a sale the menu" {
   set_time_limit(2m)
   number = each(2, 5)

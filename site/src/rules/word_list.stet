@@ -9,14 +9,24 @@ const verbs: Str = embed "words/verbs.txt"
 const irregular_verbs: Str = embed "words/irregular_verbs.txt"
 const adjectives: Str = embed "words/adjectives.txt"
 const others: Str = embed "words/others.txt"
-const rare: Str = embed "words/rare.txt"
+
+// These are taken as answers too, but no order is thought up from them.
+const more_nouns: Str = embed "words/more_nouns.txt"
+const more_verbs: Str = embed "words/more_verbs.txt"
+const more_adjectives: Str = embed "words/more_adjectives.txt"
+const more_others: Str = embed "words/more_others.txt"
 
 // Well-known words in their plain forms, which customers think of first.
 pub const everyday: List<Text> =
   tidy([nouns, verbs, irregular_verbs, adjectives, others].flat_map(words_in))
 
-// Every listed word, with the best known first and the rarest last.
-pub const all: List<Text> = tidy(everyday + inflected() + words_in(rare))
+// Every listed word, with the best known first.
+pub const all: List<Text> = tidy(
+  everyday
+    + inflected(nouns, verbs, irregular_verbs, adjectives)
+    + [more_nouns, more_verbs, more_adjectives, more_others].flat_map(words_in)
+    + inflected(more_nouns, more_verbs, "", more_adjectives)
+)
 
 pub fn has(word: Str) -> Bool {
   claim result == any listed in all { listed == word }
@@ -24,14 +34,19 @@ pub fn has(word: Str) -> Bool {
   all.has(word)
 }
 
-fn inflected() -> List<Text> {
-  var forms = words_in(nouns).map(noun => with_s(noun))
-  for verb in words_in(verbs) {
+fn inflected(
+  noun_list: Str,
+  verb_list: Str,
+  irregular_list: Str,
+  adjective_list: Str,
+) -> List<Text> {
+  var forms = words_in(noun_list).map(noun => with_s(noun))
+  for verb in words_in(verb_list) {
     forms += [with_s(verb), with_e_ending(verb, "ed"), with_ing(verb)]
   }
 
-  for verb in words_in(irregular_verbs) { forms += [with_s(verb), with_ing(verb)] }
-  for adjective in words_in(adjectives) {
+  for verb in words_in(irregular_list) { forms += [with_s(verb), with_ing(verb)] }
+  for adjective in words_in(adjective_list) {
     forms += [with_e_ending(adjective, "er"), with_e_ending(adjective, "est")]
   }
 
