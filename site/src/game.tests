@@ -60,6 +60,14 @@ test "the plural of a rarer word is served and paid for" {
   expect text_of(tab, "dl div:last-child") == "Paid $11"
 }
 
+test "an ordinary longer word is served and paid for" {
+  tab = open_saved_bar(2, [9, 9, 9, 9, 9, 9], reader.replace("cherry", "lime"), "exceed")
+  expect text_of(tab, ".speech p").contains(" five parts mango to one part lime")
+  type_word(tab, "feeder")
+  tab.press("enter")
+  expect text_of(tab, "dl div:last-child") == "Paid $11"
+}
+
 test "on a later night too, only a letter changes the bottles, and only a sale the menu" {
   set_time_limit(2m)
   number = each(2, 5)

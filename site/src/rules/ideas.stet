@@ -53,9 +53,7 @@ table longest_wanted(night: Int) -> Int {
 data Idea { order: Order, word: Text, answers: Int }
 
 // Counting answers is too slow for a guest to do, so this is worked out when the page is built.
-const repertoire: List<Idea> = Style.all.flat_map(style => {
-  think_up(Taste { style }) + think_up(Taste { style, has_topping: true })
-})
+const repertoire: List<Idea> = think_up_all()
 
 // Orders for the guest at `turn`, who is counted from 0. Those that suit the hour come first, and
 // the rest are for when the bottles are low.
@@ -92,15 +90,17 @@ fn taste_at(night: Int, turn: Size) -> Taste {
   if night == 1 and taste.style == :shaken { Taste { ..taste, style: :plain } } else { taste }
 }
 
-// The orders of this taste that describe an everyday word's drink, and haven't too many answers.
-fn think_up(taste: Taste) -> List<Idea> {
-  var answers = Map<Order, Int>(), words = Map<Order, Text>()
-  for word in word_list.all {
-    for order in orders_filled_by(Glass.spelling(word), taste) {
-      answers.get_or_insert(order, 0) += 1
-    }
-  }
+fn think_up_all() -> List<Idea> {
+  drinks = word_list.all.map(word => Glass.spelling(word))
+  Style.all.flat_map(style => {
+    think_up(Taste { style }, drinks) + think_up(Taste { style, has_topping: true }, drinks)
+  })
+}
 
+// The orders of this taste that describe an everyday word's drink, and haven't too many answers.
+fn think_up(taste: Taste, drinks: [Glass]) -> List<Idea> {
+  answers = if taste.style == :loose { tally_loose(taste, drinks) } else { tally(taste, drinks) }
+  var words = Map<Order, Text>()
   for word in word_list.everyday.sorted_by(word => word.size) {
     if describe(Glass.spelling(word), taste) is some(order) { _ = words.get_or_insert(order, word) }
   }
@@ -114,22 +114,52 @@ fn think_up(taste: Taste) -> List<Idea> {
   ideas
 }
 
-// A drink has only one description, but fills a loose order for any two of its ingredients.
-fn orders_filled_by(glass: Glass, taste: Taste) -> List<Order> {
-  if taste.style != :loose { return describe(glass, taste).map(order => [order]) else [] }
-  (blank, amounts) = take_stock(glass, taste)
-  var orders = List<Order>()
-  for second in 1..amounts.size {
-    for first in 0..second {
-      orders.push(Order { ..blank, parts: in_lowest_terms([amounts[first], amounts[second]]) })
+// How many of the drinks fill each order. Unless it's loose, a drink fills only its description.
+fn tally(taste: Taste, drinks: [Glass]) -> Map<Order, Int> {
+  var answers = Map<Order, Int>()
+  for drink in drinks {
+    if describe(drink, taste) is some(order) { answers.get_or_insert(order, 0) += 1 }
+  }
+
+  answers
+}
+
+// A drink fills a loose order for any two of its ingredients. Only its amounts and its top matter,
+// so drinks that share those are counted together, which keeps the build within its limit of steps.
+fn tally_loose(taste: Taste, drinks: [Glass]) -> Map<Order, Int> {
+  var alike = Map<([Int; 6], Ingredient?), (Glass, Int)>(), answers = Map<Order, Int>()
+  for drink in drinks {
+    if taste.has_topping and drink.shaken == drink.size() { continue }
+    top = if taste.has_topping { drink.measures.last() } else { none }
+    alike.get_or_insert((levels_in(drink), top), (drink, 0)).1 += 1
+  }
+
+  for _, (drink, count) in alike {
+    (blank, amounts) = take_stock(drink, taste)
+    for second in 1..amounts.size {
+      for first in 0..second {
+        parts = in_lowest_terms([amounts[first], amounts[second]])
+        answers.get_or_insert(Order { ..blank, parts }, 0) += count
+      }
     }
   }
 
-  orders.filter(order => order.is_filled_by(glass))
+  answers
+}
+
+// How much of each ingredient is in the glass, from cherry to cream.
+fn levels_in(glass: Glass) -> [Int; 6] {
+  var levels: [Int; 6] = [0; 6]
+  for measure in glass.measures { levels[Int(measure)] += 1 }
+  levels
 }
 
 // The order that someone of this taste would give for this drink, unless it's too fussy to say.
 fn describe(glass: Glass, taste: Taste) -> Order? {
+  // Most drinks are too mixed, and this finds that out quickly.
+  kinds = levels_in(glass).count(level => level > 0)
+  if taste.style != :loose and kinds > most_parts + Int(taste.has_topping) { return none }
+
   var (order, amounts) = take_stock(glass, taste)
   if taste.style == :loose { amounts.truncate(2) }
   if not (2 <= amounts.size <= most_parts) { return none }

@@ -6,7 +6,7 @@ test "every listed word can be typed, fits in a glass, and is listed once" {
   }
 
   expect Set.of(all).size == all.size
-  expect all.size > 12_000
+  expect all.size > 36_000
 }
 
 test "words are listed with their endings" {
@@ -51,33 +51,54 @@ test "words that any child knows are listed" {
   expect words_in(known).filter(word => not all.has(word)) == []
 }
 
+test "ordinary words of six to eight letters are listed, but names and misspellings aren't" {
+  known = """
+    feeder tester setter referee redeem decree rewrite restart kindness darkness hopeless whisky
+    website argument contract transfer feeders refereed redeemed rewrites rewrote whiskies websites
+    monarchs drastic faulty pending maintain detector eleventh
+    """
+
+  wrong = "rewrited befoged boogiing flyleafs recieve seperate definate london peter google monday"
+  expect words_in(known).filter(word => not all.has(word)) == []
+  expect words_in(wrong).filter(word => all.has(word)) == []
+}
+
 expect everyday.has("lime") and not everyday.has("limes") and not everyday.has("julep")
 
 // Spelling can't show which syllable is stressed, or how "ch" is said, so these have been checked
 // by ear. A word like "prefer" or "stomach" goes in others.txt or more_others.txt, with its
 // forms written out.
 const not_stressed_at_the_end = """
-  alter anchor anger answer audit author awaken badger barrel barter batter beckon better bevel
-  bicker border bother bottom brazen bucket budget buffer buffet burden butter button cancel caper
-  carol carpet cater center chisel chorus clever closet collar color combat corner cover covet cower
-  crater credit dampen darken deafen debit debut deepen devil differ doctor dowel edit enter equal
-  even exit facet factor falter fasten father favor ferret fidget filet filter finger flavor flower
-  focus foster funnel gallop garden gather gavel gossip gutter hammer hamper happen harbor harden
-  hasten hiccup hinder holler homer honor hover humor hunger iron kayak kennel label labor layer
-  lessen letter level libel liken limit linger listen litter loiter loosen lower lumber major market
-  marvel master matter mentor merit meter minor mirror model mother motor murmur muster mutter
-  number offer open orbit order orphan pamper panel paper parcel pardon parrot pedal pencil pepper
-  pester pilot pivot pocket poison ponder posit powder power profit quiver reason reckon render
-  reopen revel ripen rival rivet rocket rumor savor season sever shiver shovel shower signal silver
-  simmer skewer sober soften spiral spirit suffer sugar summer summon tailor tamper taper target
-  teeter temper tender ticket tinker total totter towel tower travel tunnel tutor usher utter visit
-  wager waken wander water waver weaken weasel whiten widen winter wither wonder worsen yodel
+  alter anchor anger answer armor audit augur author awaken badger ballot banter barrel barter
+  batten batter beckon better bevel bicker billet blazon border bother bottom brazen broker bucket
+  budget buffer buffet bullet burden butter button cancel canter caper carol carom carpet cater
+  cavil censor center chisel chorus clamor clever closet collar color combat cordon corner cosset
+  cover covet cower cozen crater crayon credit cudgel dampen darken deaden deafen debit debut deepen
+  devil diaper differ dither doctor dodder dollop dowel drivel edit elicit enamel enamor enter equal
+  even exit facet factor falter fasten father fathom fatten favor ferret fester fetter fidget filet
+  fillet filter finger flavor flower focus foster funnel gallop gambol garden garner gather gavel
+  gibber glower gossip grovel gutter hammer hamper hanker happen harbor harden hasten hiccup hinder
+  holler homer honor hover humor hunger hunker iron jabber jitter judder kayak kennel label labor
+  lather layer leaven lessen letter level libel liken limber limit linger listen litter liven loiter
+  lollop loosen lower lumber madden major market marvel master matter mentor merit meter minor
+  mirror miter model molder mortar mother motor murder murmur muster mutter neaten neuter number
+  offer open orbit order orphan pamper pander panel paper parcel pardon parrot pedal pencil pepper
+  pester picket pilfer pilot pivot pocket poison ponder posit potter powder power profit pucker
+  pummel putter quaver quiver ransom ravel reason reckon redden render reopen revel ripen rival
+  rivet rocket rumor sadden savor season sever shiver shovel shower sicken signal silver simmer
+  simper siphon skewer slalom sliver snivel sober soften solder spiral spirit stupid succor suffer
+  sugar summer summon sunder swivel tailor tamper taper target tassel tatter tauten teeter temper
+  tender tether ticket tinker tinsel titter total totter towel tower travel trowel tunnel tutor
+  usher utter vector visit vomit wager waken wallop wander water waver weaken weasel welter whiten
+  widen winter wither wonder worsen yammer yodel
   """
 
 const soft_ch = """
-  arch attach beach beech belch birch bleach breach brooch church coach couch crouch detach enrich
-  filch gulch larch leach leech lurch march mooch mulch ostrich parch peach perch poach pooch porch
-  pouch preach reach rich sandwich scorch screech search slouch speech teach torch touch vouch
+  arch attach beach beech belch beseech besmirch birch bleach breach broach brooch church coach
+  couch crouch debauch detach encroach enrich filch grouch gulch impeach larch leach leech lurch
+  march mooch mulch ostrich outreach overarch parch peach perch poach pooch porch pouch preach
+  putsch reach reattach reproach research retouch rich sandwich scorch screech search slouch smirch
+  smooch speech squelch starch teach torch touch vouch
   """
 
 // It has several syllables, ends like "stop", and is short enough to take an ending.
