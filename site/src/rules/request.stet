@@ -3,7 +3,7 @@ import json { Json }
 import ./bottles { Bottles }
 import ./glass { Glass }
 import ./order { Order, Part }
-import ./plumbing { Ingredient }
+import ./plumbing { Ingredient, Letter, bottle_for }
 import ./word_list
 
 // How many answers an order may have when it's given, if the bottles allow.
@@ -29,7 +29,7 @@ pub fn Request.find(order: Order, bottles: Bottles) -> Request? {
 
   claim (result is not none) == can_be_made(order, bottles)
 
-  answer = try word_list.all.first_where(word => makes(word, order, bottles))
+  answer = try word_list.all.first_where(word => fills(word, order) and is_pourable(word, bottles))
   Request { order, answer }
 }
 
@@ -42,9 +42,9 @@ pub fn Request.choose(ideas: [Order], night: Int, bottles: Bottles) -> Request? 
     result?.order == first
   }
 
-  drinks = word_list.all.map(word => Glass.spelling(word)).filter(drink => bottles.can_pour(drink))
+  pourable = word_list.all.filter(word => is_pourable(word, bottles))
   for idea in ideas {
-    answers = drinks.count(drink => idea.is_filled_by(drink))
+    answers = pourable.count(word => fills(word, idea))
     if fewest_answers(night) <= answers <= most_answers { return Request.find(idea, bottles) }
   }
 
@@ -82,11 +82,35 @@ pub spec fn is_dry(bottles: Bottles) -> Bool {
 }
 
 fn can_spell(bottles: Bottles, word: Str) -> Bool {
-  glass = Glass.spelling(word)
-  not glass.is_empty() and bottles.can_pour(glass)
+  is_pourable(word, bottles) and not Glass.spelling(word).is_empty()
 }
 
-fn makes(word: Str, order: Order, bottles: Bottles) -> Bool {
-  glass = Glass.spelling(word)
-  order.is_filled_by(glass) and bottles.can_pour(glass)
+// These are tried on the whole list while the player waits, so they seldom stop to make a glass.
+fn is_pourable(word: Str, bottles: Bottles) -> Bool {
+  claim result == bottles.can_pour(Glass.spelling(word))
+
+  for ingredient in Ingredient.all {
+    left = bottles.left(ingredient)
+    if left < word.size and amount_in(word, ingredient) > left { return false }
+  }
+
+  true
+}
+
+fn fills(word: Str, order: Order) -> Bool {
+  claim result == order.is_filled_by(Glass.spelling(word))
+
+  // Most words are ruled out by the ratio of the first two parts.
+  if order.parts is [a, b, ..] and order.topping != a.ingredient and order.topping != b.ingredient {
+    amount = amount_in(word, a.ingredient)
+    if amount == 0 or amount * b.count != amount_in(word, b.ingredient) * a.count { return false }
+  }
+
+  order.is_filled_by(Glass.spelling(word))
+}
+
+fn amount_in(word: Str, ingredient: Ingredient) -> Size {
+  claim result == Glass.spelling(word).measures.count(it => it == ingredient)
+
+  word.bytes.count(byte => Letter.of(byte) is some(letter) and bottle_for(letter) == ingredient)
 }
