@@ -49,11 +49,12 @@ pub type Loss = night | game
 // What `Bar.read` has to give up of this save, if anything.
 pub fn loss_in(saved: Str) -> Loss? {
   claim (result is none) == (json.try_decode<Bar>(saved) is not none)
-  claim (result == :game) == (Bar.read(saved) is none)
+  claim if Bar.read(saved) returns opened { (result == :game) == (opened is none) }
 
   // A player who's told that the menu is safe does have the one that was saved.
-  claim if result == :night {
-    json.try_decode<Keepsakes>(saved) is some(kept) and Bar.read(saved)?.menu == kept.menu
+  claim if Bar.read(saved) returns opened {
+    result != :night
+      or (json.try_decode<Keepsakes>(saved) is some(kept) and opened?.menu == kept.menu)
   }
 
   if json.try_decode<Bar>(saved) is not none { return none }

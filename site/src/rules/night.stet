@@ -6,7 +6,7 @@ import ./glass { Glass }
 import ./ideas { ideas_for }
 import ./order { Order }
 import ./plumbing { Ingredient, Letter, bottle_for, spell }
-import ./request { Request, can_be_made, is_dry }
+import ./request { Request, can_be_made, is_dry, is_fair }
 import ./word_list
 
 pub const guests_a_night = 8
@@ -70,9 +70,16 @@ pub fn Night.new(number: NightNumber, luck: Int) -> Night {
   claim identical(result, Night { number, bottles: result.bottles, seat: result.seat })
   claim every ingredient: Ingredient { result.bottles.left(ingredient) == opening_stock(number) }
   claim result.seat is :waiting(_) or (result.seat is :closed and is_dry(result.bottles))
+  claim is_fairly_seated(result.seat, number, 0, result.bottles, luck)
 
   bottles = Bottles.filled(opening_stock(number))
   Night { number, bottles, seat: seat_guest(number, 0, bottles, luck) }
+}
+
+// The order is within the night's limits on answers, unless none that the guest thought of was.
+spec fn is_fairly_seated(seat: Seat, night: Int, turn: Size, bottles: Bottles, luck: Int) -> Bool {
+  (seat is :waiting(wanted) and is_fair(wanted.order, night, bottles))
+    or every idea in ideas_for(night, turn, bottles, luck) { not is_fair(idea, night, bottles) }
 }
 
 fn seat_guest(night: Int, turn: Size, bottles: Bottles, luck: Int) -> Seat {
@@ -81,6 +88,8 @@ fn seat_guest(night: Int, turn: Size, bottles: Bottles, luck: Int) -> Seat {
     :closed => is_dry(bottles)
     else => false
   }
+
+  claim is_fairly_seated(result, night, turn, bottles, luck)
 
   ideas = ideas_for(night, turn, bottles, luck)
   if Request.choose(ideas, night, bottles) is some(wanted) { :waiting(wanted) } else { :closed }
@@ -147,6 +156,11 @@ pub fn Night.dump(edit self, luck: Int) {
   // A guest keeps an order for as long as any listed word can fill it.
   claim if before.seat is :waiting(asked) and can_be_made(asked.order, @bottles) {
     @seat is :waiting(kept) and kept.order == asked.order
+  }
+
+  // A new order is held to the limits, as a new guest's is.
+  claim if before.seat is :waiting(asked) and not can_be_made(asked.order, @bottles) {
+    is_fairly_seated(@seat, @number, @outcomes.size, @bottles, luck)
   }
 
   // Hints stand while their word can be poured, and are forgiven once it can't.
@@ -260,6 +274,10 @@ pub fn Night.call_next(edit self, luck: Int) {
     } else {
       @seat is :waiting(_) or (@seat is :closed and is_dry(@bottles))
     }
+  }
+
+  claim if is_finished and @outcomes.size < 8 {
+    is_fairly_seated(@seat, @number, @outcomes.size, @bottles, luck)
   }
 
   if @seat is :waiting(_) | :closed { return }

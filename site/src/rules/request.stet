@@ -43,8 +43,11 @@ pub fn Request.choose(ideas: [Order], night: Int, bottles: Bottles) -> Request? 
   }
 
   pourable = word_list.all.filter(word => is_pourable(word, bottles))
-  for idea in ideas {
+  for at, idea in ideas {
+    invariant every earlier in 0..at { not is_fair(ideas[earlier], night, bottles) }
+
     answers = pourable.count(word => fills(word, idea))
+    proof counts_every_answer(word_list.all, idea, bottles)
     if fewest_answers(night) <= answers <= most_answers { return Request.find(idea, bottles) }
   }
 
@@ -57,13 +60,23 @@ pub fn some_of(ingredient: Ingredient) -> Order {
   Order { parts: [Part { ingredient, count: 1 }], style: :loose }
 }
 
-// Whether a guest may give this order, going by how many listed words fill it from these bottles.
+// Whether a guest may give this order, by the limits in README.md.
 pub spec fn is_fair(order: Order, night: Int, bottles: Bottles) -> Bool {
-  answers = word_list.all.count(word => {
-    order.is_filled_by(Glass.spelling(word)) and bottles.can_pour(Glass.spelling(word))
-  })
-
+  answers = word_list.all.count(word => is_answer(word, order, bottles))
   1 <= answers <= 150 and (night != 1 or answers >= 8)
+}
+
+spec fn is_answer(word: Str, order: Order, bottles: Bottles) -> Bool {
+  order.is_filled_by(Glass.spelling(word)) and bottles.can_pour(Glass.spelling(word))
+}
+
+proof fn counts_every_answer(words: [Text], order: Order, bottles: Bottles) {
+  spec answers = words.count(word => is_answer(word, order, bottles))
+  claim answers
+    == words.filter(word => is_pourable(word, bottles)).count(word => fills(word, order))
+  claim answers == 0 or any word in words { is_answer(word, order, bottles) }
+
+  if words.size > 0 { counts_every_answer(words[..words.size - 1], order, bottles) }
 }
 
 // Whether some listed word fills the order from these bottles. This and `is_dry` don't call the
@@ -102,6 +115,8 @@ fn fills(word: Str, order: Order) -> Bool {
 
   // Most words are ruled out by the ratio of the first two parts.
   if order.parts is [a, b, ..] and order.topping != a.ingredient and order.topping != b.ingredient {
+    proof only_the_topping_is_on_top(order, Glass.spelling(word), a.ingredient)
+    proof only_the_topping_is_on_top(order, Glass.spelling(word), b.ingredient)
     amount = amount_in(word, a.ingredient)
     if amount == 0 or amount * b.count != amount_in(word, b.ingredient) * a.count { return false }
   }
@@ -109,8 +124,26 @@ fn fills(word: Str, order: Order) -> Bool {
   order.is_filled_by(Glass.spelling(word))
 }
 
+proof fn only_the_topping_is_on_top(order: Order, glass: Glass, ingredient: Ingredient) {
+  require order.topping != ingredient
+  claim order.amount_in_body(glass, ingredient) == glass.measures.count(it => it == ingredient)
+
+  spec size = order.body_size(glass)
+  prove glass.measures[size..].count(it => it == ingredient) == 0
+}
+
 fn amount_in(word: Str, ingredient: Ingredient) -> Size {
   claim result == Glass.spelling(word).measures.count(it => it == ingredient)
 
-  word.bytes.count(byte => Letter.of(byte) is some(letter) and bottle_for(letter) == ingredient)
+  var amount = 0
+  for at, byte in word.bytes {
+    invariant amount == word.bytes[..at]
+      .filter_map(it => Letter.of(it))
+      .map(bottle_for)
+      .count(it => it == ingredient)
+
+    if Letter.of(byte) is some(letter) and bottle_for(letter) == ingredient { amount += 1 }
+  }
+
+  amount
 }
