@@ -127,9 +127,6 @@ fn fills(word: Str, order: Order) -> Bool {
 proof fn only_the_topping_is_on_top(order: Order, glass: Glass, ingredient: Ingredient) {
   require order.topping != ingredient
   claim order.amount_in_body(glass, ingredient) == glass.measures.count(it => it == ingredient)
-
-  spec size = order.body_size(glass)
-  prove glass.measures[size..].count(it => it == ingredient) == 0
 }
 
 fn amount_in(word: Str, ingredient: Ingredient) -> Size {
