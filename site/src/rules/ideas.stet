@@ -37,8 +37,8 @@ table lesson(night: Int, turn: Int) -> Order? {
 // have as many as the first two nights ask for.
 table answers_wanted(night: Int) -> Int {
   1    => 40
-  2    => 16
-  3    => 10
+  2    => 24
+  3    => 8
   4    => 6
   else => 4
 }

@@ -155,9 +155,10 @@ test "with full bottles every order is within the limits, and the median falls e
   nights = List.filled_by(5, at => answers_on(at + 1))
   expect nights[0].all(answers => answers >= 8)
   expect nights.all(night => night.all(answers => 1 <= answers <= 150))
-  [first, second, third, fourth, fifth] =
-    nights.map(night => night[night.size / 2]) else panic("there are five")
-  expect first > second > third > fourth > fifth
+
+  // The lower of a night's two middle orders has to beat the higher of the next night's.
+  middle = nights[0].size / 2
+  for at in 1..5 { expect nights[at - 1][middle - 1] > nights[at][middle] }
 }
 
 test "the first night brings every kind of order but a shaken one" {
