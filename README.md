@@ -31,16 +31,18 @@ An answer is a listed word that fills the order from what's left in the bottles.
 - No order has more than 150 answers, and on the first night each has at least 8.
 - Both limits apply when an order is given. If the bottles are too low for such an order, any that
   can be made will do. A guest keeps an order for as long as some word can fill it.
-- The first night brings a layered order, a plain one, a topping and "plus anything you like".
-  Shaken orders wait for the second, which opens with the order at the top of this page.
+- While the bottles allow, the first night brings a layered order, a plain one, a topping and "plus
+  anything you like". Shaken orders wait for the second, which opens with the order at the top of
+  this page.
 - With full bottles, the median order has fewer answers on each night than on the one before, up to
   the fifth.
 
 ## When a save can't be read
 
 If only its night can't be read, that night starts over, and the page says "Your saved night
-couldn't be read, so it starts over. Your menu is safe." If the menu is lost too, it says "Your saved
-game couldn't be read, so this is a new one." Either remark stays until the next key.
+couldn't be read, so it starts over. Your menu is safe." If the menu is lost too, it says "Your
+saved game couldn't be read, so this is a new one." Either remark stays until the next key, or Give
+up. The damaged save isn't replaced until a move is made, so a reload before then says it again.
 
 ## How an order is read
 
@@ -50,7 +52,7 @@ game couldn't be read, so this is a new one." Either remark stays until the next
 - "Layered" needs one layer for each part, in the order given, and no shake. "Shaken" needs all
   that's below the topping to be one blend. Other orders take the parts in any arrangement.
 - Both letters of a pair pour before the shake. Two different keys of one bottle don't shake.
-- A glass holds eight measures. The list has about 15,000 words of three to eight letters. It was
+- A glass holds eight measures. The list has about 36,000 words of three to eight letters. It was
   written for this game and can't be complete, so some real words are refused. A noun comes with its
   plural, and a verb with its forms, where English has them and they fit.
 
@@ -72,6 +74,10 @@ These are proved, for the code in site/src/rules.
 - **Every order can be made.** Whenever a guest is waiting at an empty glass, some listed word fills
   the order from what's left in the bottles. Any such word can be typed without a jam, and is
   served.
+- **An order is within the limits whenever one of the guest's ideas is.** That's 8 to 150 answers on
+  the first night, and 1 to 150 after it, counted over the whole list and what's in the bottles. It
+  covers each new guest, and one who orders again. That the ideas include such an order, unless the
+  bottles are too low, is only tested.
 - **A guest keeps an order that some word can still fill.** Dumping empties the glass, and the guest
   orders again only if no listed word is left for the order. After a dump, hints stand if their word
   can still be poured, and are forgiven if it can't.
@@ -85,14 +91,15 @@ These are proved, for the code in site/src/rules.
 
 Every move goes through `Bar.play`, so one that's added later is held to some of this too. It can't
 change the bottles, the menu, the takings or the night's number, add to the glass or unshake it, or
-seat a ninth guest.
+seat a ninth guest. The compiler also checks that the page writes to storage in only two functions:
+`make` in game.stet, which plays a move, and `toggle` in sound.stet, which saves the sound's switch.
 
 The proofs stop at these places.
 
 - They don't say what a new move should do, or that `Bar.play` passes each move to the right code.
 - They don't say that the page makes the right move for a key or a button, or shows the result. The
-  compiler does stop it from changing any part of a `Bar` except by a move. game.stet could still
-  put a whole other game in place of the saved one.
+  compiler does stop it from changing any part of a `Bar` except by a move. That `make` and `toggle`
+  save nothing else is only tested.
 - They take the word list and the keys' plumbing as they find them. Typing a word assumes that it's
   one to eight letters from a to z, which a test checks of every listed word.
 - They say nothing of a call that panics.
@@ -100,9 +107,9 @@ The proofs stop at these places.
 A saved game is checked as it's read. Its glass has to match its letters, a waiting guest's answer
 has to be listed and fill the order, a satisfied guest's drink has to be right, and each price has
 to be possible. Otherwise that night starts over, and it's proved that the menu and the best till
-are kept. Only if those two can't be read does a new game start.
-The menu's words, the best till and the bottles' levels are taken on trust, so someone who edits
-their own save can cheat.
+are kept. Only if those two can't be read does a new game start. It's proved that `loss_in`, which
+picks the remark, tells these cases apart as they happen. The menu's words, the best till and the
+bottles' levels are taken on trust, so someone who edits their own save can cheat.
 
 These are only tested.
 
@@ -110,11 +117,11 @@ These are only tested.
   glass is put into words, and read back by separate code. Guests are tested to think of no others.
 - Which keys lead to which bottle, how the word list is put together, and how much each night's
   bottles start with. It's proved that the amount falls on each night up to the fifth.
-- Difficulty. What "How to play" says of the median order is checked on 20 draws of each of the
-  first five nights, counting every listed word. It isn't checked for bottles that have been poured
-  from.
-- That a game reads back as it was saved, that a night which starts over keeps its number, and that
-  a damaged save doesn't break the page.
+- Difficulty. The limits and the falling median are checked on 20 draws of each of the first five
+  nights, with full bottles. The limits are also checked as the bottles are drained, and on random
+  low levels. Other tests check the first night's kinds of order, and the second's opening one.
+- That a game reads back as it was saved, that a night which starts over keeps its number, that the
+  page says what was lost, and that a damaged save doesn't break the page.
 - What the page does and shows. Page tests play whole nights and saved games from later ones, and
   read back the guest's words, the ticket, the bills, the menu, the bottles' levels, and the pixels
   of the glass, the bottles and the keys. They also check that a double click goes on no further
@@ -123,7 +130,9 @@ These are only tested.
 The judge is also compared with a slow one, on every listed word and on all that four keys can type
 in seven strokes.
 
-The tests run the code that makes the sounds, but nobody has listened to them.
+The tests run the code that makes the sounds, but nobody has listened to them. The words' spelling
+hasn't been checked against a dictionary. No test times a guest's arrival, which took under 35 ms in
+Chromium when it was measured by hand.
 
 ## The code
 
@@ -132,7 +141,7 @@ The tests run the code that makes the sounds, but nobody has listened to them.
 | rules/ | The game, with no vars or views. ideas.stet proposes orders, and request.stet decides which can be made. |
 | rules/bargain.stet | What it means to fill an order, written apart from the judge and proved to match it. |
 | rules/promises.stet | Proofs about several moves in a row. |
-| rules/words/ | The word lists, by the endings that they take. |
+| rules/words/ | The word lists, by the endings that they take. Orders are thought up only from those whose names don't start with more_. |
 | game.stet | The state, and what the player can do to it. |
 | scene/ | The drawing on the canvas, and its animation. |
 | views/ | The markup around the canvas. |
@@ -142,6 +151,9 @@ whose current order rests on it. A test asks for a check by ear of any new word 
 rules might misspell. Stet has to be told after any change to the list:
 
     stet accept site/src/app.stet site/src/rules/night.Night:same site/src/rules/request.Request:same
+
+The answers to each order that guests know are counted as the page is built. That takes about a
+second, and Stet notes that `repertoire` is slow to work out.
 
 Of Stet's parts, it uses the look, icons and the dialog. It leaves shortcuts, since every letter is
 a typewriter key and not a command. It leaves toasts, since a remark has to stay until the next key
