@@ -15,14 +15,37 @@ It's written in Stet, whose pages are experimental. It has been tried only in Ch
 - **Type,** or tap the drawn keys. Each letter pours a measure of its key's color, and a doubled
   letter shakes all that's in the glass. The ticket ticks off what's right so far.
 - **Enter** serves the drink, and calls the next guest. A satisfied guest adds the word to your menu.
-- **Backspace** or **Delete** dumps the whole glass. Nothing goes back in the bottles.
+- **Backspace** or **Delete** dumps the whole glass. What's poured never goes back.
 - **Hint** gives away the next letter of an answer, and **Give up** shows all of it.
 
 A drink pays $1 a measure, $3 more if it's new to the menu, and $2 more if nothing was dumped. Each
-hint takes off $2, down to a minimum of $1. Serve five of a night's eight guests to reach the next
-night. There's no clock, and the game is saved in the browser at every key.
+hint takes off $2, down to a minimum of $1. Serve five of a night's eight guests, and pay the rent,
+to reach the next night. There's no clock, and the game is saved in the browser at every key.
 
 Up to the fifth night, each has less in the bottles, and later nights are like the fifth.
+
+## Money
+
+**The safe** starts at $0, and keeps money from night to night. Each bill goes into it as it's paid.
+Spending never changes the night's till or the best till.
+
+**Rent** is $15, $20, $25, $30 and $35 on nights 1 to 5, and $35 after that. It's taken once, as the
+bar closes, however it closes. If the safe holds too little, nothing is taken, no debt is kept, and
+the night is played again.
+
+**A top-up** costs $5, and adds 4 measures to one bottle, unless that would take it over 20. It can
+be bought at any time until the bar closes, and changes only that bottle and the safe.
+
+**The shop** is open while the bar is closed, after the rent. It sells each of these once, for good.
+
+| | Price | |
+|-|-|-|
+| A cellar | $60 | Every night opens with 2 more measures in each bottle, up to 20. |
+| A gramophone | $80 | A guest whose bill has no hints on it tips $2, which counts in the till. |
+| The deed | $300, with 50 drinks on the menu | The bar is yours, and play goes on with no rent. |
+
+A purchase that's refused says why, and changes nothing. A double click buys once, and typing never
+buys anything.
 
 ## What guests order
 
@@ -43,6 +66,10 @@ If only its night can't be read, that night starts over, and the page says "Your
 couldn't be read, so it starts over. Your menu is safe." If the menu is lost too, it says "Your
 saved game couldn't be read, so this is a new one." Either remark stays until the next key, or Give
 up. The damaged save isn't replaced until a move is made, so a reload before then says it again.
+
+A night that starts over keeps the safe and all that's been bought, and damage to those never costs
+the menu. A game that was saved before there was a safe opens with that night's takings in it. If
+its bar had closed, that night's rent counts as paid, at no cost.
 
 ## How an order is read
 
