@@ -40,8 +40,9 @@ h1 {
   font: italic 700 1.6rem/1.2 var(--serif);
 }
 
-.progress { display: flex; align-items: center; gap: 0.9rem; margin: 0; font-size: 1.15rem; white-space: nowrap }
-.progress b { color: var(--brass) }
+.progress, .money { display: flex; align-items: center; gap: 0.9rem; margin: 0; font-size: 1.15rem; white-space: nowrap }
+:is(.progress, .money) b { color: var(--brass) }
+.money { padding-left: 1.25rem; border-left: 1px solid #e0b35a88 }
 .stools { display: flex; gap: 0.3rem }
 
 /* Each guest is a little cocktail glass. */
@@ -212,8 +213,20 @@ button.primary { background: var(--brass); color: var(--ink); font-weight: 700 }
     min-height: 100dvh;
   }
 
-  main > header { flex-wrap: wrap; gap: 0 0.5rem; padding: 0.25rem 0.6rem }
-  h1 { font-size: 1.15rem }
+  /* The header keeps to two rows, since a third would push the keys off the screen. */
+  main > header {
+    display: grid;
+    grid-template: "title title tools" "progress money money" / minmax(0, 1fr) auto auto;
+    gap: 0;
+    padding: 0.25rem 0.6rem;
+  }
+
+  h1 { grid-area: title; font-size: 1.15rem }
+  .tools { grid-area: tools }
+  .progress, .money { gap: 0.4rem; font-size: min(1rem, 4.2vw) }
+  .progress { grid-area: progress }
+  .money { grid-area: money; justify-self: end; margin-left: 0.5rem; padding-left: 0.5rem }
+  .stools { min-width: 0; gap: 2px }
   aside { display: contents }
   .stage { width: 100%; height: min(100vw, 60dvh); min-height: 19rem }
   .speech { grid-area: speech; min-height: 4.6rem; margin: 0.4rem 0.5rem; padding: 0.35rem 0.75rem }
@@ -225,6 +238,5 @@ button.primary { background: var(--brass); color: var(--ink); font-weight: 700 }
   .ticket .checks { display: flex; flex-wrap: wrap; gap: 0.1rem 0.7rem; padding: 0.25rem 0; font-size: 0.85rem }
   .advice { font-size: 0.9rem }
   .menu { grid-area: menu; margin: 0.5rem }
-  .progress { order: 1; width: 100%; justify-content: space-between; font-size: 1rem }
   .controls { grid-area: controls; margin: 0.5rem }
 }

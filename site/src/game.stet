@@ -27,10 +27,11 @@ pub var motion = Motion {}
 
 fn loss_in_save() -> Loss? { loss_in(try Storage.get(:local, save_key)) }
 
-// An open tab keeps its own game if it can read nothing of a save, so only a night can be lost.
+// An open tab keeps its own game if it can read nothing of a save, so it never loses all of it.
 fn hear_other_tab() {
   @reply = ""
-  @loss = if loss_in_save() == :night { :night } else { none }
+  lost = loss_in_save()
+  @loss = if lost == :game { none } else { lost }
 }
 
 pub fn tick(seconds: F64, is_still: Bool) {

@@ -2,7 +2,9 @@
 // these check that the page makes the right move, and only that one.
 import json
 import test_tabs { BrowserTab, css, wait }
-import ./helpers { give_up_on, open_bar, open_saved_bar, serve_all, some_cream, text_of, type_word }
+import ./helpers {
+  give_up_on, levels, open_bar, open_saved_bar, serve_all, some_cream, text_of, type_word,
+}
 
 with test_tabs
 
@@ -11,14 +13,6 @@ const tinkered = `{"parts":[{"ingredient":"lime","count":1},{"ingredient":"viole
 
 const reader = `{"parts":[{"ingredient":"mango","count":5},{"ingredient":"cherry","count":1}],`
   + `"style":"plain"}`
-
-// The bottles' levels, from cherry to cream.
-fn levels(tab: BrowserTab) -> List<Int> {
-  description = tab.name_of(css("canvas"))
-  (_, some(bottles)) =
-    description.cut_text("The bottles have") else panic("no bottles are described")
-  bottles.words().list().filter_map(word => word.to_int())
-}
 
 test "the guest, the ticket and the judge agree on a layered drink that fills the glass" {
   tab = open_saved_bar(5, [0, 4, 1, 0, 3, 0], tinkered, "tinkered")

@@ -32,34 +32,69 @@ pub fn give_up_on(tab: BrowserTab, guests: Int) {
 
 pub fn text_of(tab: BrowserTab, selector: Str) -> Text { tab.texts(css(selector)).join(" | ") }
 
+// The bottles' levels, from cherry to cream.
+pub fn levels(tab: BrowserTab) -> List<Int> {
+  description = tab.name_of(css(".stage canvas"))
+  (_, some(bottles)) =
+    description.cut_text("The bottles have") else panic("no bottles are described")
+  bottles.words().list().filter_map(word => word.to_int())
+}
+
 pub const some_cream = `{"parts":[{"ingredient":"cream","count":1}],"style":"loose"}`
 
 // Opens a game that was saved with a guest waiting, and JULEP on the menu. The text is written out
 // by hand, so these tests also notice if today's saves stop being read.
 pub fn open_saved_bar(night: Int, levels: [Int], order: Str, answer: Str) -> BrowserTab {
-  saved = `{"night":{"number":NIGHT,"bottles":{"levels":[LEVELS]},`
-    + `"glass":{"letters":[],"measures":[],"shaken":0},`
-    + `"seat":{"waiting":{"order":ORDER,"answer":"ANSWER"}},`
-    + `"outcomes":[],"hints":0,"has_spilled":false},"menu":["julep"],"best_takings":45}`
-
-  tab = open_bar()
-  tab.store(
-    :local,
-    "bar",
-    saved
-      .replace("NIGHT", "{night}")
-      .replace("LEVELS", levels.map(level => "{level}").join(","))
-      .replace("ORDER", order)
-      .replace("ANSWER", answer),
-  )
-  tab.reload()
-  tab
+  Save { night, levels, seat: waiting_for(order, answer) }.open()
 }
 
 // Opens the second night at its first guest, with JULEP on the menu.
 pub fn open_second_night() -> BrowserTab {
   tab = open_bar()
   tab.store(:local, "bar", `{"night":` + json.encode(Night(2, 0)) + `,"menu":["julep"]}`)
+  tab.reload()
+  tab
+}
+
+// A save to write out by hand. If it has no `savings`, it's from before the game had a safe.
+pub data Save {
+  night: Int,
+  levels: List<Int> = [9, 9, 9, 9, 9, 9],
+  seat: Text = waiting_for(some_cream, "hop"),
+  paid: List<Int> = [],
+  missed: Int = 0,
+  menu: List<Text> = ["julep"],
+  savings: Text = "",
+}
+
+pub const closed = `"closed"`
+
+pub fn waiting_for(order: Str, answer: Str) -> Text {
+  `{"waiting":{"order":` + order + `,"answer":"` + answer + `"}}`
+}
+
+pub fn Save.text(self) -> Text {
+  outcomes = @paid.map(paid => json.fill(`{"served":["julep",?]}`, paid))
+    + List.filled(@missed, Text(`{"missed":"hop"}`))
+
+  `{"night":{"number":NIGHT,"bottles":{"levels":LEVELS},`
+      .replace("NIGHT", "{@night}")
+      .replace("LEVELS", json.encode(@levels))
+    + `"glass":{"letters":[],"measures":[],"shaken":0},"seat":`
+    + @seat
+    + `,"outcomes":[`
+    + outcomes.join(",")
+    + `],"hints":0,"has_spilled":false},"menu":`
+    + json.encode(@menu)
+    + `,"best_takings":45`
+    + (if @savings == "" { "" } else { "," })
+    + @savings
+    + "}"
+}
+
+pub fn Save.open(self) -> BrowserTab {
+  tab = open_bar()
+  tab.store(:local, "bar", @text())
   tab.reload()
   tab
 }

@@ -7,8 +7,10 @@ import ./rules/order { Order }
 const way_out = "Dump it (Backspace) to start over."
 
 pub table on_loss(loss: Loss) -> Str {
-  :night => "Your saved night couldn't be read, so it starts over. Your menu is safe."
-  :game  => "Your saved game couldn't be read, so this is a new one."
+  :night             => "Your saved night couldn't be read, so it starts over. Your menu is safe."
+  :savings           => "Some of your savings couldn't be read, and are lost. Your menu is safe."
+  :night_and_savings => "Your saved night starts over, and some savings are lost, since they couldn't be read. Your menu is safe."
+  :game              => "Your saved game couldn't be read, so this is a new one."
 }
 
 pub fn on_jam(jam: Jam) -> Text {

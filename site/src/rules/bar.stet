@@ -4,6 +4,7 @@ import ./bill { Bill }
 import ./night { Night, NightNumber, opening_stock }
 import ./plumbing { Ingredient, Letter, bottle_for }
 import ./request { is_dry }
+import ./savings { are_savings_whole, predates_safe, safe_in }
 import ./word_list
 
 pub const guests_to_move_on = 5
@@ -13,6 +14,7 @@ pub type Bar {
   pub readonly night: Night,
   pub readonly menu: List<Text> = [],
   pub readonly best_takings: Int = 0,
+  pub readonly safe: Size = 0,
 }
 
 pub Bar is Json
@@ -20,11 +22,15 @@ pub Bar is Json
 // The first order is the same for everyone, so it needs no luck.
 pub fn Bar.new() -> Bar { Bar { night: Night(1, 0) } }
 
+// All of a save but the savings.
+data Game { night: Night, menu: List<Text> = [], best_takings: Int = 0 }
+
 // The parts of a save that the word list and the rules have no say in.
 data Keepsakes { menu: List<Text>, best_takings: Int }
 data Progress { night: Numbered }
 data Numbered { number: NightNumber }
 
+Game is Json
 Keepsakes is Json
 Progress is Json
 Numbered is Json
@@ -33,18 +39,49 @@ Numbered is Json
 // that the player loses nothing else.
 pub fn Bar.read(saved: Str) -> Bar? {
   claim if json.try_decode<Bar>(saved) is some(whole) {
-    result == whole
+    result == if predates_safe(saved) { with_first_safe(whole) } else { whole }
+  } else if json.try_decode<Game>(saved) is some(game) {
+    result is some(bar)
+      and bar.night == game.night
+      and bar.menu == game.menu
+      and bar.best_takings == game.best_takings
   } else if json.try_decode<Keepsakes>(saved) is some(kept) {
     result is some(bar) and bar.menu == kept.menu and bar.best_takings == kept.best_takings
   }
 
-  if json.try_decode<Bar>(saved) is some(whole) { return whole }
-  kept = try json.try_decode<Keepsakes>(saved)
-  number = json.try_decode<Progress>(saved)?.night.number else 1
-  Bar { night: Night(number, 0), menu: kept.menu, best_takings: kept.best_takings }
+  // Whatever else has to be given up, the savings that can be read are kept.
+  claim if json.try_decode<Bar>(saved) is none and result is some(bar) {
+    bar.safe == (safe_in(saved) else 0)
+  }
+
+  if json.try_decode<Bar>(saved) is some(whole) {
+    return if predates_safe(saved) { with_first_safe(whole) } else { whole }
+  }
+
+  game = json.try_decode<Game>(saved) else (try started_over(saved))
+  Bar {
+    night: game.night,
+    menu: game.menu,
+    best_takings: game.best_takings,
+    safe: safe_in(saved) else 0,
+  }
 }
 
-pub type Loss = night | game
+// Brings a game from before the safe up to date.
+fn with_first_safe(bar: Bar) -> Bar {
+  claim identical(result, Bar { ..bar, safe: result.safe })
+  claim result.safe == bar.night.takings()
+
+  Bar { ..bar, safe: bar.night.takings() }
+}
+
+fn started_over(saved: Str) -> Game? {
+  kept = try json.try_decode<Keepsakes>(saved)
+  number = json.try_decode<Progress>(saved)?.night.number else 1
+  Game { night: Night(number, 0), menu: kept.menu, best_takings: kept.best_takings }
+}
+
+pub type Loss = night | savings | night_and_savings | game
 
 // What `Bar.read` has to give up of this save, if anything.
 pub fn loss_in(saved: Str) -> Loss? {
@@ -53,12 +90,20 @@ pub fn loss_in(saved: Str) -> Loss? {
 
   // A player who's told that the menu is safe does have the one that was saved.
   claim if Bar.read(saved) returns opened {
-    result != :night
-      or (json.try_decode<Keepsakes>(saved) is some(kept) and opened?.menu == kept.menu)
+    match result {
+      some(:night | :night_and_savings) =>
+        json.try_decode<Keepsakes>(saved) is some(kept) and opened?.menu == kept.menu
+      some(:savings) => json.try_decode<Game>(saved) is some(game)
+        and opened?.menu == game.menu
+        and opened?.night == game.night
+      else => true
+    }
   }
 
   if json.try_decode<Bar>(saved) is not none { return none }
-  if json.try_decode<Keepsakes>(saved) is none { :game } else { :night }
+  if json.try_decode<Game>(saved) is not none { return :savings }
+  if json.try_decode<Keepsakes>(saved) is none { return :game }
+  if are_savings_whole(saved) { :night } else { :night_and_savings }
 }
 
 // All that a player can do. Those that may bring a new order need some luck to choose it by.
@@ -99,6 +144,9 @@ pub fn Bar.play(edit self, move: Move) {
   claim @night.number >= before.number and @best_takings >= old @best_takings
   claim is_new_night or (@night.number == before.number and @best_takings == old @best_takings)
 
+  // The safe changes only by a bill.
+  claim @safe == old @safe + earned(before, @night, move)
+
   match move {
     :press(letter) => @night.press(letter)
     :dump(luck) => @night.dump(luck)
@@ -108,6 +156,11 @@ pub fn Bar.play(edit self, move: Move) {
     :call_next(luck) => @night.call_next(luck)
     :open_again(luck) => @open_again(luck)
   }
+}
+
+// What a move added to the till.
+spec fn earned(before: Night, after: Night, move: Move) -> Int {
+  if move is :serve { after.takings() - before.takings() } else { 0 }
 }
 
 fn Bar.serve(edit self) {
@@ -139,12 +192,13 @@ fn Bar.serve(edit self) {
   claim if succeeds and before.seat is :waiting(asked) {
     @night.seat == :satisfied(asked.order, bill)
       and @night.outcomes == before.outcomes + [:served(word, bill.total())]
+      and @safe == old @safe + bill.total()
   }
 
   claim identical(@night.bottles, before.bottles) and identical(@night.glass, before.glass)
   claim @night.number == before.number and @best_takings == old @best_takings
 
-  @night.serve(edit @menu)
+  @safe += @night.serve(edit @menu)
 }
 
 // Refills the bottles, once the night before is over.

@@ -1,3 +1,4 @@
+import ../helpers { Save, some_cream, waiting_for }
 import ./plumbing { letters_of }
 
 // Serves this many guests, and turns the rest down.
@@ -30,6 +31,7 @@ test "a saved bar reads back as it was" {
   bar.open_again(1)
   for letter in letters_of("fizzy") { bar.night.press(letter) }
   expect json.try_decode<Bar>(json.encode(bar)) == bar
+  expect Bar.read(json.encode(bar)) == bar and loss_in(json.encode(bar)) is none
 }
 
 test "a save that breaks a rule is refused" {
@@ -37,6 +39,8 @@ test "a save that breaks a rule is refused" {
   expect json.try_decode<Bar>(saved) is not none
   expect json.try_decode<Bar>(saved.replace("layered", "shaken")) is none
   expect json.try_decode<Bar>(saved.replace("20", "0")) is none
+  expect loss_in(saved.replace("layered", "shaken")) == :night
+  expect loss_in(saved.replace("20", "0")) == :night
 }
 
 test "a worse night leaves the best takings as they were" {
@@ -44,4 +48,19 @@ test "a worse night leaves the best takings as they were" {
   bar.play_night(1)
   bar.open_again(1)
   expect bar.best_takings == 40
+}
+
+fn opened(save: Save) -> Bar { Bar.read(save.text()) else panic("its menu can be read") }
+
+test "a night that starts over keeps the safe, and an older game's has nothing in it" {
+  save = Save { night: 4, paid: [8], seat: waiting_for(some_cream, "hopx") }
+  expect opened(Save { ..save, savings: `"safe":90` }).safe == 90
+  expect opened(save).safe == 0 and loss_in(save.text()) == :night
+}
+
+test "whatever is in the safe's place, the menu and the night are kept" {
+  damage = each("-1", "1.5", "1e999", "null", `"90"`, "[]", "9223372036854775807", `1,"safe":2`)
+  save = Save { night: 4, paid: [8], savings: `"safe":` + damage }
+  expect opened(save) == opened(Save { ..save, savings: `"safe":0` })
+  expect opened(save).menu == ["julep"] and loss_in(save.text()) == :savings
 }

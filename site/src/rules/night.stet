@@ -189,7 +189,8 @@ pub fn Night.dump(edit self, luck: Int) {
   @has_spilled = true
 }
 
-pub fn Night.serve(edit self, edit menu: List<Text>) {
+// Returns what the guest pays.
+pub fn Night.serve(edit self, edit menu: List<Text>) -> ignorable Int {
   spec before = old self
   claim succeeds
     == (before.seat is :waiting(asked)
@@ -218,6 +219,7 @@ pub fn Night.serve(edit self, edit menu: List<Text>) {
   if bill.is_new_word { menu.push(word) }
   @outcomes.push(:served(word, bill.total()))
   @seat = :satisfied(wanted.order, bill)
+  bill.total()
 }
 
 pub fn Night.can_hint(self) -> Bool { @seat is :waiting(wanted) and @hints < wanted.answer.size }

@@ -34,6 +34,9 @@ pub view Masthead() {
       </span>
       <b>"${night.takings()}"</b>
     </p>
+    <p class="money">
+      <span>"Safe " <b>"${game.bar.safe}"</b></span>
+    </p>
     <div class="tools">
       <button
         class="ghost icon"
