@@ -28,7 +28,8 @@ test "the guest, the ticket and the judge agree on a layered drink that fills th
   // That took the last drop.
   tab.press("enter")
   expect text_of(tab, ".speech p")
-    == "We've run dry! You served 1 of 8. Your best till is $45. Serve 5 to move on."
+    == "We've run dry! You served 1 of 8. Your best till is $45. "
+      + "You're $22 short of the rent, so I've taken nothing. Serve 5 and pay it to move on."
 }
 
 test "a guest who says five parts refuses four" {

@@ -3,6 +3,7 @@ import json { Json }
 import ./bill { Bill }
 import ./night { Night, NightNumber, opening_stock }
 import ./plumbing { Ingredient, Letter, bottle_for }
+import ./rent { Settlement, rent_for }
 import ./request { is_dry }
 import ./savings { are_savings_whole, predates_safe, safe_in }
 import ./word_list
@@ -15,6 +16,8 @@ pub type Bar {
   pub readonly menu: List<Text> = [],
   pub readonly best_takings: Int = 0,
   pub readonly safe: Size = 0,
+  // How tonight's rent was settled, once the bar has closed.
+  pub readonly rent: Settlement? = none,
 }
 
 pub Bar is Json
@@ -23,7 +26,7 @@ pub Bar is Json
 pub fn Bar.new() -> Bar { Bar { night: Night(1, 0) } }
 
 // All of a save but the savings.
-data Game { night: Night, menu: List<Text> = [], best_takings: Int = 0 }
+data Game { night: Night, menu: List<Text> = [], best_takings: Int = 0, rent: Settlement? = none }
 
 // The parts of a save that the word list and the rules have no say in.
 data Keepsakes { menu: List<Text>, best_takings: Int }
@@ -45,6 +48,7 @@ pub fn Bar.read(saved: Str) -> Bar? {
       and bar.night == game.night
       and bar.menu == game.menu
       and bar.best_takings == game.best_takings
+      and bar.rent == game.rent
   } else if json.try_decode<Keepsakes>(saved) is some(kept) {
     result is some(bar) and bar.menu == kept.menu and bar.best_takings == kept.best_takings
   }
@@ -63,16 +67,19 @@ pub fn Bar.read(saved: Str) -> Bar? {
     night: game.night,
     menu: game.menu,
     best_takings: game.best_takings,
+    rent: game.rent,
     safe: safe_in(saved) else 0,
   }
 }
 
 // Brings a game from before the safe up to date.
 fn with_first_safe(bar: Bar) -> Bar {
-  claim identical(result, Bar { ..bar, safe: result.safe })
+  claim identical(result, Bar { ..bar, safe: result.safe, rent: result.rent })
   claim result.safe == bar.night.takings()
+  claim if bar.night.seat is :closed { result.rent == :paid(0) }
 
-  Bar { ..bar, safe: bar.night.takings() }
+  rent: Settlement? = if bar.night.seat is :closed { :paid(0) } else { none }
+  Bar { ..bar, safe: bar.night.takings(), rent }
 }
 
 fn started_over(saved: Str) -> Game? {
@@ -144,9 +151,23 @@ pub fn Bar.play(edit self, move: Move) {
   claim @night.number >= before.number and @best_takings >= old @best_takings
   claim is_new_night or (@night.number == before.number and @best_takings == old @best_takings)
 
-  // The safe changes only by a bill.
-  claim @safe == old @safe + earned(before, @night, move)
+  // The safe changes only by a bill or the rent.
+  claim @safe == old @safe + earned(before, @night, move) - rent_taken(old self, @night)
 
+  // The rent is settled as the bar closes, whichever move closes it, and then stays settled.
+  spec rent = rent_asked(old self)
+  claim @rent
+    == if is_new_night {
+      none
+    } else if not closes(before, @night) {
+      old @rent
+    } else if old @safe >= rent {
+      :paid(rent)
+    } else {
+      :short_by(rent - old @safe)
+    }
+
+  rent_due = @rent_due()
   match move {
     :press(letter) => @night.press(letter)
     :dump(luck) => @night.dump(luck)
@@ -156,6 +177,19 @@ pub fn Bar.play(edit self, move: Move) {
     :call_next(luck) => @night.call_next(luck)
     :open_again(luck) => @open_again(luck)
   }
+
+  if rent_due is some(due) and @night.seat is :closed { @settle(due) }
+}
+
+spec fn closes(before: Night, after: Night) -> Bool {
+  before.seat is not :closed and after.seat is :closed
+}
+
+spec fn rent_asked(bar: Bar) -> Int { min(10 + 5 * bar.night.number, 35) }
+
+spec fn rent_taken(before: Bar, after: Night) -> Int {
+  rent = rent_asked(before)
+  if closes(before.night, after) and before.safe >= rent { rent } else { 0 }
 }
 
 // What a move added to the till.
@@ -201,16 +235,32 @@ fn Bar.serve(edit self) {
   @safe += @night.serve(edit @menu)
 }
 
+// Tonight's rent, until it's been settled.
+pub fn Bar.rent_due(self) -> Size? {
+  if @night.seat is :closed { none } else { rent_for(@night.number) }
+}
+
+fn Bar.settle(edit self, rent: Size) {
+  if @safe < rent {
+    @rent = :short_by(rent - @safe)
+    return
+  }
+
+  @safe -= rent
+  @rent = :paid(rent)
+}
+
 // Refills the bottles, once the night before is over.
 fn Bar.open_again(edit self, luck: Int) {
   spec before = old @night
   claim @menu == old @menu
   claim if before.seat is not :closed { identical(self, old self) }
 
-  // Five guests served earn the next night, and with fewer the same night is played again.
+  // Five guests served and the rent earn the next night. Otherwise the same night is played again.
+  spec is_short = (old @rent) is some(:short_by(_))
   spec served = before.outcomes.count(outcome => outcome is :served(_, _))
   claim if before.seat is :closed {
-    @night.number == if served >= 5 { before.number + 1 } else { before.number }
+    @night.number == if served >= 5 and not is_short { before.number + 1 } else { before.number }
   }
 
   claim if before.seat is :closed {
@@ -230,9 +280,11 @@ fn Bar.open_again(edit self, luck: Int) {
   if @night.seat is not :closed { return }
   @best_takings = max(@best_takings, @night.takings())
   @night = Night(@next_night(), luck)
+  @rent = none
 }
 
-// The player only moves on after a night when most guests got their drink.
+// The player only moves on after a night when most guests got their drink, and the rent was met.
 pub fn Bar.next_night(self) -> Int {
+  if @rent is some(:short_by(_)) { return @night.number }
   if @night.guests_served() >= guests_to_move_on { @night.number + 1 } else { @night.number }
 }

@@ -10,7 +10,7 @@ fn Bar.play_night(edit self, served: Int) {
     }
 
     @night.turn_down()
-    @night.call_next(5)
+    @play(:call_next(5))
   }
 }
 
@@ -63,4 +63,13 @@ test "whatever is in the safe's place, the menu and the night are kept" {
   save = Save { night: 4, paid: [8], savings: `"safe":` + damage }
   expect opened(save) == opened(Save { ..save, savings: `"safe":0` })
   expect opened(save).menu == ["julep"] and loss_in(save.text()) == :savings
+}
+
+test "each night takes its own rent, even if nobody was served" {
+  (number, rent) = each((1, 15), (2, 20), (3, 25), (4, 30), (5, 35), (6, 35), (1000, 35))
+  var bar = Bar { night: Night(number, 1), safe: 100 }
+  expect bar.rent_due() == rent
+  bar.play_night(0)
+  for move in [Move.call_next(1), :dump(1), :turn_down, :hint] { bar.play(move) }
+  expect bar.safe == 100 - rent and bar.rent == :paid(rent) and bar.rent_due() is none
 }

@@ -36,6 +36,7 @@ pub view Masthead() {
     </p>
     <p class="money">
       <span>"Safe " <b>"${game.bar.safe}"</b></span>
+      if game.bar.rent_due() is some(rent) { <span>" Rent " <b>"${rent}"</b></span> }
     </p>
     <div class="tools">
       <button

@@ -1,19 +1,34 @@
 // The safe and the rent, as the page shows them.
-import test_tabs
-import ../helpers { Save, levels, open_bar, serve_all, some_cream, text_of, type_word, waiting_for }
+import test_tabs { BrowserTab }
+import ../helpers {
+  Save, closed, give_up_on, levels, open_bar, serve_all, some_cream, text_of, type_word,
+  waiting_for,
+}
 
 with test_tabs
 
-test "each bill goes into the safe once, as it's paid" {
+test "each bill goes into the safe once, as it's paid, and the rent comes out once" {
   tab = open_bar()
-  expect text_of(tab, ".money b") == "$0"
+  expect text_of(tab, ".money") == "Safe $0 Rent $15"
   type_word(tab, "can")
   tab.double_click("Serve")
-  expect text_of(tab, ".money b") == "$8"
+  expect text_of(tab, ".money") == "Safe $8 Rent $15"
   tab.reload()
   tab.press("enter")
   serve_all(tab, ["ear"])
-  expect text_of(tab, ".progress b, .money b") == "$16 | $16"
+  expect text_of(tab, ".progress b, .money b") == "$16 | $16 | $15"
+
+  give_up_on(tab, 6)
+  for _ in 0..2 {
+    expect text_of(tab, ".progress, .money") == "Night 1 $16 | Safe $1"
+    expect text_of(tab, ".accounts div") == "Rent −$15 | Left in the safe $1"
+    tab.reload()
+  }
+
+  tab.press("enter")
+  expect text_of(tab, ".progress, .money") == "Night 1 $0 | Safe $1 Rent $15"
+  give_up_on(tab, 8)
+  expect text_of(tab, ".speech p").contains("Your best till is $16. You're $14 short")
 }
 
 test "a game from before the safe opens as it was, with its night's takings in the safe" {
@@ -21,17 +36,18 @@ test "a game from before the safe opens as it was, with its night's takings in t
   expect text_of(tab, ".speech h2") == "Madame Minou"
   expect text_of(tab, ".speech p").contains(" some cream, plus anything")
   expect levels(tab) == [3, 4, 5, 6, 7, 8] and text_of(tab, ".menu li") == "JULEP"
-  expect text_of(tab, ".money b") == "$27" and text_of(tab, ".remark") == ""
+  expect text_of(tab, ".money") == "Safe $27 Rent $30" and text_of(tab, ".remark") == ""
   serve_all(tab, ["hop"])
   tab.reload()
-  expect text_of(tab, ".money b") == "$35"
+  expect text_of(tab, ".money") == "Safe $35 Rent $30"
 }
 
 test "a damaged safe costs neither the menu nor the night, and the page says so" {
   tab = Save { night: 4, paid: [8], savings: `"safe":-3` }.open()
   expect text_of(tab, ".remark")
     == "Some of your savings couldn't be read, and are lost. Your menu is safe."
-  expect text_of(tab, ".progress b, .money b") == "$8 | $0" and text_of(tab, ".menu li") == "JULEP"
+  expect text_of(tab, ".progress b, .money b") == "$8 | $0 | $30"
+    and text_of(tab, ".menu li") == "JULEP"
   tab.store(
     :local,
     "bar",
@@ -39,4 +55,45 @@ test "a damaged safe costs neither the menu nor the night, and the page says so"
   )
   expect text_of(tab, ".remark")
     .starts_with("Your saved night starts over, and some savings are lost")
+}
+
+// Closes night 5, with five guests served.
+fn close_fifth_night(safe: Int) -> BrowserTab {
+  tab = Save { night: 5, paid: [5, 5, 5, 5, 5], missed: 2, savings: `"safe":` + "{safe}" }.open()
+  give_up_on(tab, 1)
+  tab
+}
+
+test "a safe that's a dollar short is left alone, and the night is played again with no debt" {
+  tab = close_fifth_night(34)
+  expect text_of(tab, ".speech p")
+    .ends_with("You're $1 short of the rent, so I've taken nothing. Pay it to move on.")
+  expect text_of(tab, ".accounts div") == "Rent of $35 not paid | Left in the safe $34"
+  tab.reload()
+  tab.click("Open for night 5")
+  expect text_of(tab, ".progress, .money") == "Night 5 $0 | Safe $34 Rent $35"
+}
+
+test "a safe that holds just the rent is emptied, and the next night opens" {
+  tab = close_fifth_night(35)
+  expect text_of(tab, ".speech p") == "Closing time! You served 5 of 8. Your best till is $45."
+  expect text_of(tab, ".accounts div") == "Rent −$35 | Left in the safe $0"
+  tab.reload()
+  tab.click("Open for night 6")
+  expect text_of(tab, ".progress, .money") == "Night 6 $0 | Safe $0 Rent $35"
+}
+
+test "a night that a dump ends early takes its rent" {
+  tab = Save { night: 3, levels: [0, 0, 0, 1, 0, 2], savings: `"safe":40` }.open()
+  type_word(tab, "ho")
+  tab.press("backspace")
+  expect text_of(tab, ".speech p").starts_with("We've run dry!")
+  expect text_of(tab, ".accounts div") == "Rent −$25 | Left in the safe $15"
+}
+
+test "a game from before the safe whose bar had closed owes nothing for that night" {
+  tab = Save { night: 4, seat: closed, paid: [5, 5, 5, 6, 6], missed: 3 }.open()
+  expect text_of(tab, ".accounts div") == "Rent paid | Left in the safe $27"
+  tab.press("enter")
+  expect text_of(tab, ".progress, .money") == "Night 5 $0 | Safe $27 Rent $35"
 }

@@ -2,6 +2,7 @@
 import ../rules/bar { Bar, guests_to_move_on }
 import ../rules/bill { Bill, clean_pour_bonus, hint_cost, new_word_bonus }
 import ../rules/night { guests_a_night }
+import ../rules/rent { rent_for }
 import ./menu { Drink }
 
 pub view Receipt(bill: Bill) {
@@ -46,6 +47,15 @@ pub view Closing(bar: Bar) {
       }
       <Line amount="${night.takings()}">"Night {night.number}"</Line>
     </dl>
+    <dl class="accounts">
+      match bar.rent {
+        some(:paid(0)) => <Line amount="paid">"Rent"</Line>
+        some(:paid(rent)) => <Line amount="−${rent}">"Rent"</Line>
+        some(:short_by(_)) => <Line amount="not paid">"Rent of ${rent_for(night.number)}"</Line>
+        none => {}
+      }
+      <Line amount="${bar.safe}">"Left in the safe"</Line>
+    </dl>
   </section>
 }
 
@@ -68,6 +78,18 @@ fn verdict(bar: Bar) -> Text {
     text.add(" Your best till is ${bar.best_takings}.")
   }
 
-  if served < guests_to_move_on { text.add(" Serve {guests_to_move_on} to move on.") }
+  if bar.rent is some(:short_by(lack)) {
+    text.add(" You're ${lack} short of the rent, so I've taken nothing.")
+    text.add(
+      if served < guests_to_move_on {
+        " Serve {guests_to_move_on} and pay it to move on."
+      } else {
+        " Pay it to move on."
+      }
+    )
+  } else if served < guests_to_move_on {
+    text.add(" Serve {guests_to_move_on} to move on.")
+  }
+
   text
 }

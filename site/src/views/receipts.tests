@@ -1,4 +1,6 @@
+import json
 import test_tabs { BrowserTab, css }
+import ../rules/bar { Bar }
 import ../helpers {
   give_up_on, open_bar, open_saved_bar, serve_all, some_cream, text_of, type_word,
 }
@@ -68,7 +70,7 @@ test "a poor night is added up, and then played again with the menu kept" {
 
   expect text_of(tab, ".speech p")
     == "Closing time! You served 3 of 8. That's your best till yet. Serve 5 to move on."
-  expect text_of(tab, "dd") == "$8 | $8 | $9 | {"missed | ".repeat(5)}$25"
+  expect text_of(tab, "dd") == "$8 | $8 | $9 | {"missed | ".repeat(5)}$25 | −$15 | $10"
   expect tab.count(css(".served")) == 3 and tab.count(css(".missed")) == 5
   tab.click("Open for night 1")
   expect text_of(tab, ".progress") == "Night 1 $0"
@@ -78,9 +80,10 @@ test "a poor night is added up, and then played again with the menu kept" {
   expect text_of(tab, ".menu li") == "CUTS | EAR | FAN"
 }
 
-test "following the hints satisfies every guest, and earns a night with less in the bottles" {
+test "following the hints satisfies every guest, and with the rent earns a night with less" {
   set_time_limit(2m)
   tab = open_bar()
+  tab.store(:local, "bar", json.encode(Bar()).replace(`"safe":0`, `"safe":15`))
   for _ in 0..8 {
     while tab.is_enabled("Hint $2") { tab.click("Hint $2") }
     serve_all(tab, [text_of(tab, ".hinted").lower_ascii()])
