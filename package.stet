@@ -6,5 +6,6 @@ limits site
 
   // The page serves drinks and refills the bottles only through a Bar, whose claims say when.
   only site/src/rules/bar may use site/src/rules/night.Night.new, site/src/rules/night.Night.serve
+  only site/src/rules/bar may use site/src/rules/night.Night.top_up
 
 ui site/

@@ -3,7 +3,8 @@ import storage
 import ./remarks
 import ./rules/bar { Bar, Loss, Move, loss_in }
 import ./rules/night { Jam, Refusal }
-import ./rules/plumbing { Letter, bottle_for }
+import ./rules/plumbing { Ingredient, Letter, bottle_for }
+import ./rules/shop { Denial }
 import ./scene/keyboard { Key }
 import ./scene/motion { Motion }
 import ./sound { play }
@@ -56,6 +57,7 @@ fn make(move: Move) -> ignorable Bool {
     @reply = match failure {
       Jam(jam) => remarks.on_jam(jam)
       Refusal(refusal) => remarks.on_refusal(refusal, @night)
+      Denial(denial) => remarks.on_denial(denial)
     }
 
     play(:jam)
@@ -114,6 +116,12 @@ pub fn turn_down() {
   @reply = ""
   toss_glass()
   make(:turn_down)
+}
+
+pub fn top_up(ingredient: Ingredient) {
+  @loss = none
+  @reply = ""
+  if make(:top_up(ingredient)) { play(:coins) }
 }
 
 fn toss_glass() {

@@ -1,8 +1,9 @@
 // What the page says when something doesn't go as the player hoped.
 import ./rules/bar { Loss }
 import ./rules/glass { Glass }
-import ./rules/night { Jam, Night, Refusal }
+import ./rules/night { Jam, Night, Refusal, bottle_capacity }
 import ./rules/order { Order }
+import ./rules/shop { Denial }
 
 const way_out = "Dump it (Backspace) to start over."
 
@@ -18,6 +19,14 @@ pub fn on_jam(jam: Jam) -> Text {
     :nobody_waiting => "Nobody is waiting for a drink. Press Enter to go on."
     :glass_full => "The glass is full. Serve it or dump it."
     :bottle_empty(ingredient) => "The {ingredient.name} bottle is empty."
+  }
+}
+
+pub fn on_denial(denial: Denial) -> Text {
+  match denial {
+    :bar_closed => "The bar has closed, so it's too late for a top-up."
+    :overflows(ingredient) => "A top-up would take the {ingredient.name} over {bottle_capacity}."
+    :lacks(dollars) => "You need ${dollars} more in the safe."
   }
 }
 

@@ -3,7 +3,7 @@ import browser
 import storage
 import ./rules/plumbing { Ingredient }
 
-pub type Sound = pour(Ingredient) | shake | jam | dump | bell
+pub type Sound = pour(Ingredient) | shake | jam | dump | bell | coins
 
 live muted = storage.slot("muted", false)
 pub live is_muted = @muted.value
@@ -45,6 +45,10 @@ fn tones_of(sound: Sound) -> List<Tone> {
     :bell => [
       Tone { pitch: 1568, length: 1.2, volume: 0.1 },
       Tone { pitch: 2093, length: 1.4, volume: 0.08, delay: 0.1 },
+    ]
+    :coins => [
+      Tone { pitch: 1976, length: 0.08, volume: 0.08 },
+      Tone { pitch: 2637, length: 0.35, volume: 0.08, delay: 0.08 },
     ]
   }
 }

@@ -1,11 +1,12 @@
 // All that's kept from one visit to the next.
 import json { Json }
 import ./bill { Bill }
-import ./night { Night, NightNumber, opening_stock }
+import ./night { Night, NightNumber, bottle_capacity, differ_only_in_bottles, opening_stock }
 import ./plumbing { Ingredient, Letter, bottle_for }
 import ./rent { Settlement, rent_for }
 import ./request { is_dry }
 import ./savings { are_savings_whole, predates_safe, safe_in }
+import ./shop { Denial, top_up_measures, top_up_price }
 import ./word_list
 
 pub const guests_to_move_on = 5
@@ -122,6 +123,7 @@ pub type Move =
   | turn_down
   | call_next(luck: Int)
   | open_again(luck: Int)
+  | top_up(Ingredient)
 
 // Each move has claims of its own. These are the harms that none may do, even one that's added
 // later.
@@ -130,10 +132,11 @@ pub fn Bar.play(edit self, move: Move) {
   spec is_new_night = move is :open_again(_) and before.seat is :closed
   claim if fails { identical(self, old self) }
 
-  // Within a night, nothing goes back in the bottles, and only a letter takes anything out.
+  // Within a night, only a top-up adds to a bottle, and only a letter takes anything out.
   claim is_new_night or every ingredient: Ingredient {
     before.bottles.left(ingredient) - @night.bottles.left(ingredient)
       == Int(succeeds and move is :press(letter) and bottle_for(letter) == ingredient)
+        - 4 * Int(succeeds and move == :top_up(ingredient))
   }
 
   // Only a letter adds to the glass. What's there stays, and stays shaken, until all of it goes.
@@ -151,8 +154,11 @@ pub fn Bar.play(edit self, move: Move) {
   claim @night.number >= before.number and @best_takings >= old @best_takings
   claim is_new_night or (@night.number == before.number and @best_takings == old @best_takings)
 
-  // The safe changes only by a bill or the rent.
-  claim @safe == old @safe + earned(before, @night, move) - rent_taken(old self, @night)
+  // The safe changes only by a bill, the rent or a purchase.
+  claim if succeeds {
+    @safe
+      == old @safe + earned(before, @night, move) - rent_taken(old self, @night) - price_of(move)
+  }
 
   // The rent is settled as the bar closes, whichever move closes it, and then stays settled.
   spec rent = rent_asked(old self)
@@ -176,9 +182,14 @@ pub fn Bar.play(edit self, move: Move) {
     :turn_down => @night.turn_down()
     :call_next(luck) => @night.call_next(luck)
     :open_again(luck) => @open_again(luck)
+    :top_up(ingredient) => @top_up(ingredient)
   }
 
   if rent_due is some(due) and @night.seat is :closed { @settle(due) }
+}
+
+spec fn price_of(move: Move) -> Int {
+  if move is :top_up(_) { 5 } else { 0 }
 }
 
 spec fn closes(before: Night, after: Night) -> Bool {
@@ -233,6 +244,42 @@ fn Bar.serve(edit self) {
   claim @night.number == before.number and @best_takings == old @best_takings
 
   @safe += @night.serve(edit @menu)
+}
+
+// Why this bottle can't be topped up now, if it can't.
+pub fn Bar.top_up_denial(self, ingredient: Ingredient) -> Denial? {
+  if @night.seat is :closed { return :bar_closed }
+  if @night.bottles.left(ingredient) > bottle_capacity - top_up_measures {
+    return :overflows(ingredient)
+  }
+
+  if @safe < top_up_price { return :lacks(top_up_price - @safe) }
+  none
+}
+
+fn Bar.top_up(edit self, ingredient: Ingredient) {
+  spec before = old self
+  claim succeeds
+    == (before.night.seat is not :closed
+      and before.night.bottles.left(ingredient) + 4 <= 20
+      and before.safe >= 5)
+
+  // Only that bottle and the safe change.
+  claim if fails {
+    identical(self, before)
+  } else {
+    identical(self, Bar { ..before, night: @night, safe: @safe }) and @safe == before.safe - 5
+  }
+
+  claim differ_only_in_bottles(before.night, @night)
+  claim every other: Ingredient {
+    @night.bottles.left(other)
+      == before.night.bottles.left(other) + 4 * Int(succeeds and other == ingredient)
+  }
+
+  if @top_up_denial(ingredient) is some(denial) { fail denial }
+  @safe -= top_up_price
+  @night.top_up(ingredient)
 }
 
 // Tonight's rent, until it's been settled.

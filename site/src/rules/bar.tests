@@ -73,3 +73,32 @@ test "each night takes its own rent, even if nobody was served" {
   for move in [Move.call_next(1), :dump(1), :turn_down, :hint] { bar.play(move) }
   expect bar.safe == 100 - rent and bar.rent == :paid(rent) and bar.rent_due() is none
 }
+
+test "a top-up is sold at any time until the bar closes" {
+  var bar = Bar { night: Night(5, 1), safe: 60 }
+  bar.play(:hint)
+  bar.play(:top_up(:lime))
+  expect bar.night.hints == 1 and not bar.night.has_spilled
+  bar.play(:turn_down)
+  bar.play(:top_up(:lime))
+  expect bar.safe == 50 and bar.night.bottles.left(:lime) == 18
+  bar.play(:call_next(1))
+  bar.play_night(0)
+  expect bar.play(:top_up(:soda)) fails Denial.bar_closed
+  expect bar.safe == 15 and bar.night.bottles.left(:soda) == 10
+}
+
+test "a top-up between guests keeps a dry bar open, even with the last of the rent money" {
+  var bar = opened(Save { night: 5, levels: [0, 0, 0, 1, 0, 2], savings: `"safe":0` })
+  for letter in letters_of("hop") { bar.play(:press(letter)) }
+  bar.play(:serve)
+  var dry = copy bar
+  dry.play(:call_next(1))
+  expect dry.night.seat is :closed
+
+  // Cream alone spells LOOP and POOL.
+  bar.play(:top_up(:cream))
+  bar.play(:call_next(1))
+  expect bar.night.seat is :waiting(wanted) and wanted.order.has_part(:cream)
+  expect bar.safe == 3
+}

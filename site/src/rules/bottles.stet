@@ -25,6 +25,15 @@ pub fn Bottles.draw(edit self, ingredient: Ingredient) {
   @levels[Int(ingredient)] -= 1
 }
 
+pub fn Bottles.add(edit self, ingredient: Ingredient, measures: Size) {
+  claim @left(ingredient) == old @left(ingredient) + measures
+  claim every other: Ingredient {
+    other == ingredient or @left(other) == (old self).left(other)
+  }
+
+  @levels[Int(ingredient)] += measures
+}
+
 pub fn Bottles.can_pour(self, glass: Glass) -> Bool {
   claim result == every ingredient: Ingredient {
     glass.measures.count(it => it == ingredient) <= @left(ingredient)

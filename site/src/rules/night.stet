@@ -7,6 +7,7 @@ import ./ideas { ideas_for }
 import ./order { Order }
 import ./plumbing { Ingredient, Letter, bottle_for, spell }
 import ./request { Request, can_be_made, is_dry, is_fair }
+import ./shop { top_up_measures }
 import ./word_list
 
 pub const guests_a_night = 8
@@ -220,6 +221,21 @@ pub fn Night.serve(edit self, edit menu: List<Text>) -> ignorable Int {
   @outcomes.push(:served(word, bill.total()))
   @seat = :satisfied(wanted.order, bill)
   bill.total()
+}
+
+pub spec fn differ_only_in_bottles(before: Night, after: Night) -> Bool {
+  identical(after, Night { ..before, bottles: after.bottles })
+}
+
+// The order, the glass and the hints all stay as they are.
+pub fn Night.top_up(edit self, ingredient: Ingredient) {
+  spec before = old self
+  claim differ_only_in_bottles(before, self)
+  claim every other: Ingredient {
+    @bottles.left(other) == before.bottles.left(other) + 4 * Int(other == ingredient)
+  }
+
+  @bottles.add(ingredient, top_up_measures)
 }
 
 pub fn Night.can_hint(self) -> Bool { @seat is :waiting(wanted) and @hints < wanted.answer.size }
