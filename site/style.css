@@ -61,6 +61,38 @@ h1 {
 .stage canvas { position: absolute; width: 100%; height: 100%; touch-action: manipulation; user-select: none; -webkit-tap-highlight-color: transparent }
 .over-key { cursor: pointer }
 
+/* A tag's button takes in the gauge below it, to be big enough for a finger. --unit is the rack's. */
+.top-ups { grid-area: stage; position: relative; pointer-events: none }
+
+.top-ups button {
+  position: absolute;
+  display: grid;
+  grid-template: 1fr 1fr / 100%;
+  place-items: end center;
+  gap: 0;
+  width: calc(94 * var(--unit));
+  height: calc(94 * var(--unit));
+  min-height: 0;
+  padding: 0;
+  translate: -50% -50%;
+  background: none;
+  pointer-events: auto;
+  touch-action: manipulation;
+}
+
+.top-ups span {
+  padding: 0.15em 0.3em;
+  border: 1px solid var(--brass);
+  border-radius: 0.3em;
+  background: var(--brass);
+  box-shadow: 0 1px 3px #0009;
+  color: var(--ink);
+  font: 700 max(10px, 19 * var(--unit)) / 1.1 sans-serif;
+  white-space: nowrap;
+}
+
+.top-ups .denied span { border-color: #94702c; background: #17181d; color: #b9a57c }
+
 aside {
   grid-area: side;
   display: flex;
@@ -196,6 +228,16 @@ button.primary { background: var(--brass); color: var(--ink); font-weight: 700 }
 .help kbd { border: 1px solid var(--brass); color: inherit; font: 700 0.9rem var(--typed) }
 .help .tumbler { width: 1.7rem; height: 2.8rem }
 
+/* A small window's header has to be tighter, to stay on one row. */
+@media (max-width: 64rem) {
+  main > header { gap: 0.6rem; padding-inline: 0.6rem }
+  h1 { font-size: min(1.6rem, 2.4vw); white-space: nowrap }
+  .progress, .money { gap: 0.4rem; font-size: min(1.15rem, 2.2vw) }
+  .progress, .stools { min-width: 0 }
+  .stools { gap: 2px }
+  .money { padding-left: 0.6rem }
+}
+
 /* A phone that's held sideways has little height to spare. */
 @media (max-height: 32rem) {
   :root { font-size: 80% }
@@ -223,10 +265,9 @@ button.primary { background: var(--brass); color: var(--ink); font-weight: 700 }
 
   h1 { grid-area: title; font-size: 1.15rem }
   .tools { grid-area: tools }
-  .progress, .money { gap: 0.4rem; font-size: min(1rem, 4.2vw) }
+  .progress, .money { font-size: min(1rem, 4.2vw) }
   .progress { grid-area: progress }
-  .money { grid-area: money; justify-self: end; margin-left: 0.5rem; padding-left: 0.5rem }
-  .stools { min-width: 0; gap: 2px }
+  .money { grid-area: money; justify-self: end; margin-left: 0.6rem }
   aside { display: contents }
   .stage { width: 100%; height: min(100vw, 60dvh); min-height: 19rem }
   .speech { grid-area: speech; min-height: 4.6rem; margin: 0.4rem 0.5rem; padding: 0.35rem 0.75rem }

@@ -10,6 +10,7 @@ import ./views/receipts { Closing, NoSale, Receipt }
 import ./views/speech { Speech }
 import ./views/stage { Stage }
 import ./views/ticket { Ticket }
+import ./views/top_ups { TopUps }
 
 // The saved game changes only by a move, and no move takes away what's been earned. The sound's
 // switch is saved too, by a file that can't reach the game's slot.
@@ -30,6 +31,7 @@ view Page() {
       <Controls/>
       <Menu words={game.bar.menu}/>
     </aside>
+    if game.night.seat is not :closed { <TopUps/> }
     <p class="remark" role="status">{game.remark}</p>
   </main>
 }

@@ -3,13 +3,10 @@
 import json
 import test_tabs { BrowserTab, css, wait }
 import ./helpers {
-  give_up_on, levels, open_bar, open_saved_bar, serve_all, some_cream, text_of, type_word,
+  give_up_on, levels, open_bar, open_saved_bar, serve_all, some_cream, text_of, tinkered, type_word,
 }
 
 with test_tabs
-
-const tinkered = `{"parts":[{"ingredient":"lime","count":1},{"ingredient":"violet","count":3},`
-  + `{"ingredient":"mango","count":4}],"style":"layered"}`
 
 const reader = `{"parts":[{"ingredient":"mango","count":5},{"ingredient":"cherry","count":1}],`
   + `"style":"plain"}`

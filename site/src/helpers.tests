@@ -1,5 +1,5 @@
 import json
-import test_tabs { BrowserTab, css, open_blank_tab }
+import test_tabs { BrowserTab, css, open_blank_tab, wait }
 import ./rules/night { Night }
 
 pub fn open_bar() -> BrowserTab {
@@ -41,6 +41,9 @@ pub fn levels(tab: BrowserTab) -> List<Int> {
 }
 
 pub const some_cream = `{"parts":[{"ingredient":"cream","count":1}],"style":"loose"}`
+
+pub const tinkered = `{"parts":[{"ingredient":"lime","count":1},{"ingredient":"violet","count":3},`
+  + `{"ingredient":"mango","count":4}],"style":"layered"}`
 
 // Opens a game that was saved with a guest waiting, and JULEP on the menu. The text is written out
 // by hand, so these tests also notice if today's saves stop being read.
@@ -96,5 +99,8 @@ pub fn Save.open(self) -> BrowserTab {
   tab = open_bar()
   tab.store(:local, "bar", @text())
   tab.reload()
+
+  // The bottles' tags appear with the first frame.
+  wait(250ms)
   tab
 }

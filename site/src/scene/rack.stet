@@ -12,6 +12,7 @@ import ./pen {
 // The liquid stands on this line, and rises by `measure_height` for each measure.
 const floor = 196.0
 const measure_height = 8.0
+pub const neck_y = 225.0
 pub const outlet_y = 264.0
 
 pub fn bottle_x(ingredient: Ingredient) -> F64 { F64(50 + 100 * Int(ingredient)) }

@@ -1,5 +1,5 @@
-import test_tabs { role }
-import ../helpers { open_bar, text_of, type_word }
+import test_tabs { css, role }
+import ../helpers { Save, open_bar, text_of, type_word }
 
 with test_tabs
 
@@ -21,4 +21,13 @@ test "the sound stays off after a reload" {
   tab.click("Turn sound off")
   tab.reload()
   expect tab.is_visible("Turn sound on")
+}
+
+test "the safe and the rent fit in the header, at any size" {
+  (width, height) = each((320, 700), (667, 375), (650, 600), (1030, 700))
+  tab = Save { night: 12, paid: [13, 13, 13], savings: `"safe":1234` }.open()
+  tab.resize(width, height)
+  expect text_of(tab, ".money") == "Safe $1234 Rent $35"
+  expect not tab.overflows_horizontally(css("html, header, .progress"))
+  expect tab.bounding_box(css("header")).height <= 67.0
 }

@@ -8,6 +8,9 @@ import ../scene/layout { fit }
 import ../scene/scene { draw_scene }
 import ./clicks
 
+// The width and height of the canvas, as it was last painted.
+pub var size: (F64, F64)? = none
+
 pub view Stage() {
   var is_over_key = false
 
@@ -60,6 +63,7 @@ fn paint(canvas: HTMLCanvasElement) {
     game.tick(milliseconds / 1000.0, Window.matches_media("(prefers-reduced-motion: reduce)"))
     (width, height) = (F64(canvas.client_width), F64(canvas.client_height))
     if width == 0.0 or height == 0.0 { continue }
+    if @size != (width, height) { @size = (width, height) }
     density = window.device_pixel_ratio
     resize(
       canvas,

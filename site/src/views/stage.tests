@@ -1,5 +1,5 @@
 import test_tabs { BrowserTab, css, wait }
-import ../helpers { give_up_on, open_bar, text_of, type_word }
+import ../helpers { Save, give_up_on, open_bar, text_of, tinkered, type_word, waiting_for }
 import ../scene/layout { Layout, Place }
 
 with test_tabs
@@ -196,4 +196,35 @@ test "a double click goes on just as far as a single one, at every step of a nig
   }
 
   expect standing(tab).starts_with("0 served, 8 to go.")
+}
+
+test "on a phone the order, the glass and the keys stay in view together while a top-up is bought" {
+  // The shorter screens have to be scrolled past the header, as they did before there was a safe.
+  (width, height, scroll) = each((390, 844, 0), (360, 740, 0), (390, 664, 110), (360, 640, 110))
+  seat = waiting_for(tinkered, "tinkered")
+  tab = Save { night: 12, paid: [13, 13, 13], seat, savings: `"safe":1234` }.open()
+  tab.resize(width, height)
+  tab.scroll_by(css(".ticket"), 0, F64(scroll))
+  wait(1s)
+  tab.tap("Top up lime: 4 measures for $5")
+  expect text_of(tab, ".money") == "Safe $1229 Rent $35"
+  for box in tab.bounding_boxes(css(".ticket, canvas")) {
+    expect box.y >= 0.0 and box.y + box.height <= F64(height)
+  }
+
+  expect not tab.overflows_horizontally(css("html, header, .progress"))
+}
+
+test "each tag hangs on its own bottle, on a wide screen and a narrow one" {
+  tab = open_bar()
+  tab.resize(each(1280, 390), 800)
+  wait(1s)
+  canvas = tab.bounding_box(css("canvas"))
+  tags = tab.bounding_boxes(css(".top-ups button"))
+  expect tags.size == 6
+  for at, tag in tags {
+    (x, y) = spot(tab, plan => plan.rack, F64(50 + 100 * at), 225)
+    expect (tag.x + tag.width / 2.0).is_near(canvas.x + x, 1.0)
+    expect (tag.y + tag.height / 2.0).is_near(canvas.y + y, 1.0)
+  }
 }

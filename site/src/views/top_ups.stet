@@ -1,0 +1,38 @@
+// A price tag on the neck of each bottle, which buys a top-up. They're buttons that lie over the
+// canvas, so they take no room from the order or the keys.
+import ../game
+import ../rules/plumbing { Ingredient }
+import ../rules/shop { top_up_measures, top_up_price }
+import ../scene/layout { fit }
+import ../scene/rack { bottle_x, neck_y }
+import ./clicks
+import ./stage
+
+pub view TopUps() {
+  (width, height) = stage.size else return
+  (plan, frame) = fit(width, height)
+
+  <div class="top-ups" style.--unit="{plan.rack.scale * frame.scale}px">
+    for ingredient in Ingredient.all {
+      (scene_x, scene_y) = plan.rack.outward(bottle_x(ingredient), neck_y)
+      (x, y) = frame.outward(scene_x, scene_y)
+      <button
+        class="plain"
+        class.denied={game.bar.top_up_denial(ingredient) is not none}
+        aria-label="Top up {ingredient.name}: {top_up_measures} measures for ${top_up_price}"
+        title="Add {top_up_measures} measures of {ingredient.name} for ${top_up_price}"
+        style.left="{x}px"
+        style.top="{y}px"
+        on.click={top_up(event, ingredient)}
+      >
+        <span>"+{top_up_measures} ${top_up_price}"</span>
+      </button>
+    }
+  </div>
+}
+
+fn top_up(click: PointerEvent, ingredient: Ingredient) {
+  // The focus goes back to the bar, so that the next Enter serves a drink and buys nothing.
+  Window.focus("bar")
+  if clicks.may_buy(click) { game.top_up(ingredient) }
+}

@@ -1,0 +1,79 @@
+import test_tabs { BrowserTab, css, wait }
+import ../helpers { Save, give_up_on, levels, text_of, type_word, waiting_for }
+
+with test_tabs
+
+fn tag(bottle: Str) -> Text { "Top up {bottle}: 4 measures for $5" }
+
+fn safe(tab: BrowserTab) -> Text { text_of(tab, ".money span:first-child b") }
+
+const guts = `{"parts":[{"ingredient":"lime","count":2},{"ingredient":"soda","count":1}],`
+  + `"style":"plain","topping":"cherry"}`
+
+test "a top-up with letters in the glass saves the order, and isn't a dump" {
+  seat = waiting_for(guts, "guts")
+  tab = Save { night: 5, levels: [10, 10, 2, 10, 10, 10], seat, savings: `"safe":7` }.open()
+  speech = text_of(tab, ".speech p")
+  type_word(tab, "cv")
+  tab.click(tag("lime"))
+  expect levels(tab) == [10, 10, 4, 10, 10, 10] and safe(tab) == "$2"
+  expect tab.name_of(css("canvas")).starts_with("The glass holds CV:")
+  tab.click(tag("lime"))
+  expect text_of(tab, ".remark") == "You need $3 more in the safe."
+  expect levels(tab) == [10, 10, 4, 10, 10, 10] and safe(tab) == "$2"
+
+  tab.press("backspace")
+  expect text_of(tab, ".speech p") == speech
+  type_word(tab, "cuts")
+  tab.press("enter")
+  expect text_of(tab, "dl div") == "4 measures $4 | New to the menu $3 | Paid $7"
+  expect safe(tab) == "$9" and levels(tab) == [9, 10, 2, 9, 10, 10]
+  expect text_of(tab, ".progress") == "Night 5 $7"
+}
+
+test "a top-up can't take a bottle over 20, a double click buys one, and a closed bar sells none" {
+  tab = Save { night: 2, levels: [17, 16, 3, 9, 9, 9], missed: 7, savings: `"safe":16` }.open()
+  tab.click(tag("cherry"))
+  expect text_of(tab, ".remark") == "A top-up would take the cherry over 20." and safe(tab) == "$16"
+  tab.click(tag("mango"))
+  expect levels(tab) == [17, 20, 3, 9, 9, 9] and safe(tab) == "$11"
+  tab.double_click(tag("lime"))
+  expect levels(tab) == [17, 20, 7, 9, 9, 9] and safe(tab) == "$6"
+  expect text_of(tab, ".remark") == "" and tab.count(css(".top-ups .denied")) == 2
+  give_up_on(tab, 1)
+  expect tab.count(css(".top-ups button")) == 0
+}
+
+test "the keyboard buys a top-up only on its button, and typing doesn't" {
+  tab = Save { night: 2, savings: `"safe":50` }.open()
+  type_word(tab, "h")
+  tab.press_in(tag("violet"), each("enter", "space"))
+  expect levels(tab) == [9, 9, 9, 8, 13, 9] and safe(tab) == "$45"
+  for key in ["space", "enter", "4", "+"] { tab.press(key) }
+  tab.focus(tag("violet"))
+  type_word(tab, "op")
+  tab.press("enter")
+  expect text_of(tab, "dl div:last-child") == "Paid $8" and safe(tab) == "$53"
+}
+
+test "a finger buys a top-up, and a double tap buys one" {
+  tab = Save { night: 2, savings: `"safe":50` }.open()
+  tab.resize(390, 844)
+  wait(1s)
+  tab.tap(tag("soda"))
+  tab.tap(tag("soda"))
+  expect levels(tab) == [9, 9, 9, 13, 9, 9] and safe(tab) == "$45"
+  wait(1s)
+  tab.tap(tag("soda"))
+  expect levels(tab) == [9, 9, 9, 17, 9, 9] and safe(tab) == "$40"
+}
+
+test "two tabs can't spend the same five dollars" {
+  tab = Save { night: 2, savings: `"safe":9` }.open()
+  spent = Save { night: 2, levels: [13, 9, 9, 9, 9, 9], savings: `"safe":4` }
+  tab.store(:local, "bar", spent.text(), is_heard: false)
+  tab.click(tag("cream"))
+  expect text_of(tab, ".remark") == "You need $1 more in the safe."
+  tab.reload()
+  expect levels(tab) == [13, 9, 9, 9, 9, 9] and safe(tab) == "$4"
+}
