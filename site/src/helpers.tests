@@ -1,6 +1,7 @@
 import json
 import test_tabs { BrowserTab, css, open_blank_tab, wait }
 import ./rules/night { Night }
+import ./rules/word_list
 
 pub fn open_bar() -> BrowserTab {
   tab = open_blank_tab()
@@ -104,3 +105,6 @@ pub fn Save.open(self) -> BrowserTab {
   wait(250ms)
   tab
 }
+
+// This many different drinks.
+pub fn menu_of(drinks: Size) -> List<Text> { word_list.all[..drinks].map(word => copy word) }

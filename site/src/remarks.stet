@@ -26,8 +26,17 @@ pub fn on_denial(denial: Denial) -> Text {
   match denial {
     :bar_closed => "The bar has closed, so it's too late for a top-up."
     :overflows(ingredient) => "A top-up would take the {ingredient.name} over {bottle_capacity}."
-    :lacks(dollars) => "You need ${dollars} more in the safe."
+    :shop_closed => "The shop is open only while the bar is closed."
+    :owned(ware) => "The {ware.name} is already yours."
+    :lacks(dollars, drinks) => "You need {shortfall(dollars, drinks)}."
   }
+}
+
+fn shortfall(dollars: Int, drinks: Int) -> Text {
+  var wants = List<Text>()
+  if dollars > 0 { wants.push("${dollars} more in the safe") }
+  if drinks > 0 { wants.push("{drinks.with_noun("more drink", "more drinks")} on the menu") }
+  wants.join(" and ")
 }
 
 pub fn on_refusal(refusal: Refusal, night: Night) -> Text {

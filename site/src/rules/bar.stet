@@ -5,8 +5,8 @@ import ./night { Night, NightNumber, bottle_capacity, differ_only_in_bottles, op
 import ./plumbing { Ingredient, Letter, bottle_for }
 import ./rent { Settlement, rent_for }
 import ./request { is_dry }
-import ./savings { are_savings_whole, predates_safe, safe_in }
-import ./shop { Denial, top_up_measures, top_up_price }
+import ./savings { are_savings_whole, predates_safe, safe_in, wares_in }
+import ./shop { Denial, Ware, top_up_measures, top_up_price }
 import ./word_list
 
 pub const guests_to_move_on = 5
@@ -17,7 +17,8 @@ pub type Bar {
   pub readonly menu: List<Text> = [],
   pub readonly best_takings: Int = 0,
   pub readonly safe: Size = 0,
-  // How tonight's rent was settled, once the bar has closed.
+  pub readonly owned: List<Ware> = [],
+  // How tonight's rent was settled, once the bar has closed. With the deed, there's none.
   pub readonly rent: Settlement? = none,
 }
 
@@ -56,20 +57,22 @@ pub fn Bar.read(saved: Str) -> Bar? {
 
   // Whatever else has to be given up, the savings that can be read are kept.
   claim if json.try_decode<Bar>(saved) is none and result is some(bar) {
-    bar.safe == (safe_in(saved) else 0)
+    bar.safe == (safe_in(saved) else 0) and bar.owned == wares_in(saved)
   }
 
   if json.try_decode<Bar>(saved) is some(whole) {
     return if predates_safe(saved) { with_first_safe(whole) } else { whole }
   }
 
-  game = json.try_decode<Game>(saved) else (try started_over(saved))
+  owned = wares_in(saved)
+  game = json.try_decode<Game>(saved) else (try started_over(saved, owned.has(:cellar)))
   Bar {
     night: game.night,
     menu: game.menu,
     best_takings: game.best_takings,
     rent: game.rent,
     safe: safe_in(saved) else 0,
+    owned,
   }
 }
 
@@ -83,10 +86,14 @@ fn with_first_safe(bar: Bar) -> Bar {
   Bar { ..bar, safe: bar.night.takings(), rent }
 }
 
-fn started_over(saved: Str) -> Game? {
+fn started_over(saved: Str, has_cellar: Bool) -> Game? {
   kept = try json.try_decode<Keepsakes>(saved)
   number = json.try_decode<Progress>(saved)?.night.number else 1
-  Game { night: Night(number, 0), menu: kept.menu, best_takings: kept.best_takings }
+  Game {
+    night: Night(number, 0, has_cellar: has_cellar),
+    menu: kept.menu,
+    best_takings: kept.best_takings,
+  }
 }
 
 pub type Loss = night | savings | night_and_savings | game
@@ -124,6 +131,7 @@ pub type Move =
   | call_next(luck: Int)
   | open_again(luck: Int)
   | top_up(Ingredient)
+  | buy(Ware)
 
 // Each move has claims of its own. These are the harms that none may do, even one that's added
 // later.
@@ -160,12 +168,15 @@ pub fn Bar.play(edit self, move: Move) {
       == old @safe + earned(before, @night, move) - rent_taken(old self, @night) - price_of(move)
   }
 
+  // Only buying a thing gets it, and nothing takes it away.
+  claim @owned == if succeeds and move is :buy(ware) { old @owned + [ware] } else { old @owned }
+
   // The rent is settled as the bar closes, whichever move closes it, and then stays settled.
   spec rent = rent_asked(old self)
   claim @rent
     == if is_new_night {
       none
-    } else if not closes(before, @night) {
+    } else if not closes(before, @night) or (old @owned).has(:deed) {
       old @rent
     } else if old @safe >= rent {
       :paid(rent)
@@ -183,20 +194,29 @@ pub fn Bar.play(edit self, move: Move) {
     :call_next(luck) => @night.call_next(luck)
     :open_again(luck) => @open_again(luck)
     :top_up(ingredient) => @top_up(ingredient)
+    :buy(ware) => @buy(ware)
   }
 
   if rent_due is some(due) and @night.seat is :closed { @settle(due) }
 }
 
 spec fn price_of(move: Move) -> Int {
-  if move is :top_up(_) { 5 } else { 0 }
+  match move {
+    :top_up(_) => 5
+    :buy(:cellar) => 60
+    :buy(:gramophone) => 80
+    :buy(:deed) => 300
+    else => 0
+  }
 }
 
 spec fn closes(before: Night, after: Night) -> Bool {
   before.seat is not :closed and after.seat is :closed
 }
 
-spec fn rent_asked(bar: Bar) -> Int { min(10 + 5 * bar.night.number, 35) }
+spec fn rent_asked(bar: Bar) -> Int {
+  if bar.owned.has(:deed) { 0 } else { min(10 + 5 * bar.night.number, 35) }
+}
 
 spec fn rent_taken(before: Bar, after: Night) -> Int {
   rent = rent_asked(before)
@@ -232,6 +252,7 @@ fn Bar.serve(edit self) {
     is_new_word,
     is_clean_pour: not before.has_spilled,
     hints: before.hints,
+    has_tip: (old @owned).has(:gramophone) and before.hints == 0,
   }
 
   claim if succeeds and before.seat is :waiting(asked) {
@@ -243,7 +264,7 @@ fn Bar.serve(edit self) {
   claim identical(@night.bottles, before.bottles) and identical(@night.glass, before.glass)
   claim @night.number == before.number and @best_takings == old @best_takings
 
-  @safe += @night.serve(edit @menu)
+  @safe += @night.serve(edit @menu, has_gramophone: @owned.has(:gramophone))
 }
 
 // Why this bottle can't be topped up now, if it can't.
@@ -253,7 +274,7 @@ pub fn Bar.top_up_denial(self, ingredient: Ingredient) -> Denial? {
     return :overflows(ingredient)
   }
 
-  if @safe < top_up_price { return :lacks(top_up_price - @safe) }
+  if @safe < top_up_price { return :lacks(top_up_price - @safe, 0) }
   none
 }
 
@@ -282,9 +303,39 @@ fn Bar.top_up(edit self, ingredient: Ingredient) {
   @night.top_up(ingredient)
 }
 
+// Why the shop won't sell this now, if it won't.
+pub fn Bar.shop_denial(self, ware: Ware) -> Denial? {
+  if @night.seat is not :closed { return :shop_closed }
+  if @owned.has(ware) { return :owned(ware) }
+  dollars = max(ware.price - @safe, 0)
+  drinks = max(ware.drinks - @menu.size, 0)
+  if dollars > 0 or drinks > 0 { :lacks(dollars, drinks) } else { none }
+}
+
+fn Bar.buy(edit self, ware: Ware) {
+  spec before = old self
+  spec price = price_of(:buy(ware))
+  claim succeeds
+    == (before.night.seat is :closed
+      and not before.owned.has(ware)
+      and before.safe >= price
+      and (ware != :deed or before.menu.size >= 50))
+
+  claim identical(self, Bar { ..before, safe: @safe, owned: @owned })
+  claim if succeeds {
+    @safe == before.safe - price and @owned == before.owned + [ware]
+  }
+
+  claim if fails { identical(self, before) }
+
+  if @shop_denial(ware) is some(denial) { fail denial }
+  @safe -= ware.price
+  @owned.push(ware)
+}
+
 // Tonight's rent, until it's been settled.
 pub fn Bar.rent_due(self) -> Size? {
-  if @night.seat is :closed { none } else { rent_for(@night.number) }
+  if @night.seat is :closed or @owned.has(:deed) { none } else { rent_for(@night.number) }
 }
 
 fn Bar.settle(edit self, rent: Size) {
@@ -317,7 +368,8 @@ fn Bar.open_again(edit self, luck: Int) {
       and not @night.has_spilled
       and (@night.seat is :waiting(_) or is_dry(@night.bottles))
       and every ingredient: Ingredient {
-        @night.bottles.left(ingredient) == opening_stock(@night.number)
+        @night.bottles.left(ingredient)
+          == min(opening_stock(@night.number) + 2 * Int(@owned.has(:cellar)), 20)
       }
   }
 
@@ -326,7 +378,7 @@ fn Bar.open_again(edit self, luck: Int) {
 
   if @night.seat is not :closed { return }
   @best_takings = max(@best_takings, @night.takings())
-  @night = Night(@next_night(), luck)
+  @night = Night(@next_night(), luck, has_cellar: @owned.has(:cellar))
   @rent = none
 }
 

@@ -1,4 +1,4 @@
-import ../helpers { Save, some_cream, waiting_for }
+import ../helpers { Save, closed, menu_of, some_cream, waiting_for }
 import ./plumbing { letters_of }
 
 // Serves this many guests, and turns the rest down.
@@ -101,4 +101,47 @@ test "a top-up between guests keeps a dry bar open, even with the last of the re
   bar.play(:call_next(1))
   expect bar.night.seat is :waiting(wanted) and wanted.order.has_part(:cream)
   expect bar.safe == 3
+}
+
+test "the shop sells each thing once, for its price, and only while the bar is closed" {
+  (ware, price) = each((Ware.cellar, 60), (:gramophone, 80), (:deed, 300))
+  night = opened(Save { night: 2, seat: closed }).night
+  var bar = Bar { night, menu: menu_of(50), safe: price - 1 }
+  expect bar.play(:buy(ware)) fails Denial.lacks(1, 0)
+  bar.safe = 2 * price
+  var open = Bar { ..bar, night: Night(2, 1) }
+  expect open.play(:buy(ware)) fails Denial.shop_closed
+  bar.play(:buy(ware))
+  expect bar.play(:buy(ware)) fails Denial.owned(_)
+  expect bar.safe == price and bar.owned == [ware]
+}
+
+test "with a cellar each night opens with two more measures, up to 20" {
+  (number, stock) = each((1, 20), (2, 18), (3, 16), (4, 14), (5, 12), (6, 12))
+  var bar = opened(Save { night: number, seat: closed, savings: `"safe":0,"owned":["cellar"]` })
+  bar.play(:open_again(1))
+  expect Ingredient.all.all(ingredient => bar.night.bottles.left(ingredient) == stock)
+}
+
+test "a guest whose hints were forgiven tips" {
+  levels: List<Int> = [9, 9, 9, 1, 9, 9]
+  var bar = opened(Save { night: 2, levels, savings: `"safe":0,"owned":["gramophone"]` })
+  for move in [Move.hint, :press('u'), :dump(1), :press('t'), :press('o'), :press('p'), :serve] {
+    bar.play(move)
+  }
+
+  expect bar.safe == 3 + 3 + 2 and bar.night.takings() == 8
+}
+
+test "damage to one thing that was bought costs nothing else" {
+  damage = each(`"celar"`, "7", "null", "\{}")
+  save = Save { night: 4, paid: [8], savings: `"safe":90,"owned":["deed",` + damage + "]" }
+  expect opened(save) == opened(Save { ..save, savings: `"safe":90,"owned":["deed"]` })
+  expect opened(save).owned == [:deed] and loss_in(save.text()) == :savings
+}
+
+test "a damaged safe doesn't cost what was bought, nor the other way round" {
+  expect opened(Save { night: 4, savings: `"safe":-1,"owned":["deed"]` }).owned == [:deed]
+  bar = opened(Save { night: 4, savings: `"safe":90,"owned":3` })
+  expect bar.safe == 90 and bar.menu == ["julep"] and bar.night.bottles.left(:lime) == 9
 }

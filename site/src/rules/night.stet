@@ -7,7 +7,7 @@ import ./ideas { ideas_for }
 import ./order { Order }
 import ./plumbing { Ingredient, Letter, bottle_for, spell }
 import ./request { Request, can_be_made, is_dry, is_fair }
-import ./shop { top_up_measures }
+import ./shop { cellar_measures, top_up_measures }
 import ./word_list
 
 pub const guests_a_night = 8
@@ -44,10 +44,10 @@ pub type Night {
     order.is_filled_by(@glass) and word_list.has(spell(@glass.letters))
   }
   claim @glass.size() <= word_list.longest
-  // There's never a ninth guest, and none pays more than a full glass with both bonuses costs.
+  // There's never a ninth guest, and none pays more than a full glass with both bonuses and a tip.
   claim @outcomes.size + Int(@seat is :waiting(_)) <= 8
   claim every outcome in @outcomes {
-    if outcome is :served(_, paid) { 1 <= paid <= 13 }
+    if outcome is :served(_, paid) { 1 <= paid <= 15 }
   }
   claim NightNumber.of(@number) is not none
 
@@ -55,7 +55,7 @@ pub Seat is Json
 pub Outcome is Json
 pub Night is Json
 
-// How many measures each bottle starts with.
+// How many measures each bottle starts with, if there's no cellar.
 pub table opening_stock(night: Int) -> Size {
   1    => bottle_capacity
   2    => 16
@@ -67,13 +67,14 @@ pub table opening_stock(night: Int) -> Size {
 // Up to the fifth night, each has less in the bottles than the one before.
 claim every night in 1..5 { opening_stock(night + 1) < opening_stock(night) }
 
-pub fn Night.new(number: NightNumber, luck: Int) -> Night {
+pub fn Night.new(number: NightNumber, luck: Int, has_cellar: Bool = false) -> Night {
   claim identical(result, Night { number, bottles: result.bottles, seat: result.seat })
-  claim every ingredient: Ingredient { result.bottles.left(ingredient) == opening_stock(number) }
+  claim every ingredient: Ingredient { result.bottles.left(ingredient) == min(opening_stock(number) + 2 * Int(has_cellar), 20) }
   claim result.seat is :waiting(_) or (result.seat is :closed and is_dry(result.bottles))
   claim is_fairly_seated(result.seat, number, 0, result.bottles, luck)
 
-  bottles = Bottles.filled(opening_stock(number))
+  extra = if has_cellar { cellar_measures } else { 0 }
+  bottles = Bottles.filled(min(opening_stock(number) + extra, bottle_capacity))
   Night { number, bottles, seat: seat_guest(number, 0, bottles, luck) }
 }
 
@@ -191,7 +192,7 @@ pub fn Night.dump(edit self, luck: Int) {
 }
 
 // Returns what the guest pays.
-pub fn Night.serve(edit self, edit menu: List<Text>) -> ignorable Int {
+pub fn Night.serve(edit self, edit menu: List<Text>, has_gramophone: Bool = false) -> ignorable Int {
   spec before = old self
   claim succeeds
     == (before.seat is :waiting(asked)
@@ -215,6 +216,7 @@ pub fn Night.serve(edit self, edit menu: List<Text>) -> ignorable Int {
     is_new_word: not menu.has(word),
     is_clean_pour: not @has_spilled,
     hints: @hints,
+    has_tip: has_gramophone and @hints == 0,
   }
 
   if bill.is_new_word { menu.push(word) }

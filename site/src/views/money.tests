@@ -97,3 +97,39 @@ test "a game from before the safe whose bar had closed owes nothing for that nig
   tab.press("enter")
   expect text_of(tab, ".progress, .money") == "Night 5 $0 | Safe $27 Rent $35"
 }
+
+const explored = `{"parts":[{"ingredient":"mango","count":5},{"ingredient":"cream","count":3}],`
+  + `"style":"loose"}`
+
+test "with the gramophone a guest tips, unless there's a hint on the bill" {
+  seat = waiting_for(explored, "explored")
+  save = Save { night: 2, seat, savings: `"safe":0,"owned":["gramophone"]` }
+  tab = save.open()
+  type_word(tab, "explored")
+  tab.press("enter")
+  for _ in 0..2 {
+    expect text_of(tab, "dl div")
+      == "8 measures $8 | New to the menu $3 | Nothing dumped $2 | Tip $2 | Paid $15"
+    expect text_of(tab, ".progress, .money") == "Night 2 $15 | Safe $15 Rent $20"
+    tab.reload()
+  }
+
+  tab.store(:local, "bar", save.text())
+  tab.click("Hint $2")
+  type_word(tab, "explored")
+  tab.press("enter")
+  expect text_of(tab, "dl div")
+    == "8 measures $8 | New to the menu $3 | Nothing dumped $2 | 1 hint −$2 | Paid $11"
+}
+
+test "a night that starts over keeps the safe and the cellar" {
+  seat = waiting_for(some_cream, "hopx")
+  tab = Save { night: 4, seat, paid: [8], savings: `"safe":90,"owned":["cellar"]` }.open()
+  expect text_of(tab, ".remark").starts_with("Your saved night couldn't be read")
+  expect text_of(tab, ".progress, .money") == "Night 4 $0 | Safe $90 Rent $30"
+  expect levels(tab) == [14; 6]
+  give_up_on(tab, 8)
+  tab.reload()
+  tab.press("enter")
+  expect text_of(tab, ".money") == "Safe $60 Rent $30" and levels(tab) == [14; 6]
+}

@@ -1,6 +1,6 @@
 // What a guest paid, and what the whole night took.
 import ../rules/bar { Bar, guests_to_move_on }
-import ../rules/bill { Bill, clean_pour_bonus, hint_cost, new_word_bonus }
+import ../rules/bill { Bill, clean_pour_bonus, hint_cost, new_word_bonus, tip }
 import ../rules/night { guests_a_night }
 import ../rules/rent { rent_for }
 import ./menu { Drink }
@@ -14,6 +14,7 @@ pub view Receipt(bill: Bill) {
       if bill.hints > 0 {
         <Line amount="−${bill.hints * hint_cost}">{bill.hints.with_noun("hint", "hints")}</Line>
       }
+      if bill.has_tip { <Line amount="${tip}">"Tip"</Line> }
       <Line amount="${bill.total()}">
         if bill.total() == 1 { "Paid (the minimum)" } else { "Paid" }
       </Line>
