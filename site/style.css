@@ -169,8 +169,8 @@ aside li { margin: 0 }
 .hinted { font-size: 1.4rem; letter-spacing: 0.4em; text-align: center }
 
 .controls { display: flex; gap: 0.4rem }
-.controls button { flex: auto; min-height: 2.6rem; padding-inline: 0.5rem; font-size: 1rem; white-space: nowrap }
-.controls button:not(.primary) { background: #1d4a50 }
+.controls > button { flex: auto; min-height: 2.6rem; padding-inline: 0.5rem; font-size: 1rem; white-space: nowrap }
+.controls > button:not(.primary), .shop button:not(.primary) { background: #1d4a50 }
 button.primary { background: var(--brass); color: var(--ink); font-weight: 700 }
 
 .menu {
@@ -220,13 +220,35 @@ button.primary { background: var(--brass); color: var(--ink); font-weight: 700 }
 .tools button { font-size: 1rem }
 .tools svg { width: 1.3rem; height: 1.3rem }
 
-.help { border: 3px double var(--brass); background: #10313a; color: var(--paper); font-size: 1.05rem }
-.help h2 { color: var(--brass); font: italic 700 1.6rem var(--serif) }
+.help, .shop { border: 3px double var(--brass); background: #10313a; color: var(--paper); font-size: 1.05rem }
+:is(.help, .shop) h2 { color: var(--brass); font: italic 700 1.6rem var(--serif) }
 .help dl { display: grid; grid-template-columns: auto 1fr; align-items: center; gap: 0.8rem 1rem; margin-block: 1rem }
 .help dt { color: inherit; font: 700 1rem var(--typed) }
 .help p { margin-block: 0.8rem; color: inherit }
 .help kbd { border: 1px solid var(--brass); color: inherit; font: 700 0.9rem var(--typed) }
 .help .tumbler { width: 1.7rem; height: 2.8rem }
+
+.shop h2 { display: flex; align-items: baseline; justify-content: space-between; outline: none }
+.shop h2 small { color: var(--paper); font: 1.15rem var(--serif) }
+.shop ul { margin-block: 0.6rem 0.9rem }
+.shop button { min-height: 2.75rem; font-size: 1rem; white-space: nowrap }
+
+.shop li {
+  display: grid;
+  grid-template: "icon title buy" "icon purpose purpose" "icon lack lack" / auto minmax(0, 1fr) auto;
+  align-items: center;
+  gap: 0.1rem 0.7rem;
+  padding-block: 0.5rem;
+  border-bottom: 1px solid #e0b35a44;
+}
+
+.shop li > svg { grid-area: icon; align-self: start; width: 1.8rem; height: 2.75rem; color: var(--brass) }
+.shop h3 { grid-area: title; margin: 0; color: inherit; font: 700 1.2rem var(--serif) }
+.shop li p { grid-area: purpose; color: inherit; font-size: 1rem; line-height: 1.3 }
+.shop li :is(button, b) { grid-area: buy }
+.shop li b { color: #96d640; line-height: 2.75rem }
+.shop li .lack { grid-area: lack; color: #f3d28d; font-style: italic }
+.shop li .refused:not(:empty) { color: #ff9aa8 }
 
 /* A small window's header has to be tighter, to stay on one row. */
 @media (max-width: 64rem) {

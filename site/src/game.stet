@@ -4,7 +4,7 @@ import ./remarks
 import ./rules/bar { Bar, Loss, Move, loss_in }
 import ./rules/night { Jam, Refusal }
 import ./rules/plumbing { Ingredient, Letter, bottle_for }
-import ./rules/shop { Denial }
+import ./rules/shop { Denial, Ware }
 import ./scene/keyboard { Key }
 import ./scene/motion { Motion }
 import ./sound { play }
@@ -122,6 +122,15 @@ pub fn top_up(ingredient: Ingredient) {
   @loss = none
   @reply = ""
   if make(:top_up(ingredient)) { play(:coins) }
+}
+
+// Returns false if the shop refuses. It says why itself, since it covers the page's remark.
+pub fn buy(ware: Ware) -> Bool {
+  is_sold = make(:buy(ware))
+  @loss = none
+  @reply = ""
+  if is_sold { play(:coins) }
+  is_sold
 }
 
 fn toss_glass() {

@@ -3,6 +3,7 @@ import ../game
 import ../rules/bill { hint_cost }
 import ../rules/night { guests_a_night }
 import ./clicks
+import ./shop { ShopButton }
 
 pub view Controls() {
   <div class="controls">
@@ -21,6 +22,7 @@ pub view Controls() {
       </button>
       <button on.click={click(event, () => game.turn_down())}>"Give up"</button>
     }
+    if game.night.seat is :closed { <ShopButton/> }
   </div>
 }
 

@@ -1,0 +1,88 @@
+// The shop, which is open while the bar is closed.
+import icons { Icon }
+import widgets/dialog
+import ../game
+import ../remarks
+import ../rules/bill { tip }
+import ../rules/night { bottle_capacity }
+import ../rules/shop { Ware, cellar_measures }
+import ./clicks
+
+pub view ShopButton() {
+  var is_open = false
+
+  // The focus goes back to the bar, so that Enter opens the next night.
+  fn close() {
+    @is_open = false
+    Window.focus("bar")
+  }
+
+  <button on.click={if clicks.is_meant(event) { @is_open = true }}>
+    "Shop"
+  </button>
+  if @is_open { <Shop on.close={close()}/> }
+}
+
+view Shop(on.close) {
+  var refused: Ware? = none
+
+  fn buy(click: PointerEvent, ware: Ware) {
+    if not clicks.may_buy(click) { return }
+    @refused = if game.buy(ware) { none } else { ware }
+    if @refused is none { Window.focus("shop") }
+  }
+
+  // The focus starts on the heading, so that a stray Enter buys nothing.
+  <dialog.Dialog class="shop" aria-label="The shop" on.close={on.close()}>
+    <h2 id="shop" tabindex="-1" autofocus>"The shop " <small>"Safe ${game.bar.safe}"</small></h2>
+    <ul>
+      for ware in Ware.all {
+        denial = game.bar.shop_denial(ware)
+        <li>
+          <Icon name={icon_of(ware)}/>
+          <h3>{title_of(ware)}</h3>
+          <p>{purpose_of(ware)}</p>
+          if denial is some(:owned(_)) {
+            <b>"Yours"</b>
+          } else {
+            <button
+              class.primary={denial is none}
+              aria-label="Buy the {ware.name} for ${ware.price}"
+              on.click={buy(event, ware)}
+            >
+              "Buy ${ware.price}"
+            </button>
+          }
+          <p class="lack" class.refused={@refused == ware} role="status">
+            if denial is some(reason) and reason is not :owned(_) {
+              if @refused == ware { "Not sold. " }
+              {remarks.on_denial(reason)}
+            }
+          </p>
+        </li>
+      }
+    </ul>
+    <button on.click={on.close()}>"Back to the bar"</button>
+  </dialog.Dialog>
+}
+
+table icon_of(ware: Ware) -> icons.Drawing {
+  :cellar     => icons.barrel
+  :gramophone => icons.music
+  :deed       => icons.key_round
+}
+
+table title_of(ware: Ware) -> Str {
+  :cellar     => "A cellar"
+  :gramophone => "A gramophone"
+  :deed       => "The deed"
+}
+
+fn purpose_of(ware: Ware) -> Text {
+  match ware {
+    :cellar => "Every night opens with {cellar_measures} more measures in each bottle, up to {bottle_capacity}."
+    :gramophone => "A guest whose bill has no hints on it tips ${tip}."
+    :deed =>
+      "The bar is yours, and there's no more rent. It takes {ware.drinks} drinks on the menu."
+  }
+}

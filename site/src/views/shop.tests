@@ -1,0 +1,116 @@
+import test_tabs { BrowserTab, css, role, wait }
+import ../helpers { Save, give_up_on, levels, menu_of, open_bar, serve_all, text_of, type_word }
+
+with test_tabs
+
+const cellar = "Buy the cellar for $60"
+const gramophone = "Buy the gramophone for $80"
+const deed = "Buy the deed for $300"
+
+// Closes night 2 with five guests served, and this much left after the rent.
+fn close_with(dollars: Int, drinks: Size = 1) -> BrowserTab {
+  savings = `"safe":` + "{dollars + 20}"
+  tab = Save { night: 2, paid: [5, 5, 5, 5, 5], missed: 2, menu: menu_of(drinks), savings }.open()
+  expect not tab.is_visible("Shop")
+  give_up_on(tab, 1)
+  tab
+}
+
+test "the shop says what each thing does and costs, and what's lacking for it" {
+  tab = close_with(70)
+  tab.click("Shop")
+  expect text_of(tab, ".shop h2") == "The shop Safe $70"
+  expect tab.texts(css(".shop li")) == [
+    "A cellar Every night opens with 2 more measures in each bottle, up to 20. Buy $60",
+    "A gramophone A guest whose bill has no hints on it tips $2. Buy $80 You need $10 more in the safe.",
+    "The deed The bar is yours, and there's no more rent. It takes 50 drinks on the menu. Buy $300 "
+      + "You need $230 more in the safe and 49 more drinks on the menu.",
+  ]
+}
+
+test "a gramophone that costs too much is refused, and a cellar is sold once" {
+  tab = close_with(70)
+  saved = tab.stored(:local, "bar")
+  tab.click("Shop")
+  wait(1s)
+  tab.click(gramophone)
+  expect text_of(tab, ".refused") == "Not sold. You need $10 more in the safe."
+  expect tab.stored(:local, "bar") == saved
+  tab.click(cellar)
+  expect text_of(tab, ".shop h2") == "The shop Safe $10" and text_of(tab, ".shop b") == "Yours"
+  expect not tab.is_visible(cellar)
+  tab.click("Back to the bar")
+  expect text_of(tab, ".accounts div") == "Rent −$20 | Left in the safe $10"
+  expect text_of(tab, ".progress") == "Night 2 $25" and text_of(tab, ".remark") == ""
+  tab.press("enter")
+  expect text_of(tab, ".progress, .money") == "Night 3 $0 | Safe $10 Rent $25"
+  expect levels(tab) == [16; 6]
+}
+
+test "the deed needs 50 drinks, and then there's no rent" {
+  set_time_limit(2m)
+  tab = close_with(300, drinks: 49)
+  tab.click("Shop")
+  wait(1s)
+  tab.click(deed)
+  expect text_of(tab, ".refused") == "Not sold. You need 1 more drink on the menu."
+  expect text_of(tab, ".money") == "Safe $300"
+  tab.close()
+
+  owner = close_with(300, drinks: 50)
+  owner.click("Shop")
+  wait(1s)
+  owner.click(deed)
+  owner.press("escape")
+  expect text_of(owner, ".money") == "Safe $0"
+  owner.press("enter")
+  expect text_of(owner, ".progress, .money") == "Night 3 $0 | Safe $0"
+
+  // Each answer is spelled out by hints, after a dump, so it pays the minimum.
+  for _ in 0..5 {
+    type_word(owner, "q")
+    owner.press("backspace")
+    while owner.is_enabled("Hint $2") { owner.click("Hint $2") }
+    serve_all(owner, [text_of(owner, ".hinted").lower_ascii()])
+  }
+
+  give_up_on(owner, 3)
+  expect text_of(owner, ".accounts div") == "Left in the safe $5"
+  owner.click("Open for night 4")
+}
+
+test "a double click opens the shop, and another buys one thing" {
+  tab = close_with(500)
+  tab.resize(each(1280, 360), 700)
+  tab.double_click("Shop")
+  expect text_of(tab, ".shop h2") == "The shop Safe $500"
+  wait(1s)
+  tab.double_click(cellar)
+  expect text_of(tab, ".shop h2") == "The shop Safe $440"
+  wait(1s)
+  tab.tap(gramophone)
+  expect text_of(tab, ".shop h2") == "The shop Safe $360"
+  expect not tab.overflows_horizontally(css("html, .shop"))
+}
+
+test "typing buys nothing, Tab and Enter do, and Enter alone opens the next night" {
+  tab = close_with(500)
+  type_word(tab, "buy")
+  tab.press_in("Shop", "enter")
+  wait(1s)
+  for key in ["c", "1", "space", "enter"] { tab.press(key) }
+  expect text_of(tab, ".shop h2") == "The shop Safe $500"
+  for key in ["tab", "enter", "enter", "space"] { tab.press(key) }
+  expect text_of(tab, ".shop h2") == "The shop Safe $440"
+  tab.press("escape")
+  tab.press("enter")
+  expect text_of(tab, ".progress, .money") == "Night 3 $0 | Safe $440 Rent $25"
+}
+
+test "the shop shuts when another tab opens the bar" {
+  tab = close_with(500)
+  tab.click("Shop")
+  expect tab.is_visible(role(:dialog))
+  open_bar().press("enter")
+  expect not tab.is_visible(role(:dialog)) and text_of(tab, ".money") == "Safe $500 Rent $25"
+}
