@@ -9,8 +9,8 @@ pub fn Place.outward(self, x: F64, y: F64) -> (F64, F64) { (@x + x * @scale, @y 
 
 pub fn Place.inward(self, x: F64, y: F64) -> (F64, F64) { ((x - @x) / @scale, (y - @y) / @scale) }
 
-// The rack and the typewriter are placed by their top left corners, the glass and the guest by the
-// middle of their bases, and the window by its center.
+// The rack and the typewriter are placed by their top left corners, the window by its center, and
+// the rest by the middle of their bases.
 pub data Layout {
   width: F64,
   height: F64,
@@ -21,6 +21,9 @@ pub data Layout {
   slide_to_guest: F64,
   guest: Place,
   window: Place?,
+  cellar: Place,
+  gramophone: Place,
+  deed: Place,
 }
 
 const wide = Layout {
@@ -33,6 +36,9 @@ const wide = Layout {
   slide_to_guest: 110,
   guest: Place(884, 530, scale: 1.15),
   window: Place(780, 138),
+  cellar: Place(696, 364),
+  gramophone: Place(955, 738, scale: 0.95),
+  deed: Place(953, 140),
 }
 
 const narrow = Layout {
@@ -45,6 +51,9 @@ const narrow = Layout {
   slide_to_guest: 0,
   guest: Place(76, 334, scale: 0.56),
   window: none,
+  cellar: Place(372, 256, scale: 0.7),
+  gramophone: Place(172, 331, scale: 0.66),
+  deed: Place(582, 68, scale: 0.56),
 }
 
 // Picks the layout that suits a canvas, and centers it there as large as it will go.

@@ -2,6 +2,7 @@
 import browser
 import ../guests { guest_of }
 import ../rules/night { Night }
+import ../rules/shop { Ware }
 import ./layout { fit }
 import ./motion { Motion }
 import ./pen { Pen, at }
@@ -11,8 +12,9 @@ import ./rack { draw_rack }
 import ./room { Bounds, draw_closed_sign, draw_counter, draw_wall }
 import ./service { draw_service }
 import ./typewriter { draw_typewriter }
+import ./wares { draw_wares }
 
-pub fn draw_scene(pen: Pen, width: F64, height: F64, night: Night, motion: Motion) {
+pub fn draw_scene(pen: Pen, width: F64, height: F64, night: Night, owned: [Ware], motion: Motion) {
   (plan, frame) = fit(width, height)
   (left, top) = frame.inward(0, 0)
   bounds = Bounds { left, top, width: width / frame.scale, height: height / frame.scale }
@@ -33,6 +35,7 @@ pub fn draw_scene(pen: Pen, width: F64, height: F64, night: Night, motion: Motio
     // On a narrow screen, a guest's ears would otherwise hide a gauge.
     at(pen, plan.rack, () => draw_rack(pen, night, motion))
     draw_counter(pen, plan, bounds)
+    draw_wares(pen, plan, owned, motion)
     draw_spout(pen, plan)
     at(pen, plan.typewriter, () => draw_typewriter(pen, night, motion))
     at(pen, plan.glass, () => draw_service(pen, plan, night, motion))

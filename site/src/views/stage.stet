@@ -3,6 +3,7 @@ import browser
 import ../game
 import ../rules/night { Night }
 import ../rules/plumbing { Ingredient }
+import ../rules/shop { Ware }
 import ../scene/keyboard { Key, key_at }
 import ../scene/layout { fit }
 import ../scene/scene { draw_scene }
@@ -24,14 +25,14 @@ pub view Stage() {
   >
     <canvas
       role="img"
-      aria-label={description(game.night)}
+      aria-label={description(game.night, game.bar.owned)}
       on.mount={await paint(element)}
     ></canvas>
   </div>
 }
 
 // What the picture shows, for someone who can't see it.
-fn description(night: Night) -> Text {
+fn description(night: Night, owned: [Ware]) -> Text {
   layers =
     night.glass.layers().map(layer => { "{layer.to - layer.from} {night.glass.name_of(layer)}" })
 
@@ -42,7 +43,8 @@ fn description(night: Night) -> Text {
   }
 
   levels = Ingredient.all.map(ingredient => "{night.bottles.left(ingredient)} {ingredient.name}")
-  "The glass {drink}. The bottles have {levels.join(", ")}."
+  wares = owned.map(ware => "The {ware.name} is yours. ").join("")
+  "The glass {drink}. {wares}The bottles have {levels.join(", ")}."
 }
 
 fn click(event: PointerEvent) {
@@ -71,7 +73,7 @@ fn paint(canvas: HTMLCanvasElement) {
       (height * density).to_int_clamped(1, 16_384),
     )
     pen.set_transform(density, 0, 0, density, 0, 0)
-    draw_scene(pen, width, height, game.night, game.motion)
+    draw_scene(pen, width, height, game.night, game.bar.owned, game.motion)
   }
 }
 

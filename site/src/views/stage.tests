@@ -228,3 +228,27 @@ test "each tag hangs on its own bottle, on a wide screen and a narrow one" {
     expect (tag.y + tag.height / 2.0).is_near(canvas.y + y, 1.0)
   }
 }
+
+test "each thing that's been bought shows in the room, on a wide screen and a narrow one" {
+  (ware, shown) = each(
+    ("cellar", [true, false, false]),
+    ("gramophone", [false, true, false]),
+    ("deed", [false, false, true]),
+  )
+  tab = Save { night: 2, savings: `"safe":0,"owned":["` + ware + `"]` }.open()
+  tab.resize(each(1280, 390), 800)
+  expect tab.name_of(css("canvas")).contains("The {ware} is yours.")
+
+  // The paper slides across the room as the glass fills.
+  for word in ["", "explored"] {
+    type_word(tab, word)
+    wait(1s)
+
+    // These are the mark on a cask, the throat of the horn and the seal.
+    expect shown == [
+      color_in(tab, plan => plan.cellar, 0, -43) == lime,
+      color_in(tab, plan => plan.gramophone, -20, -117) == (90, 44, 23),
+      color_in(tab, plan => plan.deed, -15, -21) == (179, 25, 47),
+    ]
+  }
+}
