@@ -220,8 +220,8 @@ button.primary { background: var(--brass); color: var(--ink); font-weight: 700 }
 .tools button { font-size: 1rem }
 .tools svg { width: 1.3rem; height: 1.3rem }
 
-.help, .shop { border: 3px double var(--brass); background: #10313a; color: var(--paper); font-size: 1.05rem }
-:is(.help, .shop) h2 { color: var(--brass); font: italic 700 1.6rem var(--serif) }
+.help, .shop, .ending { border: 3px double var(--brass); background: #10313a; color: var(--paper); font-size: 1.05rem }
+:is(.help, .shop, .ending) > h2 { color: var(--brass); font: italic 700 1.6rem var(--serif) }
 .help dl { display: grid; grid-template-columns: auto 1fr; align-items: center; gap: 0.8rem 1rem; margin-block: 1rem }
 .help dt { color: inherit; font: 700 1rem var(--typed) }
 .help p { margin-block: 0.8rem; color: inherit }
@@ -249,6 +249,15 @@ button.primary { background: var(--brass); color: var(--ink); font-weight: 700 }
 .shop li b { color: #96d640; line-height: 2.75rem }
 .shop li .lack { grid-area: lack; color: #f3d28d; font-style: italic }
 .shop li .refused:not(:empty) { color: #ff9aa8 }
+
+.ending { width: 38rem; text-align: center }
+.ending > h2 { outline: none }
+.ending canvas { display: block; width: min(100%, 70dvh); margin: 0.6rem auto; border-radius: 0.5rem }
+.ending .speech { min-height: 0; margin: 0; text-align: left }
+.ending .speech p { font-size: 1.05rem }
+.ending > p { margin-block: 0.7rem; color: inherit }
+.ending button { min-height: 2.75rem; font-size: 1rem }
+.ending ul { display: grid; grid-template-columns: repeat(auto-fill, minmax(5.9rem, 1fr)); gap: 0.5rem 0; margin-top: 1rem; font: 700 0.9rem var(--typed) }
 
 /* A small window's header has to be tighter, to stay on one row. */
 @media (max-width: 64rem) {

@@ -13,6 +13,27 @@ pub fn draw_head(pen: Pen, guest: Guest, fur: Str) {
   draw_finery(pen, guest)
 }
 
+// This is the landlady, in her spectacles and her best hat.
+pub fn draw_badger(pen: Pen, fur: Str) {
+  mirrored(pen, () => {
+    disc(pen, 52, -40, 18, paper)
+    disc(pen, 52, -40, 12, ink)
+  })
+
+  oval(pen, 0, 0, 66, 58, fur)
+  oval(pen, 0, 2, 54, 56, paper)
+  mirrored(pen, () => {
+    oval(pen, 28, -16, 16, 38, ink, tilt: 0.25)
+    disc(pen, 26, -5, 19, "#ffffff22")
+    stroke(pen, brass, 3)
+  })
+
+  oval(pen, 0, 21, 11, 8, ink)
+  box(pen, -30, -84, 60, 32, 14, "#7a2450")
+  oval(pen, 0, -54, 56, 9, "#7a2450")
+  for x in [-20.0, 0.0, 20.0] { disc(pen, x, -63, 8, pink) }
+}
+
 // Draws something on the right, and again on the left.
 pub fn mirrored(pen: Pen, draw: fn()) {
   for _ in 0..2 {

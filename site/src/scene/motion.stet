@@ -38,6 +38,9 @@ pub fn Motion.arriving(self) -> F64 { @progress(@seated_at, 0.6) }
 pub fn Motion.serving(self) -> F64 { @progress(@served_at + 0.2, 0.6) }
 pub fn Motion.cheering(self) -> F64 { @progress(@served_at, 1.8) }
 
+// In the ending, the landlady holds up the keys for a moment before she hands them over.
+pub fn Motion.handing_over(self) -> F64 { @progress(@seated_at + 1.5, 1.5) }
+
 // Swings between -1 and 1, for things that move all the time.
 pub fn Motion.sway(self, speed: F64) -> F64 {
   if @is_still { 0.0 } else { (@now * speed).sin() }

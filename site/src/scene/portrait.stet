@@ -3,12 +3,12 @@ import browser
 import math { pi }
 import ../guests { Guest }
 import ../rules/night { Seat }
-import ./animals { draw_head, mirrored }
+import ./animals { draw_badger, draw_head, mirrored }
 import ./layout { Place }
 import ./motion { Motion, is_under_way }
 import ./pen { Pen, at, box, disc, fill, ink, oval, paper, path, stroke }
 
-type Mood = expectant | delighted | let_down
+pub type Mood = expectant | delighted | let_down
 
 data Outfit { fur: Literal, coat: Literal, tie: Literal }
 
@@ -23,15 +23,14 @@ table outfit_of(guest: Guest) -> Outfit {
   :panda  => Outfit { fur: "#f4f0e6", coat: "#c98f2c", tie: "#2a211c" }
 }
 
-table mood_of(seat: Seat) -> Mood {
+pub table mood_of(seat: Seat) -> Mood {
   :satisfied(_, _)       => :delighted
   :turned_down(_)        => :let_down
   :waiting(_) or :closed => :expectant
 }
 
-pub fn draw_guest(pen: Pen, guest: Guest, seat: Seat, motion: Motion) {
+pub fn draw_guest(pen: Pen, guest: Guest, mood: Mood, motion: Motion) {
   outfit = outfit_of(guest)
-  mood = mood_of(seat)
 
   // The counter is drawn afterward, so a guest seems to climb up from behind it.
   pen.translate(0, 180.0 * (1.0 - motion.arriving()))
@@ -46,6 +45,19 @@ pub fn draw_guest(pen: Pen, guest: Guest, seat: Seat, motion: Motion) {
     mirrored(pen, () => at(pen, eye, () => draw_eye(pen, guest, mood, motion)))
     mouth = if guest == :frog { Place(0, 8, scale: 1.8) } else { Place(0, 36) }
     if guest != :owl { at(pen, mouth, () => draw_mouth(pen, mood)) }
+  })
+}
+
+pub fn draw_landlady(pen: Pen, motion: Motion) {
+  outfit = Outfit { fur: "#8b8f98", coat: "#7a2450", tie: "#e0b35a" }
+  draw_coat(pen, outfit)
+  at(pen, Place(0, -148.0 + 1.5 * motion.sway(1.7)), () => {
+    pen.rotate(0.04 * motion.sway(1.2))
+    draw_badger(pen, outfit.fur)
+
+    // Like the panda, she has dark fur round her eyes.
+    mirrored(pen, () => at(pen, Place(26, -6), () => draw_eye(pen, :panda, :delighted, motion)))
+    at(pen, Place(0, 36), () => draw_mouth(pen, :delighted))
   })
 }
 

@@ -7,7 +7,7 @@ import ./layout { fit }
 import ./motion { Motion }
 import ./pen { Pen, at }
 import ./pipes { draw_spout, draw_tubes }
-import ./portrait { draw_guest }
+import ./portrait { draw_guest, mood_of }
 import ./rack { draw_rack }
 import ./room { Bounds, draw_closed_sign, draw_counter, draw_wall }
 import ./service { draw_service }
@@ -27,7 +27,7 @@ pub fn draw_scene(pen: Pen, width: F64, height: F64, night: Night, owned: [Ware]
     draw_wall(pen, plan, bounds)
     draw_tubes(pen, plan, night, motion)
     if guest_of(night) is some(guest) {
-      at(pen, plan.guest, () => draw_guest(pen, guest, night.seat, motion))
+      at(pen, plan.guest, () => draw_guest(pen, guest, mood_of(night.seat), motion))
     } else {
       at(pen, plan.guest, () => draw_closed_sign(pen))
     }

@@ -6,30 +6,44 @@ import ../remarks
 import ../rules/bill { tip }
 import ../rules/night { bottle_capacity }
 import ../rules/shop { Ware, cellar_measures }
+import ../sound
 import ./clicks
+import ./ending { Ending }
+
+type Showing = shop | ending
 
 pub view ShopButton() {
-  var is_open = false
+  var showing: Showing? = none
 
   // The focus goes back to the bar, so that Enter opens the next night.
   fn close() {
-    @is_open = false
+    @showing = none
     Window.focus("bar")
   }
 
-  <button on.click={if clicks.is_meant(event) { @is_open = true }}>
+  fn show_ending() {
+    @showing = :ending
+    sound.play(:fanfare)
+  }
+
+  <button on.click={if clicks.is_meant(event) { @showing = :shop }}>
     "Shop"
   </button>
-  if @is_open { <Shop on.close={close()}/> }
+  match @showing {
+    some(:shop) => <Shop on.close={close()} on.ending={show_ending()}/>
+    some(:ending) => <Ending bar={game.bar} on.close={close()}/>
+    none => {}
+  }
 }
 
-view Shop(on.close) {
+view Shop(on.close, on.ending) {
   var refused: Ware? = none
 
   fn buy(click: PointerEvent, ware: Ware) {
     if not clicks.may_buy(click) { return }
     @refused = if game.buy(ware) { none } else { ware }
-    if @refused is none { Window.focus("shop") }
+    if @refused is not none { return }
+    if ware == :deed { on.ending() } else { Window.focus("shop") }
   }
 
   // The focus starts on the heading, so that a stray Enter buys nothing.
@@ -62,7 +76,10 @@ view Shop(on.close) {
         </li>
       }
     </ul>
-    <button on.click={on.close()}>"Back to the bar"</button>
+    <div class="row">
+      <button on.click={on.close()}>"Back to the bar"</button>
+      if game.bar.owned.has(:deed) { <button on.click={on.ending()}>"See the ending"</button> }
+    </div>
   </dialog.Dialog>
 }
 

@@ -61,7 +61,8 @@ test "the deed needs 50 drinks, and then there's no rent" {
   owner.click("Shop")
   wait(1s)
   owner.click(deed)
-  owner.press("escape")
+  expect text_of(owner, ".ending > h2") == "The bar is yours"
+  owner.click("Take the keys")
   expect text_of(owner, ".money") == "Safe $0"
   owner.press("enter")
   expect text_of(owner, ".progress, .money") == "Night 3 $0 | Safe $0"
@@ -113,4 +114,45 @@ test "the shop shuts when another tab opens the bar" {
   expect tab.is_visible(role(:dialog))
   open_bar().press("enter")
   expect not tab.is_visible(role(:dialog)) and text_of(tab, ".money") == "Safe $500 Rent $25"
+}
+
+fn ending_color(tab: BrowserTab, x: F64, y: F64) -> (Int, Int, Int) {
+  scale = tab.bounding_box(css(".ending canvas")).width / 600.0
+  color = tab.color_at(css(".ending canvas"), x * scale, y * scale)
+  (color.r, color.g, color.b)
+}
+
+test "the ending outlasts a double press, tells the player's own story, and can be seen again" {
+  set_time_limit(2m)
+  tab = close_with(700, drinks: 52)
+  tab.resize(each(1280, 360), 700)
+  tab.click("Shop")
+  wait(1s)
+  if each(true, false) {
+    tab.double_click(deed)
+  } else {
+    tab.press_in(deed, "enter")
+    tab.press("enter")
+  }
+
+  expect text_of(tab, ".ending .speech p").contains("that first {menu_of(1)[0].upper_ascii()}.")
+  expect text_of(tab, ".ending > p")
+    .starts_with("You've reached night 2, with 52 drinks on the menu and a best till of $45.")
+  expect tab.count(css(".ending li")) == 52 and not tab.overflows_horizontally(css(".ending"))
+
+  // The keys shine as they come across the counter.
+  wait(500ms)
+  before = ending_color(tab, 300, 320)
+  wait(4s)
+  expect ending_color(tab, 300, 320).1 > before.1 + 40
+
+  tab.reload()
+  expect text_of(tab, ".money") == "Safe $400" and not tab.is_visible(css(".ending"))
+  tab.click("Shop")
+  wait(1s)
+  tab.click("See the ending")
+  expect text_of(tab, ".ending > h2") == "The bar is yours"
+  tab.press("escape")
+  tab.press("enter")
+  expect text_of(tab, ".progress, .money") == "Night 3 $0 | Safe $400"
 }
