@@ -221,14 +221,15 @@ button.primary { background: var(--brass); color: var(--ink); font-weight: 700 }
 .tools svg { width: 1.3rem; height: 1.3rem }
 
 .help, .shop, .ending { border: 3px double var(--brass); background: #10313a; color: var(--paper); font-size: 1.05rem }
-:is(.help, .shop, .ending) > h2 { color: var(--brass); font: italic 700 1.6rem var(--serif) }
+:is(.help, .shop, .ending) > h2 { outline: none; color: var(--brass); font: italic 700 1.6rem var(--serif) }
+.help { width: 44rem }
 .help dl { display: grid; grid-template-columns: auto 1fr; align-items: center; gap: 0.8rem 1rem; margin-block: 1rem }
 .help dt { color: inherit; font: 700 1rem var(--typed) }
 .help p { margin-block: 0.8rem; color: inherit }
 .help kbd { border: 1px solid var(--brass); color: inherit; font: 700 0.9rem var(--typed) }
 .help .tumbler { width: 1.7rem; height: 2.8rem }
 
-.shop h2 { display: flex; align-items: baseline; justify-content: space-between; outline: none }
+.shop h2 { display: flex; align-items: baseline; justify-content: space-between }
 .shop h2 small { color: var(--paper); font: 1.15rem var(--serif) }
 .shop ul { margin-block: 0.6rem 0.9rem }
 .shop button { min-height: 2.75rem; font-size: 1rem; white-space: nowrap }
@@ -251,7 +252,6 @@ button.primary { background: var(--brass); color: var(--ink); font-weight: 700 }
 .shop li .refused:not(:empty) { color: #ff9aa8 }
 
 .ending { width: 38rem; text-align: center }
-.ending > h2 { outline: none }
 .ending canvas { display: block; width: min(100%, 70dvh); margin: 0.6rem auto; border-radius: 0.5rem }
 .ending .speech { min-height: 0; margin: 0; text-align: left }
 .ending .speech p { font-size: 1.05rem }

@@ -1,13 +1,15 @@
 // How to play.
 import widgets/dialog
 import ../rules/bar { guests_to_move_on }
-import ../rules/night { guests_a_night }
+import ../rules/night { bottle_capacity, guests_a_night }
+import ../rules/shop { Ware, top_up_measures, top_up_price }
 import ../rules/word_list { longest }
 import ./menu { Drink }
 
 pub view Help(on.close) {
   <dialog.Dialog class="help" aria-label="How to play" on.close={on.close()}>
-    <h2>"How to play"</h2>
+    // With the focus on the button, a short screen would open at the foot of the help.
+    <h2 tabindex="-1" autofocus on.keydown.enter={if not event.repeat { on.close() }}>"How to play"</h2>
     <p>
       "Fill each order by typing a word of 3 to {longest} letters. A key's color is the bottle that it pours from."
     </p>
@@ -25,10 +27,19 @@ pub view Help(on.close) {
     </dl>
     <p>
       <kbd>"Enter"</kbd>" serves the glass. "<kbd>"Backspace"</kbd>
-      " dumps all of it, and nothing goes back in the bottles."
+      " dumps all of it, and what's poured never goes back."
     </p>
     <p>
-      "There's no clock. Serve {guests_to_move_on} of the {guests_a_night} guests to reach the next night. Up to the fifth, each has less in the bottles."
+      "There's no clock. Serve {guests_to_move_on} of the {guests_a_night} guests, and pay the rent, to reach the next night. Up to the fifth, each has less in the bottles."
+    </p>
+    <p>
+      "Bills go into your "<b>"safe"</b>", and the "<b>"rent"</b>
+      " comes out at closing. If you're short, nothing is taken, and the night is played again."
+    </p>
+    <p>
+      "Until closing, a bottle's tag buys a "<b>"top-up"</b>
+      " of {top_up_measures} measures for ${top_up_price}, up to {bottle_capacity}. After it, the "<b>"shop"</b>
+      " sells a cellar, a gramophone and the deed. Save ${Ware.deed.price}, put {Ware.deed.drinks} drinks on the menu, and the bar can be yours."
     </p>
     <button class="primary" on.click={on.close()}>"Back to the bar"</button>
   </dialog.Dialog>

@@ -10,7 +10,12 @@ test "keys pour nothing while the help is open, and the drink can be served afte
   expect tab.is_visible(role(:dialog))
   type_word(tab, "q")
   tab.press("backspace")
-  if each(true, false) { tab.press("escape") } else { tab.click("Back to the bar") }
+  if each("escape", "enter", none) is some(key) {
+    tab.press(key)
+  } else {
+    tab.click("Back to the bar")
+  }
+
   tab.press("enter")
   expect not tab.is_visible(role(:dialog))
   expect text_of(tab, ".menu li") == "FAN"
@@ -30,4 +35,15 @@ test "the safe and the rent fit in the header, at any size" {
   expect text_of(tab, ".money") == "Safe $1234 Rent $35"
   expect not tab.overflows_horizontally(css("html, header, .progress"))
   expect tab.bounding_box(css("header")).height <= 67.0
+}
+
+test "the help explains the money, and opens at its top on a phone" {
+  tab = open_bar()
+  tab.resize(360, 640)
+  tab.click("Help")
+  help = text_of(tab, ".help")
+  expect help.contains("the rent comes out at closing")
+  expect help.contains("a top-up of 4 measures for $5, up to 20")
+  expect help.contains("Save $300, put 50 drinks on the menu")
+  expect tab.bounding_box(css(".help h2")).y > 0.0
 }
