@@ -184,6 +184,25 @@ pub fn Bar.play(edit self, move: Move) {
       :short_by(rent - old @safe)
     }
 
+  // Nobody loses what they've bought or gets it twice, and no bottle is filled past the brim.
+  claim every ware: Ware {
+    (old @owned).count(it => it == ware)
+      <= @owned.count(it => it == ware)
+      <= max((old @owned).count(it => it == ware), 1)
+  }
+
+  claim every ingredient: Ingredient {
+    @night.bottles.left(ingredient) <= max(before.bottles.left(ingredient), 20)
+  }
+
+  // Money never goes for nothing. It buys a thing or some measures, or pays a rent that was owed.
+  claim @safe >= old @safe
+    or @owned.size > old @owned.size
+    or (any ingredient: Ingredient {
+      not is_new_night and @night.bottles.left(ingredient) > before.bottles.left(ingredient)
+    })
+    or (before.seat is not :closed and @rent == :paid(old @safe - @safe) and not @owned.has(:deed))
+
   rent_due = @rent_due()
   match move {
     :press(letter) => @night.press(letter)

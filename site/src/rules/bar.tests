@@ -145,3 +145,79 @@ test "a damaged safe doesn't cost what was bought, nor the other way round" {
   bar = opened(Save { night: 4, savings: `"safe":90,"owned":3` })
   expect bar.safe == 90 and bar.menu == ["julep"] and bar.night.bottles.left(:lime) == 9
 }
+
+// What a player might do next. An answer is typed and served, and the rest are single moves.
+type Step = answer | waste | hint | give_up | go_on | top_up(Ingredient) | buy(Ware)
+
+// The money, as the ticket tells it. It shares no code with the bar, and only watches it.
+data Ledger { safe: Int, owned: List<Ware> = [], is_short: Bool = false }
+
+fn Ledger.follow(edit self, before: Bar, move: Move, after: Bar) {
+  night = before.night
+  is_open = night.seat is not :closed
+  match move {
+    :serve => if after.night.guests_served() > night.guests_served() {
+      bonuses = 3 * Int(not before.menu.has(night.word())) + 2 * Int(not night.has_spilled)
+      @safe += max(night.word().size + bonuses - 2 * night.hints, 1)
+      if @owned.has(:gramophone) and night.hints == 0 { @safe += 2 }
+    }
+    :top_up(bottle) => if is_open and @safe >= 5 and night.bottles.left(bottle) <= 16 { @safe -= 5 }
+    :buy(ware) => {
+      price = [60, 80, 300][Int(ware)]
+      has_menu = ware != :deed or before.menu.size >= 50
+      if not is_open and not @owned.has(ware) and @safe >= price and has_menu {
+        @safe -= price
+        @owned.push(ware)
+      }
+    }
+    :open_again(_) => if not is_open {
+      expect after.night.number == night.number + Int(night.guests_served() >= 5 and not @is_short)
+      @is_short = false
+    }
+    else => {}
+  }
+
+  if is_open and after.night.seat is :closed and not @owned.has(:deed) {
+    rent = [15, 20, 25, 30, 35][min(night.number, 5) - 1]
+    @is_short = @safe < rent
+    if not @is_short { @safe -= rent }
+  }
+}
+
+fn moves_for(step: Step, night: Night) -> List<Move> {
+  match step {
+    :answer => {
+      :waiting(wanted) = night.seat else return []
+      letters_of(wanted.answer).map(letter => Move.press(letter)) + [:serve, :call_next(3)]
+    }
+    :waste => letters_of("aetuio").map(letter => Move.press(letter)) + [:dump(4)]
+    :hint => [:hint]
+    :give_up => [:turn_down, :call_next(5)]
+    :go_on => [:open_again(6)]
+    :top_up(bottle) => [:top_up(bottle)]
+    :buy(ware) => [:buy(ware)]
+  }
+}
+
+test "the money agrees with a plain ledger, with a reload after every move" (
+  steps: [Step; 24],
+  dollars: u8,
+  is_rich: Bool,
+  number: u8,
+) {
+  set_time_limit(3m)
+
+  // The night is nearly over, so that most runs reach the rent and the shop.
+  safe = if is_rich { 300 + Int(dollars) } else { Int(dollars % 40) }
+  save = Save { night: 1 + number % 6, paid: [5, 5, 5, 5], missed: 2, menu: menu_of(49) }
+  var bar = opened(Save { ..save, savings: `"safe":` + "{safe}" }), ledger = Ledger { safe }
+  for step in steps {
+    for move in moves_for(step, bar.night) {
+      before = copy bar
+      _ = bar.play(move) catch _ { expect bar == before }
+      ledger.follow(before, move, bar)
+      expect bar.safe == ledger.safe and bar.owned == ledger.owned
+      expect Bar.read(json.encode(bar)) == bar
+    }
+  }
+}

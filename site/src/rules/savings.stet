@@ -19,6 +19,11 @@ pub fn safe_in(saved: Str) -> Size? { (try json.try_decode<SavedSafe>(saved)).sa
 
 // One that's damaged doesn't cost the others.
 pub fn wares_in(saved: Str) -> List<Ware> {
+  claim every ware: Ware {
+    result.has(ware) == (json.try_decode<SavedWares>(saved) is some(found)
+      and any entry in found.owned { json.try_decode<Ware>(entry.text()) == ware })
+  }
+
   found = json.try_decode<SavedWares>(saved) else return []
   found.owned.filter_map(ware => json.try_decode<Ware>(ware.text()))
 }

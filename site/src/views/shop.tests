@@ -1,5 +1,8 @@
 import test_tabs { BrowserTab, css, role, wait }
-import ../helpers { Save, give_up_on, levels, menu_of, open_bar, serve_all, text_of, type_word }
+import ../helpers {
+  Save, closed, some_cream, waiting_for, give_up_on, levels, menu_of, open_bar, serve_all, text_of,
+  type_word,
+}
 
 with test_tabs
 
@@ -92,6 +95,9 @@ test "a double click opens the shop, and another buys one thing" {
   tab.tap(gramophone)
   expect text_of(tab, ".shop h2") == "The shop Safe $360"
   expect not tab.overflows_horizontally(css("html, .shop"))
+  wait(1s)
+  tab.double_click("Back to the bar")
+  expect tab.is_visible("Open for night 3") and text_of(tab, ".remark") == ""
 }
 
 test "typing buys nothing, Tab and Enter do, and Enter alone opens the next night" {
@@ -155,4 +161,14 @@ test "the ending outlasts a double press, tells the player's own story, and can 
   tab.press("escape")
   tab.press("enter")
   expect text_of(tab, ".progress, .money") == "Night 3 $0 | Safe $400"
+}
+
+test "nothing that's done at random in a rich bar breaks the page, or loses what was bought" {
+  set_time_limit(3m)
+  seat = each(Text(closed), waiting_for(some_cream, "hop"))
+  savings = `"safe":500,"owned":["cellar"]`
+  tab = Save { night: 2, seat, missed: 7, menu: menu_of(50), savings }.open()
+  tab.run_random_steps(40)
+  tab.reload()
+  expect tab.name_of(css("canvas")).contains("The cellar is yours.")
 }
