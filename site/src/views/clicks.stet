@@ -27,3 +27,6 @@ pub fn may_buy(click: PointerEvent) -> Bool {
 
   click.click_count <= 1
 }
+
+// A press that slid off a thing for sale would leave the focus there, for the next Enter to buy it.
+pub fn keep_focus(press: PointerEvent) { press.prevent_default() }

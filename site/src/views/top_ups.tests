@@ -56,6 +56,14 @@ test "the keyboard buys a top-up only on its button, and typing doesn't" {
   expect text_of(tab, "dl div:last-child") == "Paid $8" and safe(tab) == "$53"
 }
 
+test "a press that slides off a tag buys nothing, and nor does the Enter after it" {
+  tab = Save { night: 2, savings: `"safe":50` }.open()
+  type_word(tab, "hop")
+  tab.drag(tag("violet"), css(".speech"))
+  tab.press("enter")
+  expect text_of(tab, "dl div:last-child") == "Paid $8" and safe(tab) == "$58"
+}
+
 test "a finger buys a top-up, and a double tap buys one" {
   tab = Save { night: 2, savings: `"safe":50` }.open()
   tab.resize(390, 844)
