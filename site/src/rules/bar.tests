@@ -58,6 +58,14 @@ test "a night that starts over keeps the safe, and an older game's has nothing i
   expect opened(save).safe == 0 and loss_in(save.text()) == :night
 }
 
+test "an older game that was saved at a bill has that bill in its safe, once" {
+  var bar = Bar()
+  for move in [Move.press('f'), :press('a'), :press('n'), :serve] { bar.play(move) }
+  older = json.encode(bar).replace(`,"has_tip":false`, "").replace(`,"safe":8,"owned":[]`, "")
+  expect predates_safe(older) and not older.contains("tip")
+  expect Bar.read(older) == bar
+}
+
 test "whatever is in the safe's place, the menu and the night are kept" {
   damage = each("-1", "1.5", "1e999", "null", `"90"`, "[]", "9223372036854775807", `1,"safe":2`)
   save = Save { night: 4, paid: [8], savings: `"safe":` + damage }
