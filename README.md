@@ -17,6 +17,7 @@ It's written in Stet, whose pages are experimental. It has been tried only in Ch
 - **Enter** serves the drink, and calls the next guest. A satisfied guest adds the word to your menu.
 - **Backspace** or **Delete** dumps the whole glass. What's poured never goes back.
 - **Hint** gives away the next letter of an answer, and **Give up** shows all of it.
+- **The tag** on a bottle buys a top-up, and **Shop** appears at closing. Tab reaches both.
 
 A drink pays $1 a measure, $3 more if it's new to the menu, and $2 more if nothing was dumped. Each
 hint takes off $2, down to a minimum of $1. Serve five of a night's eight guests, and pay the rent,
@@ -45,7 +46,8 @@ be bought at any time until the bar closes, and changes only that bottle and the
 | The deed | $300, with 50 drinks on the menu | The bar is yours, and play goes on with no rent. |
 
 A purchase that's refused says why, and changes nothing. A double click buys once, and typing never
-buys anything.
+buys anything. Hints that were forgiven aren't on the bill, so they don't cost the tip. The shop can
+show the ending again.
 
 ## What guests order
 
@@ -64,12 +66,16 @@ An answer is a listed word that fills the order from what's left in the bottles.
 
 If only its night can't be read, that night starts over, and the page says "Your saved night
 couldn't be read, so it starts over. Your menu is safe." If the menu is lost too, it says "Your
-saved game couldn't be read, so this is a new one." Either remark stays until the next key, or Give
-up. The damaged save isn't replaced until a move is made, so a reload before then says it again.
+saved game couldn't be read, so this is a new one." Either remark stays until the next key, Give up
+or purchase. The damaged save isn't replaced until a move is made, so a reload before then says it
+again.
 
-A night that starts over keeps the safe and all that's been bought, and damage to those never costs
-the menu. A game that was saved before there was a safe opens with that night's takings in it. If
-its bar had closed, that night's rent counts as paid, at no cost.
+A night that starts over keeps the safe and all that's been bought. Damage to one of those costs
+only that one: a safe that can't be read holds $0, and the page says that some savings are lost. A
+new game has none of them. Text that's no longer JSON at all can't be read in parts.
+
+A save with no safe is taken to be from before there was one, and opens with that night's takings in
+it. If its bar had closed, that night's rent counts as paid, at no cost.
 
 ## How an order is read
 
@@ -90,8 +96,9 @@ These are proved, for the code in site/src/rules.
 - **Each letter pours exactly one measure.** It leaves that key's bottle and lands in the glass, and
   nothing else changes. A key jams, and changes nothing, just when nobody is waiting, the glass is
   full or its bottle is empty.
-- **Nothing goes back in the bottles** until the next night. Serving, dumping, a hint, giving up and
-  calling a guest all leave them as they were.
+- **Only a top-up adds to a bottle** until the next night. Serving, dumping, a hint, giving up and
+  calling a guest all leave them as they were. A top-up is sold just when the bar is open, the safe
+  has $5 and 4 more measures fit. It changes only that bottle and the safe.
 - **Shaken layers never separate.** The blend always reaches up to the last doubled letter, no key
   makes it smaller, and it's one whole layer at the bottom of the glass. Above it, each run of one
   ingredient is one layer.
@@ -112,14 +119,22 @@ These are proved, for the code in site/src/rules.
   empties the glass, and records that guest as missed.
 - **A night has eight guests.** Once one is served or given up on, calling seats the next, with a
   fresh glass and a clean bill. The bar closes earlier only if no listed word can be poured. Five
-  served earn the next night, and with fewer it's played again.
+  served earn the next night, unless the rent was short. Otherwise it's played again.
 - **A satisfied guest's word is on the menu,** and the guest pays once, at the prices above. No word
   is added twice or removed, and only serving adds one.
+- **The safe changes only by a bill, the rent or a purchase,** by exactly that amount, and is never
+  below $0. Spending leaves the till and the best till alone.
+- **The rent is settled once,** by whichever move closes the bar. All of it is taken if the safe
+  has enough, and otherwise none, and what it's short by is recorded. With the deed there's none.
+- **The player gets a thing just when they pay for it.** The shop sells it just when the bar is
+  closed, it isn't theirs yet, and they have the price, and 50 drinks for the deed. A refusal changes
+  nothing, and no move takes a thing away. The cellar and the gramophone do as "Money" says.
 
 Every move goes through `Bar.play`, so one that's added later is held to some of this too. It can't
-change the bottles, the menu, the takings or the night's number, add to the glass or unshake it, or
-seat a ninth guest. The compiler also checks that the page writes to storage in only two functions:
-`make` in game.stet, which plays a move, and `toggle` in sound.stet, which saves the sound's switch.
+change the bottles, the menu, the takings, the safe, what's been bought or the night's number, add
+to the glass or unshake it, seat a ninth guest, or close the bar without settling the rent. The
+compiler also checks that the page writes to storage in only two functions: `make` in game.stet,
+which plays a move, and `toggle` in sound.stet, which saves the sound's switch.
 
 The proofs stop at these places.
 
@@ -129,14 +144,16 @@ The proofs stop at these places.
   save nothing else is only tested.
 - They take the word list and the keys' plumbing as they find them. Typing a word assumes that it's
   one to eight letters from a to z, which a test checks of every listed word.
-- They say nothing of a call that panics.
+- They say nothing of a call that panics, as serving would if the safe went over 2^56 dollars.
 
 A saved game is checked as it's read. Its glass has to match its letters, a waiting guest's answer
 has to be listed and fill the order, a satisfied guest's drink has to be right, and each price has
 to be possible. Otherwise that night starts over, and it's proved that the menu and the best till
-are kept. Only if those two can't be read does a new game start. It's proved that `loss_in`, which
-picks the remark, tells these cases apart as they happen. The menu's words, the best till and the
-bottles' levels are taken on trust, so someone who edits their own save can cheat.
+are kept, with whatever can be read of the savings. Only if the menu or the best till can't be read
+does a new game start. It's proved that `loss_in`, which picks the remark, finds a loss just when
+the save isn't whole, and that the menu is safe when it says so. The menu's words, the best till,
+the bottles' levels, the safe, the rent's settlement and what's been bought are taken on trust, so
+someone who edits their own save can cheat.
 
 These are only tested.
 
@@ -147,15 +164,19 @@ These are only tested.
 - Difficulty. The limits and the falling median are checked on 20 draws of each of the first five
   nights, with full bottles. The limits are also checked as the bottles are drained, and on random
   low levels. Other tests check the first night's kinds of order, and the second's opening one.
-- That a game reads back as it was saved, that a night which starts over keeps its number, that the
-  page says what was lost, and that a damaged save doesn't break the page.
+- That a game reads back as it was saved, that a night which starts over keeps its number and gets
+  the cellar's measures, that the page says what was lost, and that a damaged save doesn't break the
+  page. Finding the safe in a save, and telling an older save by its lack of one, are only tested.
+- The reason that's given for a refused purchase, and what the shop says is lacking.
 - What the page does and shows. Page tests play whole nights and saved games from later ones, and
   read back the guest's words, the ticket, the bills, the menu, the bottles' levels, and the pixels
-  of the glass, the bottles and the keys. They also check that a double click goes on no further
-  than a single one.
+  of the glass, the bottles, the keys and what's been bought. They also check that a double click
+  goes on no further than a single one and buys once, that typing buys nothing, and that the ticket,
+  the glass and the keys fit a phone together. A short phone has to be scrolled past the header.
 
 The judge is also compared with a slow one, on every listed word and on all that four keys can type
-in seven strokes.
+in seven strokes. The money is compared with a plain ledger, over random play with a reload after
+every move.
 
 The tests run the code that makes the sounds, but nobody has listened to them. The words' spelling
 hasn't been checked against a dictionary. No test times a guest's arrival, which took under 35 ms in
@@ -167,6 +188,7 @@ Chromium when it was measured by hand.
 |-|-|
 | rules/ | The game, with no vars or views. ideas.stet proposes orders, and request.stet decides which can be made. |
 | rules/bargain.stet | What it means to fill an order, written apart from the judge and proved to match it. |
+| rules/shop.stet, rent.stet | The prices. bar.stet takes the money, and savings.stet finds it in a damaged save. |
 | rules/promises.stet | Proofs about several moves in a row. |
 | rules/words/ | The word lists, by the endings that they take. Orders are thought up only from those whose names don't start with more_. |
 | game.stet | The state, and what the player can do to it. |
@@ -184,5 +206,5 @@ second, and Stet notes that `repertoire` is slow to work out.
 
 Of Stet's parts, it uses the look, icons and the dialog. It leaves shortcuts, since every letter is
 a typewriter key and not a command. It leaves toasts, since a remark has to stay until the next key
-and no longer. It leaves data_table, since the bills and the menu are plain lists, with no columns
-to sort or filter.
+and no longer. It leaves data_table, since the bills, the menu and the shop are plain lists, with no
+columns to sort or filter.
