@@ -204,7 +204,7 @@ rules might misspell. Stet has to be told after any change to the list:
 The answers to each order that guests know are counted as the page is built. That takes about a
 second, and Stet notes that `repertoire` is slow to work out.
 
-Of Stet's parts, it uses the look, icons and the dialog. It leaves shortcuts, since every letter is
-a typewriter key and not a command. It leaves toasts, since a remark has to stay until the next key
-and no longer. It leaves data_table, since the bills, the menu and the shop are plain lists, with no
-columns to sort or filter.
+Of Stet's parts, it uses the look, icons, the dialog and tooltips. It leaves shortcuts, since every
+letter is a typewriter key and not a command. It leaves toasts, since a remark has to stay until the
+next key and no longer. It leaves data_table, since the bills, the menu and the shop are plain
+lists, with no columns to sort or filter.

@@ -80,7 +80,7 @@ h1 {
   touch-action: manipulation;
 }
 
-.top-ups span {
+.top-ups button span {
   padding: 0.15em 0.3em;
   border: 1px solid var(--brass);
   border-radius: 0.3em;
@@ -91,7 +91,7 @@ h1 {
   white-space: nowrap;
 }
 
-.top-ups .denied span { border-color: #94702c; background: #17181d; color: #b9a57c }
+.top-ups button.denied span { border-color: #94702c; background: #17181d; color: #b9a57c }
 
 aside {
   grid-area: side;

@@ -1,5 +1,6 @@
 // A price tag on the neck of each bottle, which buys a top-up. They're buttons that lie over the
 // canvas, so they take no room from the order or the keys.
+import widgets/tooltips
 import ../game
 import ../rules/plumbing { Ingredient }
 import ../rules/shop { top_up_measures, top_up_price }
@@ -20,7 +21,7 @@ pub view TopUps() {
         class="plain"
         class.denied={game.bar.top_up_denial(ingredient) is not none}
         aria-label="Top up {ingredient.name}: {top_up_measures} measures for ${top_up_price}"
-        title="Add {top_up_measures} measures of {ingredient.name} for ${top_up_price}"
+        data-tip="Add {top_up_measures} measures of {ingredient.name} for ${top_up_price}"
         style.left="{x}px"
         style.top="{y}px"
         on.mousedown={clicks.keep_focus(event)}
@@ -29,6 +30,7 @@ pub view TopUps() {
         <span>"+{top_up_measures} ${top_up_price}"</span>
       </button>
     }
+    <tooltips.Tooltips/>
   </div>
 }
 

@@ -85,3 +85,10 @@ test "two tabs can't spend the same five dollars" {
   tab.reload()
   expect levels(tab) == [13, 9, 9, 9, 9, 9] and safe(tab) == "$4"
 }
+
+test "a tag says what it buys when the pointer rests on it" {
+  tab = Save { night: 2 }.open()
+  tab.hover(tag("lime"))
+  wait(1s)
+  expect tab.is_visible("Add 4 measures of lime for $5")
+}
