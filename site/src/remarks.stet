@@ -35,7 +35,10 @@ pub fn on_denial(denial: Denial) -> Text {
 fn shortfall(dollars: Int, drinks: Int) -> Text {
   var wants = List<Text>()
   if dollars > 0 { wants.push("${dollars} more in the safe") }
-  if drinks > 0 { wants.push("{drinks.with_noun("more drink", "more drinks")} on the menu") }
+  if drinks > 0 {
+    wants.push("{drinks.with_noun("more drink", "more drinks")} on the menu")
+  }
+
   wants.join(" and ")
 }
 

@@ -24,7 +24,21 @@ table pitch_of(ingredient: Ingredient) -> F64 {
 }
 
 // The ending's tune is played on the bottles.
-const fanfare = [Ingredient.cherry, :lime, :soda, :cream, :soda, :violet, :soda, :lime, :mango, :lime, :soda, :violet, :cream]
+const fanfare = [
+  Ingredient.cherry,
+  :lime,
+  :soda,
+  :cream,
+  :soda,
+  :violet,
+  :soda,
+  :lime,
+  :mango,
+  :lime,
+  :soda,
+  :violet,
+  :cream,
+]
 
 // A tone slides from its pitch to `bend` times that. Its times are in seconds.
 data Tone { pitch: F64, length: F64, volume: F64, bend: F64 = 1.0, delay: F64 = 0.0 }

@@ -69,7 +69,10 @@ claim every night in 1..5 { opening_stock(night + 1) < opening_stock(night) }
 
 pub fn Night.new(number: NightNumber, luck: Int, has_cellar: Bool = false) -> Night {
   claim identical(result, Night { number, bottles: result.bottles, seat: result.seat })
-  claim every ingredient: Ingredient { result.bottles.left(ingredient) == min(opening_stock(number) + 2 * Int(has_cellar), 20) }
+  claim every ingredient: Ingredient {
+    result.bottles.left(ingredient) == min(opening_stock(number) + 2 * Int(has_cellar), 20)
+  }
+
   claim result.seat is :waiting(_) or (result.seat is :closed and is_dry(result.bottles))
   claim is_fairly_seated(result.seat, number, 0, result.bottles, luck)
 
@@ -192,7 +195,11 @@ pub fn Night.dump(edit self, luck: Int) {
 }
 
 // Returns what the guest pays.
-pub fn Night.serve(edit self, edit menu: List<Text>, has_gramophone: Bool = false) -> ignorable Int {
+pub fn Night.serve(
+  edit self,
+  edit menu: List<Text>,
+  has_gramophone: Bool = false,
+) -> ignorable Int {
   spec before = old self
   claim succeeds
     == (before.seat is :waiting(asked)

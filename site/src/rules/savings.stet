@@ -1,5 +1,5 @@
-// Reads a player's savings, which are the safe and what the shop sold, apart from the rest of a save, so that damage to one doesn't spread to
-// the other.
+// Reads a player's savings, which are the safe and what the shop sold, apart from the rest of a
+// save, so that damage to one doesn't spread to the other.
 import json { Json, RawJson }
 import ./shop { Ware }
 
@@ -20,8 +20,9 @@ pub fn safe_in(saved: Str) -> Size? { (try json.try_decode<SavedSafe>(saved)).sa
 // One that's damaged doesn't cost the others.
 pub fn wares_in(saved: Str) -> List<Ware> {
   claim every ware: Ware {
-    result.has(ware) == (json.try_decode<SavedWares>(saved) is some(found)
-      and any entry in found.owned { json.try_decode<Ware>(entry.text()) == ware })
+    result.has(ware)
+      == (json.try_decode<SavedWares>(saved) is some(found)
+        and any entry in found.owned { json.try_decode<Ware>(entry.text()) == ware })
   }
 
   found = json.try_decode<SavedWares>(saved) else return []

@@ -8,9 +8,9 @@ pub const cellar_measures = 2
 
 // What the shop sells, once each. `drinks` is how many the menu needs first.
 pub table Ware | price: Size | drinks: Size {
-  cellar | 60 | 0
-  gramophone | 80 | 0
-  deed | 300 | 50
+  cellar       | 60          | 0
+  gramophone   | 80          | 0
+  deed         | 300         | 50
 }
 
 pub Ware is Json

@@ -9,7 +9,9 @@ import ./menu { Drink }
 pub view Help(on.close) {
   <dialog.Dialog class="help" aria-label="How to play" on.close={on.close()}>
     // With the focus on the button, a short screen would open at the foot of the help.
-    <h2 tabindex="-1" autofocus on.keydown.enter={if not event.repeat { on.close() }}>"How to play"</h2>
+    <h2 tabindex="-1" autofocus on.keydown.enter={if not event.repeat { on.close() }}>
+      "How to play"
+    </h2>
     <p>
       "Fill each order by typing a word of 3 to {longest} letters. A key's color is the bottle that it pours from."
     </p>
@@ -38,7 +40,8 @@ pub view Help(on.close) {
     </p>
     <p>
       "Until closing, a bottle's tag buys a "<b>"top-up"</b>
-      " of {top_up_measures} measures for ${top_up_price}, up to {bottle_capacity}. After it, the "<b>"shop"</b>
+      " of {top_up_measures} measures for ${top_up_price}, up to {bottle_capacity}. After it, the "
+      <b>"shop"</b>
       " sells a cellar, a gramophone and the deed. Save ${Ware.deed.price}, put {Ware.deed.drinks} drinks on the menu, and the bar can be yours."
     </p>
     <button class="primary" on.click={on.close()}>"Back to the bar"</button>

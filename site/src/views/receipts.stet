@@ -35,7 +35,9 @@ pub view Closing(bar: Bar) {
   night = bar.night
 
   <section class="speech" aria-live="polite">
-    <h2>if bar.owned.has(:deed) { "Your old landlady" } else { "The landlady" }</h2>
+    <h2>
+      if bar.owned.has(:deed) { "Your old landlady" } else { "The landlady" }
+    </h2>
     <p>{verdict(bar)}</p>
   </section>
   <section class="paper" aria-label="The night's takings">
