@@ -15,15 +15,30 @@ It's written in Stet, whose pages are experimental. It has been tried only in Ch
 - **Type,** or tap the drawn keys. Each letter pours a measure of its key's color, and a doubled
   letter shakes all that's in the glass. The ticket ticks off what's right so far.
 - **Enter** serves the drink, and calls the next guest. A satisfied guest adds the word to your menu.
-- **Backspace** or **Delete** dumps the whole glass. What's poured never goes back.
+- **Backspace,** or the SPOON key, spoons out the top measure, and takes its letter off the paper.
+- **Delete,** the DUMP key or the Dump button dumps the whole glass. What's poured never goes back.
 - **Hint** gives away the next letter of an answer, and **Give up** shows all of it.
 - **The tag** on a bottle buys a top-up, and **Shop** appears at closing. Tab reaches both.
 
-A drink pays $1 a measure, $3 more if it's new to the menu, and $2 more if nothing was dumped. Each
-hint takes off $2, down to a minimum of $1. Serve five of a night's eight guests, and pay the rent,
-to reach the next night. There's no clock, and the game is saved in the browser at every key.
+A drink pays $1 a measure, $3 more if it's new to the menu, and $2 more if nothing was dumped or
+spooned out. Each hint takes off $2, down to a minimum of $1. Serve five of a night's eight guests,
+and pay the rent, to reach the next night. There's no clock, and the game is saved in the browser at
+every key.
 
 Up to the fifth night, each has less in the bottles, and later nights are like the fifth.
+
+## The spoon
+
+Each press takes one measure, and a held key takes only one. The measure is thrown away, and typing
+goes on from the letters that are left. The spoon costs no money, but it's a spill, so that guest's
+bill loses the $2 for a clean pour, once.
+
+- **It can't take a measure that's been shaken in,** since shaken layers never separate. It takes
+  the S off TREES, and then stops. Only a dump clears the rest.
+- **Spooning out the last measure is the same as a dump.** If no word is left for the order, the
+  guest orders again, or the bar closes. Until the glass is empty, the order and the hints stand.
+- If the glass is empty, its top is shaken or nobody is waiting, the spoon changes nothing and costs
+  nothing, and the page says why.
 
 ## Money
 
@@ -38,6 +53,7 @@ the night is played again.
 be bought at any time until the bar closes, and changes only that bottle and the safe.
 
 **The shop** is open while the bar is closed, after the rent. It sells each of these once, for good.
+On a phone, its button and the one that opens the next night are in view as the bar closes.
 
 | | Price | |
 |-|-|-|
