@@ -91,7 +91,7 @@ test "Enter serves from wherever Tab leads, unless that's a button" {
 test "wasting a bottle makes the guest order something else" {
   tab = open_bar()
   for word in ["tttttttt", "tttttttt", "ttttt"] {
-    tab.press("backspace")
+    tab.press("delete")
     type_word(tab, word)
   }
 
@@ -145,7 +145,7 @@ test "layers and shakes are ticked only while they're right" {
   tab = open_bar()
   type_word(tab, "nag")
   expect text_of(tab, ".checks li:not(.ticked)") == "Layers in order"
-  tab.press("backspace")
+  tab.press("delete")
   type_word(tab, "van")
   expect text_of(tab, ".checks li:not(.ticked)") == ""
 

@@ -35,7 +35,7 @@ test "a guest who says five parts refuses four" {
   type_word(tab, "dread")
   tab.press("enter")
   expect text_of(tab, ".remark").starts_with("That's 4 mango to 1 cherry, but the order is 5 : 1.")
-  tab.press("backspace")
+  tab.press("delete")
   type_word(tab, "reader")
   tab.press("enter")
   expect text_of(tab, ".menu li") == "READER | JULEP"
@@ -93,7 +93,7 @@ test "each of the 26 letters pours one measure from its own bottle" {
     expected[bottle] -= keys.size
     expect levels(tab) == expected
     expect tab.name_of(css("canvas")).starts_with("The glass holds {keys.upper_ascii()}:")
-    tab.press("backspace")
+    tab.press("delete")
   }
 }
 
@@ -102,7 +102,7 @@ test "a dump that loses the hinted word keeps the order, and forgives the hint" 
   speech = text_of(tab, ".speech p")
   tab.click("Hint $2")
   type_word(tab, "u")
-  tab.press("backspace")
+  tab.press("delete")
   expect text_of(tab, ".remark") == "The hinted word can't be poured now, so those hints are free."
   expect text_of(tab, ".speech p") == speech and speech.contains(" some cream, plus anything")
   type_word(tab, "top")
@@ -136,7 +136,7 @@ test "the remark on a lost night outlasts the help, but not a key that does noth
   tab = open_saved_bar(4, [9, 9, 9, 9, 9, 9], some_cream, "hopx")
   for button in ["Help", "Back to the bar", "Turn sound off"] { tab.click(button) }
   expect text_of(tab, ".remark") == night_lost
-  tab.press("backspace")
+  tab.press("delete")
   expect text_of(tab, ".remark") == ""
 }
 

@@ -10,6 +10,7 @@ test "keys pour nothing while the help is open, and the drink can be served afte
   expect tab.is_visible(role(:dialog))
   type_word(tab, "q")
   tab.press("backspace")
+  tab.press("delete")
   if each("escape", "enter", none) is some(key) {
     tab.press(key)
   } else {

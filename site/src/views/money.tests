@@ -86,7 +86,7 @@ test "a safe that holds just the rent is emptied, and the next night opens" {
 test "a night that a dump ends early takes its rent" {
   tab = Save { night: 3, levels: [0, 0, 0, 1, 0, 2], savings: `"safe":40` }.open()
   type_word(tab, "ho")
-  tab.press("backspace")
+  tab.press("delete")
   expect text_of(tab, ".speech p").starts_with("We've run dry!")
   expect text_of(tab, ".accounts div") == "Rent −$25 | Left in the safe $15"
 }

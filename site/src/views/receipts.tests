@@ -23,7 +23,7 @@ test "a satisfied guest pays, and adds the word to the menu" {
 test "a dumped glass and a hint come off the bill" {
   tab = open_bar()
   type_word(tab, "q")
-  tab.press("backspace")
+  tab.press("delete")
   tab.click("Hint $2")
   type_word(tab, "can")
   tab.press("enter")

@@ -73,7 +73,7 @@ test "the deed needs 50 drinks, and then there's no rent" {
   // Each answer is spelled out by hints, after a dump, so it pays the minimum.
   for _ in 0..5 {
     type_word(owner, "q")
-    owner.press("backspace")
+    owner.press("delete")
     while owner.is_enabled("Hint $2") { owner.click("Hint $2") }
     serve_all(owner, [text_of(owner, ".hinted").lower_ascii()])
   }

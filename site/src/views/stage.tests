@@ -78,7 +78,7 @@ test "the glass fills with layers, and a doubled letter blends them for good" {
 test "a bottle's level drops a mark for each measure, and dumping puts none back" {
   tab = open_bar()
   type_word(tab, "red")
-  tab.press("backspace")
+  tab.press("delete")
   wait(2s)
 
   // The 17th mark is at 60.
@@ -106,7 +106,7 @@ test "a glass that's dumped in the middle of a shake leaves nothing in the next"
   tab = open_bar()
   type_word(tab, "tree")
   wait(700ms)
-  tab.press("backspace")
+  tab.press("delete")
   type_word(tab, "as")
   wait(2s)
   expect glass_colors(tab, 2) == [cherry, cherry]
@@ -132,7 +132,7 @@ test "a double click pours a letter twice, but serves only once" {
   tab = open_bar()
   double_click_typewriter(tab, 57, 196)
   expect tab.name_of(css("canvas")).starts_with("The glass holds QQ: 2 shaken.")
-  tab.press("backspace")
+  tab.press("delete")
   type_word(tab, "fan")
   double_click_typewriter(tab, 528, 300)
   expect tab.is_visible("Next guest")

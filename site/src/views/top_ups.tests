@@ -22,7 +22,7 @@ test "a top-up with letters in the glass saves the order, and isn't a dump" {
   expect text_of(tab, ".remark") == "You need $3 more in the safe."
   expect levels(tab) == [10, 10, 4, 10, 10, 10] and safe(tab) == "$2"
 
-  tab.press("backspace")
+  tab.press("delete")
   expect text_of(tab, ".speech p") == speech
   type_word(tab, "cuts")
   tab.press("enter")
