@@ -19,6 +19,8 @@ pub fn on_jam(jam: Jam) -> Text {
     :nobody_waiting => "Nobody is waiting for a drink. Press Enter to go on."
     :glass_full => "The glass is full. Serve it or dump it."
     :bottle_empty(ingredient) => "The {ingredient.name} bottle is empty."
+    :glass_empty => "The glass is empty, so there's nothing for the spoon to take."
+    :all_shaken => "The spoon can't take back what's been shaken. Dump it (Delete) to start over."
   }
 }
 

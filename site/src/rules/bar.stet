@@ -124,6 +124,7 @@ pub fn loss_in(saved: Str) -> Loss? {
 // All that a player can do. Those that may bring a new order need some luck to choose it by.
 pub type Move =
   | press(Letter)
+  | spoon(luck: Int)
   | dump(luck: Int)
   | hint
   | serve
@@ -147,13 +148,23 @@ pub fn Bar.play(edit self, move: Move) {
         - 4 * Int(succeeds and move == :top_up(ingredient))
   }
 
-  // Only a letter adds to the glass. What's there stays, and stays shaken, until all of it goes.
+  // Only a letter adds to the glass, and only the spoon takes a part of it, which is the top
+  // measure. The rest stays, and stays shaken, until all of it goes.
   claim if succeeds and move is :press(letter) {
     @night.glass.letters == before.glass.letters + [letter]
       and @night.glass.shaken >= before.glass.shaken
+  } else if succeeds and move is :spoon(_) {
+    before.glass.letters.starts_with(@night.glass.letters)
+      and @night.glass.letters.size == before.glass.letters.size - 1
+      and @night.glass.shaken == before.glass.shaken
   } else {
     @night.glass.letters.is_empty() or identical(@night.glass, before.glass)
   }
+
+  // No move gets a measure back out of a blend, short of emptying the glass.
+  claim @night.glass.measures.is_empty()
+    or (@night.glass.shaken >= before.glass.shaken
+      and @night.glass.measures.starts_with(before.glass.measures[..before.glass.shaken]))
 
   // Nothing that's been earned is taken away, and only serving earns anything.
   claim @menu == old @menu or (move is :serve and @menu == old @menu + [before.word()])
@@ -206,6 +217,7 @@ pub fn Bar.play(edit self, move: Move) {
   rent_due = @rent_due()
   match move {
     :press(letter) => @night.press(letter)
+    :spoon(luck) => @night.spoon(luck)
     :dump(luck) => @night.dump(luck)
     :hint => @night.hint()
     :serve => @serve()

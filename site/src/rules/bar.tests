@@ -155,20 +155,22 @@ test "a damaged safe doesn't cost what was bought, nor the other way round" {
 }
 
 // What a player might do next. An answer is typed and served, and the rest are single moves.
-type Step = answer | waste | hint | give_up | go_on | top_up(Ingredient) | buy(Ware)
+type Step = answer | waste | slip | hint | give_up | go_on | top_up(Ingredient) | buy(Ware)
 
 // The money, as the ticket tells it. It shares no code with the bar, and only watches it.
-data Ledger { safe: Int, owned: List<Ware> = [], is_short: Bool = false }
+data Ledger { safe: Int, owned: List<Ware> = [], is_short: Bool = false, is_clean: Bool = true }
 
 fn Ledger.follow(edit self, before: Bar, move: Move, after: Bar) {
   night = before.night
   is_open = night.seat is not :closed
   match move {
     :serve => if after.night.guests_served() > night.guests_served() {
-      bonuses = 3 * Int(not before.menu.has(night.word())) + 2 * Int(not night.has_spilled)
+      bonuses = 3 * Int(not before.menu.has(night.word())) + 2 * Int(@is_clean)
       @safe += max(night.word().size + bonuses - 2 * night.hints, 1)
       if @owned.has(:gramophone) and night.hints == 0 { @safe += 2 }
     }
+    :spoon(_) | :dump(_) => if after.night.word() != night.word() { @is_clean = false }
+    :call_next(_) => @is_clean = true
     :top_up(bottle) => if is_open and @safe >= 5 and night.bottles.left(bottle) <= 16 { @safe -= 5 }
     :buy(ware) => {
       price = [60, 80, 300][Int(ware)]
@@ -181,6 +183,7 @@ fn Ledger.follow(edit self, before: Bar, move: Move, after: Bar) {
     :open_again(_) => if not is_open {
       expect after.night.number == night.number + Int(night.guests_served() >= 5 and not @is_short)
       @is_short = false
+      @is_clean = true
     }
     else => {}
   }
@@ -199,6 +202,7 @@ fn moves_for(step: Step, night: Night) -> List<Move> {
       letters_of(wanted.answer).map(letter => Move.press(letter)) + [:serve, :call_next(3)]
     }
     :waste => letters_of("aetuio").map(letter => Move.press(letter)) + [:dump(4)]
+    :slip => [:press('e'), :press('a'), :spoon(4), :spoon(4), :spoon(4)]
     :hint => [:hint]
     :give_up => [:turn_down, :call_next(5)]
     :go_on => [:open_again(6)]

@@ -61,6 +61,19 @@ pub fn Glass.pour(edit self, letter: Letter) {
   if is_double { @shaken = @measures.size }
 }
 
+// Whether the top measure lies on its own. One that's been shaken in can't be had back.
+pub fn Glass.can_spoon(self) -> Bool { @shaken < @size() }
+
+pub fn Glass.spoon(edit self) {
+  proved require @can_spoon()
+  claim old @letters == @letters + [(old @letters)[@letters.size]]
+  claim @shaken == old @shaken
+
+  top = @size() - 1
+  @letters.truncate(top)
+  @measures.truncate(top)
+}
+
 // A band of the drink, from the measure `from` up to just below `to`. It's all one ingredient,
 // unless it's shaken.
 pub data Layer { from: Size, to: Size, is_shaken: Bool = false }

@@ -18,8 +18,8 @@ pub type Seat = waiting(Request) | satisfied(Order, Bill) | turned_down(Request)
 
 pub type Outcome = served(word: Text, paid: Int) | missed(answer: Text)
 
-// Why a key pours nothing.
-pub type Jam = nobody_waiting | glass_full | bottle_empty(Ingredient)
+// Why a key pours nothing, or the spoon takes nothing.
+pub type Jam = nobody_waiting | glass_full | bottle_empty(Ingredient) | glass_empty | all_shaken
 
 // Why a drink isn't taken.
 pub type Refusal = nobody_waiting | empty_glass | not_a_word | wrong_drink
@@ -192,6 +192,56 @@ pub fn Night.dump(edit self, luck: Int) {
   @seat = seat
   @glass = Glass()
   @has_spilled = true
+}
+
+// Throws away the top measure. Taking the last one is a dump, so the guest may order again.
+pub fn Night.spoon(edit self, luck: Int) {
+  spec before = old self
+  spec left = before.glass.letters.size - 1
+  claim succeeds == (before.seat is :waiting(_) and before.glass.shaken <= left)
+  claim if fails { identical(self, before) }
+
+  // Just the top letter and its measure go, and that's a spill. No bottle gets the measure back.
+  claim if succeeds {
+    @glass.letters == before.glass.letters[..left]
+      and @glass.measures == before.glass.measures[..left]
+      and @has_spilled
+  }
+
+  claim @glass.shaken == before.glass.shaken and identical(@bottles, before.bottles)
+  claim @number == before.number and @outcomes == before.outcomes
+
+  // While there's something in the glass, the order and the hints stand.
+  claim if succeeds and left > 0 {
+    identical(self, Night { ..before, glass: @glass, has_spilled: true })
+  }
+
+  // Once it's empty, they fare as they do after a dump.
+  claim if succeeds and left == 0 and before.seat is :waiting(asked) {
+    is_reseated(before, asked, self, luck)
+  }
+
+  if @seat is not :waiting(_) { fail Jam.nobody_waiting }
+  if @glass.is_empty() { fail Jam.glass_empty }
+  if not @glass.can_spoon() { fail Jam.all_shaken }
+  if @glass.size() == 1 {
+    @dump(luck)
+  } else {
+    @glass.spoon()
+    @has_spilled = true
+  }
+}
+
+spec fn is_reseated(before: Night, asked: Request, after: Night, luck: Int) -> Bool {
+  if after.bottles.can_pour(Glass.spelling(asked.answer)) {
+    after.seat == before.seat and after.hints == before.hints
+  } else if can_be_made(asked.order, after.bottles) {
+    after.seat is :waiting(kept) and kept.order == asked.order and after.hints == 0
+  } else {
+    (after.seat is :waiting(_) or (after.seat is :closed and is_dry(after.bottles)))
+      and is_fairly_seated(after.seat, after.number, after.outcomes.size, after.bottles, luck)
+      and after.hints == 0
+  }
 }
 
 // Returns what the guest pays.

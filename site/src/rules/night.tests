@@ -70,6 +70,80 @@ test "a guest orders again only when the last measure that was needed has been w
   expect not order_phrase(night.wanted().order).contains("lime")
 }
 
+test "the spoon takes one measure at a time, and puts none back" {
+  var night = Night(1, 1)
+  night.type_in("fab")
+  for left in ["fa", "f", ""] {
+    night.spoon(1)
+    expect night.word() == left and night.has_spilled
+    expect night.levels() == [19, 20, 19, 19, 20, 20]
+  }
+
+  expect night.spoon(1) fails Jam.glass_empty
+  night.turn_down()
+  expect night.spoon(1) fails Jam.nobody_waiting
+}
+
+test "the spoon stops at the blend, and is no spill if it takes nothing" {
+  var night = Night(1, 1)
+  night.type_in("tree")
+  expect night.spoon(1) fails Jam.all_shaken
+  expect not night.has_spilled
+  night.type_in("s")
+  night.spoon(1)
+  expect night.spoon(1) fails Jam.all_shaken
+  expect night.word() == "tree" and night.glass.shaken == 4
+}
+
+test "a letter doubles the one that's left on top, and not the one that was spooned out" {
+  (letter, shaken) = each(("b", 0), ("a", 3))
+  var night = Night(1, 1)
+  night.type_in("fab")
+  night.spoon(1)
+  night.type_in(letter)
+  expect night.glass.shaken == shaken
+}
+
+test "a guest whose last lime is spooned away orders again once the glass is empty" {
+  var night = Night(1, 1)
+  night.waste('t', 19)
+  night.hint()
+  first = night.wanted()
+  night.type_in("at")
+  night.spoon(1)
+  expect night.wanted() == first and night.hints == 1
+  var dumped = copy night
+  dumped.dump(7)
+  night.spoon(7)
+  expect night == dumped and night.hints == 0 and not night.wanted().order.has_part(:lime)
+}
+
+// None is the spoon. There are only three letters, so that many of them are doubled.
+test "the glass agrees with a plain line of letters, whatever is typed and spooned" (
+  keys: [u8?; 18],
+) {
+  var night = Night(1, 1), line = "", has_spilled = false
+  var levels: List<Size> = [20, 20, 20, 20, 20, 20]
+  for key in keys {
+    if key is some(number) {
+      if line.size == 8 { continue }
+      letter = ["a", "e", "t"][number % 3]
+      night.type_in(letter)
+      line.add(letter)
+      levels[number % 3] -= 1
+    } else if line.is_empty() or ["aa", "ee", "tt"].any(pair => line.ends_with(pair)) {
+      expect night.spoon(1) fails Jam(_)
+    } else {
+      night.spoon(1)
+      line.truncate(line.size - 1)
+      has_spilled = true
+    }
+
+    expect night.glass == Glass.spelling(line)
+    expect night.levels() == levels and night.has_spilled == has_spilled
+  }
+}
+
 test "the bar closes early when the bottles are dry" {
   var night = Night(5, 1)
   for letter in letters_of("aetuio".repeat(10)) {
