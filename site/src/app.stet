@@ -41,7 +41,7 @@ fn hear_key(event: KeyEvent) {
   event.prevent_default()
   Window.focus("bar")
 
-  // A held key would drain a bottle, or rush past a guest.
+  // A held key would drain a bottle, empty the glass, or rush past a guest.
   if not event.repeat { game.strike(key) }
 }
 
@@ -51,7 +51,8 @@ fn typewriter_key(event: KeyEvent) -> Key? {
   // A button that has the focus keeps its own Enter.
   is_on_button = document.active_element?.matches("button") else false
   if event.key == "Enter" and not is_on_button { return :carriage_return }
-  if event.key is "Backspace" | "Delete" { return :dump }
+  if event.key == "Backspace" { return :spoon }
+  if event.key == "Delete" { return :dump }
   if event.key.size != 1 { return none }
   :letter(try letters_of(event.key.lower_ascii()).first())
 }

@@ -35,7 +35,7 @@ test "a refused drink stays in the glass, and the page says why" {
   type_word(tab, "va")
   tab.click("Serve")
   expect text_of(tab, ".remark")
-    == "VA isn't in the bar's word list. Dump it (Backspace) to start over."
+    == "VA isn't in the bar's word list. Spoon out a letter (Backspace), or dump it all (Delete)."
   type_word(tab, "n")
   expect text_of(tab, ".remark") == ""
   tab.click("Serve")

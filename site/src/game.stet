@@ -46,6 +46,7 @@ pub fn strike(key: Key) {
   @motion.struck_at = @motion.now
   match key {
     :letter(letter) => press(letter)
+    :spoon => spoon()
     :dump => dump()
     :carriage_return => carriage_return()
   }
@@ -99,6 +100,12 @@ fn call_next() {
 fn open_again() {
   make(:open_again(roll()))
   @motion.seated_at = @motion.now
+}
+
+fn spoon() {
+  before = copy @night
+  if not make(:spoon(roll())) { return }
+  @reply = remarks.on_spill(before, @night)
 }
 
 fn dump() {

@@ -1,6 +1,7 @@
 import json
 import test_tabs { BrowserTab, css, open_blank_tab, wait }
 import ./rules/night { Night }
+import ./rules/shop { Ware }
 import ./rules/word_list
 
 pub fn open_bar() -> BrowserTab {
@@ -53,9 +54,10 @@ pub fn open_saved_bar(night: Int, levels: [Int], order: Str, answer: Str) -> Bro
 }
 
 // Opens the second night at its first guest, with JULEP on the menu.
-pub fn open_second_night() -> BrowserTab {
+pub fn open_second_night(owned: [Ware] = []) -> BrowserTab {
   tab = open_bar()
-  tab.store(:local, "bar", `{"night":` + json.encode(Night(2, 0)) + `,"menu":["julep"]}`)
+  saved = `{"night":` + json.encode(Night(2, 0)) + `,"menu":["julep"],"owned":`
+  tab.store(:local, "bar", saved + json.encode(owned) + "}")
   tab.reload()
   tab
 }

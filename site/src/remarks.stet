@@ -5,7 +5,7 @@ import ./rules/night { Jam, Night, Refusal, bottle_capacity }
 import ./rules/order { Order }
 import ./rules/shop { Denial }
 
-const way_out = "Dump it (Backspace) to start over."
+const start_over = "Dump it (Delete) to start over."
 
 pub table on_loss(loss: Loss) -> Str {
   :night             => "Your saved night couldn't be read, so it starts over. Your menu is safe."
@@ -20,7 +20,7 @@ pub fn on_jam(jam: Jam) -> Text {
     :glass_full => "The glass is full. Serve it or dump it."
     :bottle_empty(ingredient) => "The {ingredient.name} bottle is empty."
     :glass_empty => "The glass is empty, so there's nothing for the spoon to take."
-    :all_shaken => "The spoon can't take back what's been shaken. Dump it (Delete) to start over."
+    :all_shaken => "The spoon can't take back what's been shaken. {start_over}"
   }
 }
 
@@ -49,9 +49,13 @@ pub fn on_refusal(refusal: Refusal, night: Night) -> Text {
   match refusal {
     :nobody_waiting => ""
     :empty_glass => "The glass is empty. Type a word to pour."
-    :not_a_word => "{night.word().upper_ascii()} isn't in the bar's word list. {way_out}"
-    :wrong_drink => "{complaint(wanted.order, night.glass)} {way_out}"
+    :not_a_word => "{night.word().upper_ascii()} isn't in the bar's word list. {way_out(night.glass)}"
+    :wrong_drink => "{complaint(wanted.order, night.glass)} {way_out(night.glass)}"
   }
+}
+
+fn way_out(glass: Glass) -> Str {
+  if glass.can_spoon() { "Spoon out a letter (Backspace), or dump it all (Delete)." } else { start_over }
 }
 
 fn complaint(order: Order, glass: Glass) -> Text {

@@ -1,7 +1,7 @@
 // Where the keys are, in the typewriter's own units.
 import ../rules/plumbing { Letter, letters_of }
 
-pub type Key = letter(Letter) | dump | carriage_return
+pub type Key = letter(Letter) | spoon | dump | carriage_return
 
 pub data Keycap { key: Key, x: F64, y: F64, width: F64 = key_size }
 

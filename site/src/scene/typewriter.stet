@@ -103,6 +103,7 @@ fn draw_key(pen: Pen, cap: Keycap, night: Night) {
   box(pen, left + 2.0, 2.0 - radius, cap.width - 4.0, key_size - 4.0, radius, "#1d1e24")
   match cap.key {
     :letter(letter) => draw_letter(pen, letter, night)
+    :spoon => typewrite(pen, "spoon", 0, 1, 20, brass)
     :dump => typewrite(pen, "dump", 0, 1, 20, brass)
     :carriage_return =>
       typewrite(pen, if night.seat is :waiting(_) { "serve" } else { "next" }, 0, 1, 20, brass)

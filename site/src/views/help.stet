@@ -1,6 +1,7 @@
 // How to play.
 import widgets/dialog
 import ../rules/bar { guests_to_move_on }
+import ../rules/bill { clean_pour_bonus }
 import ../rules/night { bottle_capacity, guests_a_night }
 import ../rules/shop { Ware, top_up_measures, top_up_price }
 import ../rules/word_list { longest }
@@ -29,7 +30,8 @@ pub view Help(on.close) {
     </dl>
     <p>
       <kbd>"Enter"</kbd>" serves the glass. "<kbd>"Backspace"</kbd>
-      " dumps all of it, and what's poured never goes back."
+      " spoons out the top measure, unless it's been shaken in, and "<kbd>"Delete"</kbd>
+      " dumps the whole glass. Either loses the ${clean_pour_bonus} for a clean pour, and what's poured never goes back."
     </p>
     <p>
       "There's no clock. Serve {guests_to_move_on} of the {guests_a_night} guests, and pay the rent, to reach the next night. Up to the fifth, each has less in the bottles."

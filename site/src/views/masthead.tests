@@ -48,3 +48,11 @@ test "the help explains the money, and opens at its top on a phone" {
   expect help.contains("Save $300, put 50 drinks on the menu")
   expect tab.bounding_box(css(".help h2")).y > 0.0
 }
+
+test "the help says which key spoons, and which dumps" {
+  tab = open_bar()
+  tab.click("Help")
+  help = text_of(tab, ".help")
+  expect help.contains("Backspace spoons out the top measure")
+  expect help.contains("Delete dumps the whole glass")
+}
