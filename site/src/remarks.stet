@@ -49,13 +49,18 @@ pub fn on_refusal(refusal: Refusal, night: Night) -> Text {
   match refusal {
     :nobody_waiting => ""
     :empty_glass => "The glass is empty. Type a word to pour."
-    :not_a_word => "{night.word().upper_ascii()} isn't in the bar's word list. {way_out(night.glass)}"
+    :not_a_word =>
+      "{night.word().upper_ascii()} isn't in the bar's word list. {way_out(night.glass)}"
     :wrong_drink => "{complaint(wanted.order, night.glass)} {way_out(night.glass)}"
   }
 }
 
 fn way_out(glass: Glass) -> Str {
-  if glass.can_spoon() { "Spoon out a letter (Backspace), or dump it all (Delete)." } else { start_over }
+  if glass.can_spoon() {
+    "Spoon out a letter (Backspace), or dump it all (Delete)."
+  } else {
+    start_over
+  }
 }
 
 fn complaint(order: Order, glass: Glass) -> Text {

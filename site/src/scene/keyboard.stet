@@ -12,6 +12,7 @@ pub const keycaps: List<Keycap> = row("qwertyuiop", 57, 196)
   + row("asdfghjkl", 80, 248)
   + row("zxcvbnm", 124, 300)
   + [
+    Keycap { key: :spoon, x: 489, y: 144, width: 100 },
     Keycap { key: :dump, x: 59, y: 300, width: 66 },
     Keycap { key: :carriage_return, x: 528, y: 300, width: 94 },
   ]

@@ -74,8 +74,11 @@ fn draw_body(pen: Pen) {
   fill_down(pen, 100, "#3c3f47", 190, "#17181d")
   stroke(pen, dark_brass, 2.5)
   box(pen, 22, 165, 556, 166, 18, "#0a0a0d")
-  label(pen, "Pour & Sons", 136, 134, 21, brass)
-  label(pen, "Model No. 6", 464, 134, 21, brass)
+
+  // The keys' well reaches up into the hood, to make room for the spoon's.
+  box(pen, 431, 113, 116, 90, 26, "#0a0a0d")
+  label(pen, "Pour & Sons", 136, 124, 21, brass)
+  label(pen, "Model No. 6", 136, 147, 15, brass)
   draw_type_basket(pen)
 }
 

@@ -30,8 +30,8 @@ pub view Help(on.close) {
     </dl>
     <p>
       <kbd>"Enter"</kbd>" serves the glass. "<kbd>"Backspace"</kbd>
-      " spoons out the top measure, unless it's been shaken in, and "<kbd>"Delete"</kbd>
-      " dumps the whole glass. Either loses the ${clean_pour_bonus} for a clean pour, and what's poured never goes back."
+      " or SPOON takes out the top measure, unless it's been shaken in. "<kbd>"Delete"</kbd>
+      " or DUMP empties the whole glass. Either loses the ${clean_pour_bonus} for a clean pour, and what's poured never goes back."
     </p>
     <p>
       "There's no clock. Serve {guests_to_move_on} of the {guests_a_night} guests, and pay the rent, to reach the next night. Up to the fifth, each has less in the bottles."

@@ -53,6 +53,6 @@ test "the help says which key spoons, and which dumps" {
   tab = open_bar()
   tab.click("Help")
   help = text_of(tab, ".help")
-  expect help.contains("Backspace spoons out the top measure")
-  expect help.contains("Delete dumps the whole glass")
+  expect help.contains("Backspace or SPOON takes out the top measure")
+  expect help.contains("Delete or DUMP empties the whole glass")
 }

@@ -42,6 +42,44 @@ test "the drawn keys pour, dump and serve, on a wide screen and a narrow one" {
   expect not tab.overflows_horizontally(css("html"))
 }
 
+test "each click on the spoon's key takes one letter, and the DUMP key takes them all" {
+  tab = open_bar()
+  tab.resize(each(1280, 390), 800)
+  type_word(tab, "fable")
+  click_typewriter(tab, 489, 144)
+  expect tab.name_of(css("canvas")).starts_with("The glass holds FABL:")
+  wait(1s)
+  double_click_typewriter(tab, 489, 144)
+  expect tab.name_of(css("canvas")).starts_with("The glass holds FA:")
+  click_typewriter(tab, 59, 300)
+  expect tab.name_of(css("canvas")).starts_with("The glass is empty.")
+}
+
+fn tap_typewriter(tab: BrowserTab, x: F64, y: F64) {
+  point = spot(tab, plan => plan.typewriter, x, y)
+  tab.finger_down(css("canvas"), point.0, point.1)
+  tab.finger_up()
+}
+
+// Whether all of these are wholly on a screen that's this high.
+fn are_in_view(tab: BrowserTab, selector: Str, height: F64) -> Bool {
+  boxes = tab.bounding_boxes(css(selector))
+  not boxes.is_empty() and boxes.all(box => box.y >= 0.0 and box.y + box.height <= height)
+}
+
+test "on a phone a slip is spooned out by touch, with the order, the glass and the keys in view" {
+  tab = open_bar()
+  tab.resize(390, 800)
+
+  // These are F, A, B, SPOON, N and SERVE.
+  for (x, y) in [(242, 248), (80, 248), (340, 300), (489, 144), (394, 300), (528, 300)] {
+    expect are_in_view(tab, ".speech, .ticket, canvas", 800)
+    tap_typewriter(tab, F64(x), F64(y))
+  }
+
+  expect text_of(tab, "dl div:last-child") == "Paid $6"
+}
+
 test "only the keys that the order calls for are lit" {
   tab = open_bar()
   wait(1s)
