@@ -6,7 +6,7 @@ import ./rules/night { Jam, Refusal }
 import ./rules/plumbing { Ingredient, Letter, bottle_for }
 import ./rules/shop { Denial, Ware }
 import ./scene/keyboard { Key }
-import ./scene/motion { Motion }
+import ./scene/motion { Motion, Spoonful }
 import ./sound { play }
 
 const save_key = "bar"
@@ -105,6 +105,11 @@ fn open_again() {
 fn spoon() {
   before = copy @night
   if not make(:spoon(roll())) { return }
+  if before.glass.letters.last() is some(letter) {
+    @motion.spoonfuls[before.glass.size() - 1] = Spoonful { letter, taken_at: @motion.now }
+  }
+
+  play(:spoon)
   @reply = remarks.on_spill(before, @night)
 }
 

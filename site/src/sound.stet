@@ -3,7 +3,7 @@ import browser
 import storage
 import ./rules/plumbing { Ingredient }
 
-pub type Sound = pour(Ingredient) | shake | jam | dump | bell | coins | fanfare
+pub type Sound = pour(Ingredient) | shake | jam | spoon | dump | bell | coins | fanfare
 
 live muted = storage.slot("muted", false)
 pub live is_muted = @muted.value
@@ -58,6 +58,10 @@ fn tones_of(sound: Sound) -> List<Tone> {
       }
     })
     :jam => [Tone { pitch: 140, length: 0.15, volume: 0.25, bend: 0.6 }]
+    :spoon => [
+      Tone { pitch: 3136, length: 0.12, volume: 0.06 },
+      Tone { pitch: 520, length: 0.15, volume: 0.1, bend: 0.4, delay: 0.45 },
+    ]
     :dump => [Tone { pitch: 520, length: 0.45, volume: 0.14, bend: 0.2 }]
     :bell => [
       Tone { pitch: 1568, length: 1.2, volume: 0.1 },

@@ -7,7 +7,7 @@ import ./pen { Pen, box, brass, disc, fill, ink, label, oval, path, shadow, stro
 
 pub const spout_y = -304.0
 const floor = -18.0
-const rim = -268.0
+pub const rim = -268.0
 const measure_height = 29.0
 
 pub fn draw_coaster(pen: Pen) {

@@ -1,10 +1,13 @@
 // When things last happened, from which every animation is worked out. The rules never wait for
 // an animation, so someone who types fast loses nothing.
 import ../rules/glass { Glass }
+import ../rules/plumbing { Letter }
 import ../rules/word_list { longest }
 import ./keyboard { Key }
 
 const long_ago = -1000.0
+
+pub data Spoonful { letter: Letter, taken_at: F64 }
 
 // Times are in seconds. With `is_still`, everything is drawn where it will end up.
 pub data Motion {
@@ -13,6 +16,8 @@ pub data Motion {
   poured_at: [F64; longest] = [long_ago; longest],
   struck: Key? = none,
   struck_at: F64 = long_ago,
+  // There's one for each measure of the glass, so that each of a quick run of presses is seen.
+  spoonfuls: [Spoonful?; longest] = [none; longest],
   dumped: Glass = Glass(),
   dumped_at: F64 = long_ago,
   seated_at: F64 = long_ago,
@@ -31,6 +36,10 @@ pub fn Motion.piping(self, measure: Size) -> F64 { @progress(@poured_at[measure]
 pub fn Motion.landing(self, measure: Size) -> F64 { @progress(@poured_at[measure] + 0.12, 0.35) }
 pub fn Motion.shaking(self, measure: Size) -> F64 { @progress(@poured_at[measure] + 0.45, 0.75) }
 pub fn Motion.bubbling(self, measure: Size) -> F64 { @progress(@poured_at[measure], 0.9) }
+
+// The spoon lifts a measure over the rim, and then flings it away.
+pub fn Motion.lifting(self, spoonful: Spoonful) -> F64 { @progress(spoonful.taken_at, 0.45) }
+pub fn Motion.flinging(self, spoonful: Spoonful) -> F64 { @progress(spoonful.taken_at + 0.4, 0.6) }
 
 pub fn Motion.key_rising(self) -> F64 { @progress(@struck_at, 0.2) }
 pub fn Motion.dumping(self) -> F64 { @progress(@dumped_at, 0.5) }

@@ -8,6 +8,7 @@ pub type Pen = CanvasRenderingContext2D
 
 pub const brass = "#e0b35a"
 pub const dark_brass = "#94702c"
+pub const steel = "#c9d2d4"
 pub const ink = "#2a211c"
 pub const paper = "#f8efdb"
 pub const shadow = "#00000045"

@@ -9,11 +9,10 @@ import ./layout { Place }
 import ./motion { Motion }
 import ./pen {
   Pen, at, box, brass, dark_brass, disc, fill, fill_down, ink, label, oval, paper, path, shadow,
-  stroke, typewrite,
+  steel, stroke, typewrite,
 }
 
 const letter_width = 21.0
-const steel = "#c9d2d4"
 
 pub fn draw_typewriter(pen: Pen, night: Night, motion: Motion) {
   oval(pen, 300, 338, 318, 14, shadow)

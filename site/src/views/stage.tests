@@ -28,6 +28,7 @@ fn color_in(tab: BrowserTab, thing: fn(Layout) -> Place, x: F64, y: F64) -> (Int
 const cherry = (240, 78, 98)
 const mango = (255, 168, 46)
 const lime = (150, 214, 64)
+const soda = (92, 200, 240)
 
 test "the drawn keys pour, dump and serve, on a wide screen and a narrow one" {
   tab = open_bar()
@@ -111,6 +112,45 @@ test "the glass fills with layers, and a doubled letter blends them for good" {
   tab.reload()
   wait(2s)
   expect glass_colors(tab, 5) == [shaken, shaken, shaken, shaken, cherry]
+}
+
+// The colors under the paper's letters, from left to right. The paper slides as the glass fills.
+fn paper_colors(tab: BrowserTab, measures: Int) -> List<(Int, Int, Int)> {
+  left = 268.5 - 10.5 * F64(measures)
+  List
+    .filled_by(8, at => color_in(tab, plan => plan.typewriter, left + F64(21 * at), 64.5))
+    .filter(color => [cherry, mango, lime, soda].has(color))
+}
+
+test "the paper and the glass lose the same measure to each spoonful" {
+  tab = open_bar()
+  type_word(tab, "fabe")
+  poured = [lime, cherry, soda, mango]
+  for left in reverse 0..=4 {
+    wait(1250ms)
+    expect paper_colors(tab, left) == poured[..left]
+    expect glass_colors(tab, 4).filter(color => poured.has(color)) == poured[..left]
+    tab.press("backspace")
+  }
+}
+
+test "each spoonful is seen to leave over the rim, and then it's gone" {
+  tab = open_bar()
+  tab.resize(each(1280, 390), 800)
+  tab.set_frame_rate(20)
+  type_word(tab, "fab")
+  wait(1s)
+  before = color_in(tab, plan => plan.glass, 20, -296)
+  tab.press("backspace")
+  wait(250ms)
+  tab.press("backspace")
+  var seen = List<(Int, Int, Int)>()
+  for _ in 0..22 {
+    wait(50ms)
+    seen.push(color_in(tab, plan => plan.glass, 20, -296))
+  }
+
+  expect seen.has(soda) and seen.has(cherry) and seen.last() == before
 }
 
 test "a bottle's level drops a mark for each measure, and dumping puts none back" {
