@@ -311,4 +311,19 @@ button.primary { background: var(--brass); color: var(--ink); font-weight: 700 }
   .advice { font-size: 0.9rem }
   .menu { grid-area: menu; margin: 0.5rem }
   .controls { grid-area: controls; margin: 0.5rem }
+
+  /* The closing bill is long, so its buttons go above the typewriter. They span the rows below too,
+     so that they can stay in view on a page that had been scrolled down. */
+  main.closed { grid-template: "header" "speech" "paper" "controls" 3.6rem "stage" "menu" 1fr / minmax(0, 1fr) }
+
+  .closed .controls {
+    grid-row-end: menu;
+    align-self: start;
+    position: sticky;
+    top: 0;
+    z-index: 2;
+    margin: 0;
+    padding: 0.5rem;
+    background: var(--night);
+  }
 }

@@ -17,7 +17,14 @@ import ./views/top_ups { TopUps }
 claim never uses Storage.set except [game.make, sound.toggle]
 
 view Page() {
-  <main id="bar" class="dark" tabindex="-1" autofocus on.keydown={hear_key(event)}>
+  <main
+    id="bar"
+    class="dark"
+    class.closed={game.night.seat is :closed}
+    tabindex="-1"
+    autofocus
+    on.keydown={hear_key(event)}
+  >
     <Masthead/>
     <Stage/>
     <aside>

@@ -1,5 +1,7 @@
 import test_tabs { BrowserTab, css, wait }
-import ../helpers { Save, give_up_on, open_bar, text_of, tinkered, type_word, waiting_for }
+import ../helpers {
+  Save, give_up_on, menu_of, open_bar, some_cream, text_of, tinkered, type_word, waiting_for,
+}
 import ../scene/layout { Layout, Place }
 
 with test_tabs
@@ -68,7 +70,8 @@ fn are_in_view(tab: BrowserTab, selector: Str, height: F64) -> Bool {
   not boxes.is_empty() and boxes.all(box => box.y >= 0.0 and box.y + box.height <= height)
 }
 
-test "on a phone a slip is spooned out by touch, with the order, the glass and the keys in view" {
+test "on a phone a slip is spooned out by touch, and nothing needs a scroll up to the closing bill" {
+  set_time_limit(2m)
   tab = open_bar()
   tab.resize(390, 800)
 
@@ -79,6 +82,28 @@ test "on a phone a slip is spooned out by touch, with the order, the glass and t
   }
 
   expect text_of(tab, "dl div:last-child") == "Paid $6"
+  tab.tap("Next guest")
+  give_up_on(tab, 6)
+  tab.click("Give up")
+  wait(1s)
+  tab.tap("Close up")
+  expect text_of(tab, ".controls button") == "Open for night 1 | Shop"
+  expect are_in_view(tab, "header, .speech, .paper, .controls button", 800)
+}
+
+test "on a phone the closing bill's buttons are in view, however far the page was scrolled" {
+  (width, height, scroll) = each((390, 800, 400), (390, 800, 2000), (360, 640, 110))
+  seat = `{"turned_down":{"order":` + some_cream + `,"answer":"hop"}}`
+  tab = Save { night: 5, paid: [5, 5, 5, 5], missed: 4, seat, menu: menu_of(120) }.open()
+  tab.resize(width, height)
+  tab.scroll_by(css(".paper"), 0, F64(scroll))
+  wait(1s)
+  tab.press("enter")
+  wait(1s)
+  expect text_of(tab, ".controls button") == "Open for night 5 | Shop"
+  expect are_in_view(tab, ".controls button", F64(height))
+  tab.tap("Shop")
+  expect tab.is_visible("Back to the bar")
 }
 
 test "only the keys that the order calls for are lit" {
