@@ -112,12 +112,17 @@ These are proved, for the code in site/src/rules.
 - **Each letter pours exactly one measure.** It leaves that key's bottle and lands in the glass, and
   nothing else changes. A key jams, and changes nothing, just when nobody is waiting, the glass is
   full or its bottle is empty.
-- **Only a top-up adds to a bottle** until the next night. Serving, dumping, a hint, giving up and
-  calling a guest all leave them as they were. A top-up is sold just when the bar is open, the safe
-  has $5 and 4 more measures fit. It changes only that bottle and the safe.
-- **Shaken layers never separate.** The blend always reaches up to the last doubled letter, no key
-  makes it smaller, and it's one whole layer at the bottom of the glass. Above it, each run of one
-  ingredient is one layer.
+- **The spoon takes just the top measure and its letter,** and that's a spill. It works just when a
+  guest is waiting and the top measure isn't shaken in, and otherwise changes nothing. The order and
+  the hints stand until it empties the glass, and then fare as they do after a dump.
+- **The glass's letters always match its measures,** one for one. That the paper shows those letters
+  is only tested.
+- **Only a top-up adds to a bottle** until the next night. Serving, spooning, dumping, a hint, giving
+  up and calling a guest all leave them as they were. A top-up is sold just when the bar is open, the
+  safe has $5 and 4 more measures fit. It changes only that bottle and the safe.
+- **Shaken layers never separate.** The blend always reaches up to the last doubled letter, no move
+  takes from it without emptying the glass, and it's one whole layer at the bottom. Above it, each
+  run of one ingredient is one layer.
 - **Every right drink is accepted, and no other.** A guest is satisfied just when the glass holds a
   listed word that fills the order, in the exact ratio, as "How an order is read" says. That covers
   all four styles, with a topping or without. A refused drink changes nothing.
@@ -148,9 +153,9 @@ These are proved, for the code in site/src/rules.
 
 Every move goes through `Bar.play`, so one that's added later is held to some of this too. It can't
 change the bottles, the menu, the takings, the safe, what's been bought or the night's number, add
-to the glass or unshake it, seat a ninth guest, or close the bar without settling the rent. The
-compiler also checks that the page writes to storage in only two functions: `make` in game.stet,
-which plays a move, and `toggle` in sound.stet, which saves the sound's switch.
+to the glass, take part of it or unshake it, seat a ninth guest, or close the bar without settling
+the rent. The compiler also checks that the page writes to storage in only two functions: `make` in
+game.stet, which plays a move, and `toggle` in sound.stet, which saves the sound's switch.
 
 The proofs stop at these places.
 
@@ -183,16 +188,18 @@ These are only tested.
 - That a game reads back as it was saved, that a night which starts over keeps its number and gets
   the cellar's measures, that the page says what was lost, and that a damaged save doesn't break the
   page. Finding the safe in a save, and telling an older save by its lack of one, are only tested.
-- The reason that's given for a refused purchase, and what the shop says is lacking.
+- The reason that's given for a refused purchase or spoonful, and what the shop says is lacking.
 - What the page does and shows. Page tests play whole nights and saved games from later ones, and
   read back the guest's words, the ticket, the bills, the menu, the bottles' levels, and the pixels
   of the glass, the bottles, the keys and what's been bought. They also check that a double click
   goes on no further than a single one and buys once, that typing buys nothing, and that the ticket,
   the glass and the keys fit a phone together. A short phone has to be scrolled past the header.
+- That a held Backspace takes one letter, that each spoonful is seen to go, and that a phone shows
+  the closing bill's buttons. The paper is read back by the color under each of its letters.
 
 The judge is also compared with a slow one, on every listed word and on all that four keys can type
 in seven strokes. The money is compared with a plain ledger, over random play with a reload after
-every move.
+every move. The glass is compared with a plain line of letters, over random typing and spooning.
 
 The tests run the code that makes the sounds, but nobody has listened to them. The words' spelling
 hasn't been checked against a dictionary. No test times a guest's arrival, which took under 35 ms in
