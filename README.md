@@ -117,9 +117,9 @@ These are proved, for the code in site/src/rules.
   the hints stand until it empties the glass, and then fare as they do after a dump.
 - **The glass's letters always match its measures,** one for one. That the paper shows those letters
   is only tested.
-- **Only a top-up adds to a bottle** until the next night. Serving, spooning, dumping, a hint, giving
-  up and calling a guest all leave them as they were. A top-up is sold just when the bar is open, the
-  safe has $5 and 4 more measures fit. It changes only that bottle and the safe.
+- **Only a top-up adds to a bottle** until the next night. Serving, spooning, dumping, a hint,
+  giving up and calling a guest all leave them as they were. A top-up is sold just when the bar is
+  open, the safe has $5 and 4 more measures fit. It changes only that bottle and the safe.
 - **Shaken layers never separate.** The blend always reaches up to the last doubled letter, no move
   takes from it without emptying the glass, and it's one whole layer at the bottom. Above it, each
   run of one ingredient is one layer.
