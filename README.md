@@ -126,18 +126,19 @@ These are proved, for the code in site/src/rules.
 - **Every right drink is accepted, and no other.** A guest is satisfied just when the glass holds a
   listed word that fills the order, in the exact ratio, as "How an order is read" says. That covers
   all four styles, with a topping or without. A refused drink changes nothing.
-- **Every order can be made.** Whenever a guest is waiting at an empty glass, some listed word fills
-  the order from what's left in the bottles. Any such word can be typed without a jam, and is
-  served.
-- **An order is within the limits whenever one of the guest's ideas is.** That's 8 to 150 answers on
-  the first night, and 1 to 150 after it, counted over the whole list and what's in the bottles. It
-  covers each new guest, and one who orders again. That the ideas include such an order, unless the
-  bottles are too low, is only tested.
+- **Every order can be made from an empty glass.** Whenever a guest is waiting at one, some listed
+  word fills the order from what's left in the bottles. Any such word can be typed without a jam,
+  and is served. After a slip, the order may be impossible until the glass is empty again.
+- **An order has 8 to 150 answers on the first night, and 1 to 150 after it,** if the guest thought
+  of any such order. That covers each new guest, and one who orders again. That guests do think of
+  one, unless the bottles are too low, is only tested.
 - **A guest keeps an order that some word can still fill.** Dumping empties the glass, and the guest
   orders again only if no listed word is left for the order. After a dump, hints stand if their word
   can still be poured, and are forgiven if it can't.
 - **A hint only adds to the count of hints,** up to the length of the answer. **Giving up** only
-  empties the glass, and records that guest as missed.
+  empties the glass, and records that guest as missed. The word that they show is listed and fills
+  the order. That it can still be poured is proved only while the glass is empty, and may be false
+  after a slip.
 - **A night has eight guests.** Once one is served or given up on, calling seats the next, with a
   fresh glass and a clean bill. The bar closes earlier only if no listed word can be poured. Five
   served earn the next night, unless the rent was short. Otherwise it's played again.
@@ -152,10 +153,12 @@ These are proved, for the code in site/src/rules.
   nothing, and no move takes a thing away. The cellar and the gramophone do as "Money" says.
 
 Every move goes through `Bar.play`, so one that's added later is held to some of this too. It can't
-change the bottles, the menu, the takings, the safe, what's been bought or the night's number, add
-to the glass, take part of it or unshake it, seat a ninth guest, or close the bar without settling
-the rent. The compiler also checks that the page writes to storage in only two functions: `make` in
-game.stet, which plays a move, and `toggle` in sound.stet, which saves the sound's switch.
+change the bottles, the menu, the takings, what's been bought or the night's number, or seat a ninth
+guest. It can only leave the glass alone or empty it. If it closes the bar it has to settle the
+rent, and it can't otherwise change the safe.
+
+The compiler also checks that the page writes to storage in only two functions: `make` in game.stet,
+which plays a move, and `toggle` in sound.stet, which saves the sound's switch.
 
 The proofs stop at these places.
 
@@ -169,12 +172,16 @@ The proofs stop at these places.
 
 A saved game is checked as it's read. Its glass has to match its letters, a waiting guest's answer
 has to be listed and fill the order, a satisfied guest's drink has to be right, and each price has
-to be possible. Otherwise that night starts over, and it's proved that the menu and the best till
-are kept, with whatever can be read of the savings. Only if the menu or the best till can't be read
-does a new game start. It's proved that `loss_in`, which picks the remark, finds a loss just when
-the save isn't whole, and that the menu is safe when it says so. The menu's words, the best till,
-the bottles' levels, the safe, the rent's settlement and what's been bought are taken on trust, so
-someone who edits their own save can cheat.
+to be possible. Otherwise that night starts over.
+
+It's proved that such a save keeps its menu, its best till and whatever can be read of its savings,
+and that a new game starts only if the menu or the best till can't be read. It's also proved that a
+remark is chosen just when part of the save can't be read, and says that the menu is safe only when
+it is. That doesn't cover a part that's missing altogether: a save with no menu, no purchases or no
+safe opens without them, and with no remark.
+
+The menu's words, the best till, the bottles' levels, the safe, the rent's settlement and what's
+been bought are taken on trust, so someone who edits their own save can cheat.
 
 These are only tested.
 
@@ -191,11 +198,13 @@ These are only tested.
 - The reason that's given for a refused purchase or spoonful, and what the shop says is lacking.
 - What the page does and shows. Page tests play whole nights and saved games from later ones, and
   read back the guest's words, the ticket, the bills, the menu, the bottles' levels, and the pixels
-  of the glass, the bottles, the keys and what's been bought. They also check that a double click
-  goes on no further than a single one and buys once, that typing buys nothing, and that the ticket,
-  the glass and the keys fit a phone together. A short phone has to be scrolled past the header.
-- That a held Backspace takes one letter, that each spoonful is seen to go, and that a phone shows
-  the closing bill's buttons. The paper is read back by the color under each of its letters.
+  of the glass, the bottles, the keys and what's been bought. They also check that typing buys
+  nothing, and that the ticket, the glass and the keys fit a phone together. A short phone has to be
+  scrolled past the header.
+- That a double click skips no bill or guest, and buys one top-up or one thing from the shop. On a
+  letter, SPOON or Hint, it counts twice.
+- That a held Backspace takes one letter, that each spoonful is seen to go, and that an upright
+  phone shows the closing bill's buttons. The paper is read back by the color under each letter.
 
 The judge is also compared with a slow one, on every listed word and on all that four keys can type
 in seven strokes. The money is compared with a plain ledger, over random play with a reload after
