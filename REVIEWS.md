@@ -71,3 +71,72 @@ Each of these may be deliberate, and each was seen.
   `"owned"`, the deed is gone and the rent is back. Without `"safe"`, $250 became that night's $0.
 - **On a phone, a refused drink's remark covers the top of a full glass,** which is what the spoon
   would take. It names Backspace and Delete, where the keys say SPOON and DUMP.
+
+## 2027-01-09, of e1f8bbe
+
+A second look, in Chromium, at what the review above left out. These found nothing:
+
+- 192 saves that four earlier builds had made, opened in this one, and blocked storage.
+- 317 nights in a row, a menu of 3,000 drinks, and about 6,000 random keys, clicks and resizes.
+- Double clicks on the dialogs' buttons, a held Enter on a button, capitals, and a second tab that
+  opens the night under an open shop.
+
+I also tried presses that slide off a button, how long remarks stay and what they cover, and smaller
+screens. I didn't listen to the sounds, or use a real phone, a screen reader or another browser. The
+code is the same as above, so those four bugs are still open.
+
+### Bugs, worst first
+
+**1. After a press that slides off Give up, Enter gives up on a right drink.**
+
+- Input: in a new game, type FAN. Press the mouse on Give up, think better of it, move off the
+  button and let go. Press Enter.
+- Right answer: FAN is served, for $8. README.md says that Enter serves, the ticket says "then press
+  Enter", and no button is shown as having the focus. The same slip on a bottle's tag does serve.
+- What it did: "What a pity. CAM would have done nicely." The guest was missed, and the three
+  measures were lost. On Dump, the same slip dumped the glass. On Hint, it bought a hint, and FAN
+  then paid $6.
+
+**2. On a phone, a tap on a remark buys a top-up that's hidden behind it.**
+
+- Input: at 360 by 800, on night 3, with $25 in the safe and 10 in each bottle, a guest wants the
+  CUTS order. Tap C, U, T, E and SERVE. A remark of three lines hides all six tags. Tap the foot of
+  its last line, "all (Delete).", at (180, 438), as one might to dump the glass or put it away.
+- Right answer: nothing is bought, since the player tapped a message and could see no tag.
+- What it did: the violet went to 14, and the safe to $20. The remark went away, just as if the tap
+  had only dismissed it. At 390 by 800, a tap at (195, 444) does the same.
+
+**3. The page says "those hints are free" beside hints that it charges for.**
+
+- Input: on night 5, with the gramophone, the lime has 1 measure and the others have 10. The guest
+  wants five parts violet to two parts mango, plus anything you like, with MIMICKED as its answer.
+  Press Hint, type T and dump. Press Hint twice more, and then type SKINNIER and serve.
+- Right answer: the remark about the forgiven hint goes when a new one is bought, since it's false
+  of the hints that are then on the ticket.
+- What it did: the ticket showed SK______, while the page still said "The hinted word can't be
+  poured now, so those hints are free." It could be poured, and the hints took $4 off the bill.
+
+**4. On a small phone that's held sideways, the ticket and the keys don't fit together.**
+
+- Input: open a new game at 640 by 360, or at 568 by 320.
+- Right answer: README.md says that the ticket, the glass and the keys fit a phone together, once a
+  short one is scrolled past the header. At 641 by 360 they do.
+- What it did: no key is in view at first. With the ticket scrolled to the very top, the bottom row
+  of keys, with DUMP and SERVE, is still off the screen. The keys are 17 pixels apart, against 29 at
+  641 by 360.
+
+### For the owner to decide
+
+Each of these may be deliberate. The last is from reading the list, and the rest were seen.
+
+- **A short laptop window hides the shop, as a sideways phone does.** At 1280 by 600, after eight
+  guests, Shop starts 640 pixels down. Enter and the drawn NEXT key go past it.
+- **A topping that's been shaken in gets the wrong advice.** For equal parts soda and violet with
+  cherry on top, HISS is refused with "The cherry goes only on top." It was poured last, and the
+  remark doesn't mention the shake.
+- **With reduced motion, no spoonful is seen to go.** The measure just vanishes. The ticket says
+  that the player sees it go, and README.md names no exception.
+- **High contrast hides the eight little glasses in the header,** which are the only running count
+  of who's been served. The menu's drinks lose their colors too.
+- **The list has INCEST, MOLEST, ORGY and SUICIDE,** though it leaves out the swear words and slurs
+  that I looked for. None came up as a guest's answer in 2,536 orders.
