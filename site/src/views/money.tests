@@ -109,7 +109,7 @@ test "with the gramophone a guest tips, unless there's a hint on the bill" {
   tab.press("enter")
   for _ in 0..2 {
     expect text_of(tab, "dl div")
-      == "8 measures $8 | New to the menu $3 | Nothing dumped $2 | Tip $2 | Paid $15"
+      == "8 measures $8 | New to the menu $3 | Nothing spilled $2 | Tip $2 | Paid $15"
     expect text_of(tab, ".progress, .money") == "Night 2 $15 | Safe $15 Rent $20"
     tab.reload()
   }
@@ -119,7 +119,7 @@ test "with the gramophone a guest tips, unless there's a hint on the bill" {
   type_word(tab, "explored")
   tab.press("enter")
   expect text_of(tab, "dl div")
-    == "8 measures $8 | New to the menu $3 | Nothing dumped $2 | 1 hint −$2 | Paid $11"
+    == "8 measures $8 | New to the menu $3 | Nothing spilled $2 | 1 hint −$2 | Paid $11"
 }
 
 test "a night that starts over keeps the safe and the cellar" {

@@ -10,7 +10,7 @@ pub view Receipt(bill: Bill) {
     <dl>
       <Line amount="${bill.measures}">"{bill.measures} measures"</Line>
       if bill.is_new_word { <Line amount="${new_word_bonus}">"New to the menu"</Line> }
-      if bill.is_clean_pour { <Line amount="${clean_pour_bonus}">"Nothing dumped"</Line> }
+      if bill.is_clean_pour { <Line amount="${clean_pour_bonus}">"Nothing spilled"</Line> }
       if bill.hints > 0 {
         <Line amount="−${bill.hints * hint_cost}">{bill.hints.with_noun("hint", "hints")}</Line>
       }

@@ -14,7 +14,7 @@ test "a satisfied guest pays, and adds the word to the menu" {
   type_word(tab, "erased")
   tab.press("enter")
   expect text_of(tab, "dl div")
-    == "6 measures $6 | New to the menu $3 | Nothing dumped $2 | Paid $11"
+    == "6 measures $6 | New to the menu $3 | Nothing spilled $2 | Paid $11"
   expect text_of(tab, ".progress") == "Night 1 $19"
   expect text_of(tab, ".menu li") == "ERASED | FAN"
   expect tab.count(css(".menu .tumbler span")) == 6
@@ -76,7 +76,7 @@ test "a poor night is added up, and then played again with the menu kept" {
   expect text_of(tab, ".progress") == "Night 1 $0"
   type_word(tab, "fan")
   tab.press("enter")
-  expect text_of(tab, "dl div") == "3 measures $3 | Nothing dumped $2 | Paid $5"
+  expect text_of(tab, "dl div") == "3 measures $3 | Nothing spilled $2 | Paid $5"
   expect text_of(tab, ".menu li") == "CUTS | EAR | FAN"
 }
 
