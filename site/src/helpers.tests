@@ -110,3 +110,25 @@ pub fn Save.open(self) -> BrowserTab {
 
 // This many different drinks.
 pub fn menu_of(drinks: Size) -> List<Text> { word_list.all[..drinks].map(word => copy word) }
+
+pub const guts = `{"parts":[{"ingredient":"lime","count":2},{"ingredient":"soda","count":1}],`
+  + `"style":"plain","topping":"cherry"}`
+
+// A guest whose hinted word is CUTS, with $25 in the safe.
+pub fn cuts_game(lime: Int = 10) -> Save {
+  seat = waiting_for(guts, "cuts")
+  Save { night: 3, levels: [10, 10, lime, 10, 10, 10], seat, savings: `"safe":25` }
+}
+
+// A guest whose hinted word is MIMICKED, which needs the last of the lime. SKINNIER would do too.
+pub fn mimicked_game() -> Save {
+  order = `{"parts":[{"ingredient":"violet","count":5},{"ingredient":"mango","count":2}],`
+    + `"style":"loose"}`
+
+  Save {
+    night: 5,
+    levels: [10, 10, 1, 10, 10, 10],
+    seat: waiting_for(order, "mimicked"),
+    savings: `"safe":7,"owned":["gramophone"]`,
+  }
+}

@@ -1,14 +1,11 @@
 import test_tabs { BrowserTab, css, wait }
-import ../helpers { Save, give_up_on, levels, text_of, type_word, waiting_for }
+import ../helpers { Save, give_up_on, guts, levels, text_of, type_word, waiting_for }
 
 with test_tabs
 
 fn tag(bottle: Str) -> Text { "Top up {bottle}: 4 measures for $5" }
 
 fn safe(tab: BrowserTab) -> Text { text_of(tab, ".money span:first-child b") }
-
-const guts = `{"parts":[{"ingredient":"lime","count":2},{"ingredient":"soda","count":1}],`
-  + `"style":"plain","topping":"cherry"}`
 
 test "a top-up with letters in the glass saves the order, and isn't a dump" {
   seat = waiting_for(guts, "guts")

@@ -1,0 +1,69 @@
+// When a hint is sold, and what the page says of it.
+import test_tabs { BrowserTab }
+import ../helpers { Save, cuts_game, mimicked_game, text_of, type_word }
+
+with test_tabs
+
+const out_of_reach = "No hint, since too little is left to finish its word. "
+  + "Empty the glass or buy a top-up to go on."
+
+// Spills the last of the lime, and leaves an S in the glass.
+fn lose_the_lime(tab: BrowserTab) {
+  type_word(tab, "st")
+  tab.press("backspace")
+}
+
+test "a hint at a word that can't be poured is refused, costs nothing and keeps the tip" {
+  tab = mimicked_game().open()
+  lose_the_lime(tab)
+  saved = tab.stored(:local, "bar")
+  tab.click("Hint $2")
+  expect text_of(tab, ".hinted") == "" and text_of(tab, ".remark") == out_of_reach
+  expect tab.stored(:local, "bar") == saved
+  type_word(tab, "kinnier")
+  tab.press("enter")
+  expect text_of(tab, "dl div") == "8 measures $8 | New to the menu $3 | Tip $2 | Paid $13"
+}
+
+test "after a refused hint, a top-up or an empty glass is the way on" {
+  tab = mimicked_game().open()
+  lose_the_lime(tab)
+  tab.click("Hint $2")
+  expect text_of(tab, ".remark") == out_of_reach
+  (way_on, hinted, safe) =
+    each(("Top up lime: 4 measures for $5", "M_______", "$2"), ("Dump", "S_______", "$7"))
+  tab.click(way_on)
+  tab.click("Hint $2")
+  expect text_of(tab, ".hinted") == hinted and text_of(tab, ".remark") == ""
+  expect text_of(tab, ".money") == "Safe {safe} Rent $35"
+}
+
+test "a hint is sold if its word can be finished by typing on, by spooning or by dumping" {
+  (lime, letters, is_sold) =
+    each((2, "cut", true), (2, "cv", false), (3, "cv", true), (2, "cuu", false), (3, "cuu", true))
+  tab = cuts_game(lime: lime).open()
+  type_word(tab, letters)
+  tab.click("Hint $2")
+  expect text_of(tab, ".hinted") == if is_sold { "C___" } else { "" }
+  expect text_of(tab, ".remark") == if is_sold { "" } else { out_of_reach }
+}
+
+test "a refused hint leaves the ones that were bought, and Give up still shows their word" {
+  tab = mimicked_game().open()
+  tab.click("Hint $2")
+  lose_the_lime(tab)
+  tab.click("Hint $2")
+  expect text_of(tab, ".hinted") == "M_______" and text_of(tab, ".remark") == out_of_reach
+  tab.click("Give up")
+  expect text_of(tab, ".speech p") == "What a pity. MIMICKED would have done nicely."
+}
+
+test "a refused hint says why, even over the remark on a damaged save" {
+  tab = mimicked_game().open()
+  lose_the_lime(tab)
+  saved = tab.stored(:local, "bar") else panic("a key saves the game")
+  tab.store(:local, "bar", saved.replace(`"safe":7`, `"safe":-7`))
+  expect text_of(tab, ".remark").starts_with("Some of your savings couldn't be read")
+  tab.click("Hint $2")
+  expect text_of(tab, ".remark") == out_of_reach
+}
