@@ -1,7 +1,7 @@
 // All that's kept from one visit to the next.
 import json { Json }
 import ./bill { Bill }
-import ./night { Night, NightNumber, bottle_capacity, differ_only_in_bottles, opening_stock }
+import ./night { Night, NightNumber, bottle_capacity, differ_only_in_bottles, is_within_reach, opening_stock }
 import ./plumbing { Ingredient, Letter, bottle_for }
 import ./rent { Settlement, rent_for }
 import ./request { is_dry }
@@ -172,6 +172,10 @@ pub fn Bar.play(edit self, move: Move) {
   claim is_new_night or move is :serve or @night.takings() == before.takings()
   claim @night.number >= before.number and @best_takings >= old @best_takings
   claim is_new_night or (@night.number == before.number and @best_takings == old @best_takings)
+
+  // Nobody is charged for a hint that they didn't ask for, or whose word they can't finish.
+  claim @night.hints <= before.hints
+    or (move is :hint and @night.seat is :waiting(wanted) and is_within_reach(wanted.answer, @night))
 
   // The safe changes only by a bill, the rent or a purchase.
   claim if succeeds {

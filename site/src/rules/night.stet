@@ -299,11 +299,28 @@ pub fn Night.top_up(edit self, ingredient: Ingredient) {
 
 pub fn Night.can_hint(self) -> Bool { @seat is :waiting(wanted) and @hints < wanted.answer.size }
 
+// Whether the player could still finish this word with no top-up. They type on from the letters
+// that they keep, which are none after a dump, and at least the blend after the spoon.
+pub spec fn is_within_reach(word: Str, night: Night) -> Bool {
+  drink = Glass.spelling(word)
+  any kept in 0..=min(night.glass.letters.size, drink.letters.size) {
+    (kept == 0 or kept >= night.glass.shaken)
+      and night.glass.letters[..kept] == drink.letters[..kept]
+      and every ingredient: Ingredient {
+        drink.measures[kept..].count(it => it == ingredient) <= night.bottles.left(ingredient)
+      }
+  }
+}
+
 // Gives away one more letter of the answer.
 pub fn Night.hint(edit self) {
   spec before = old self
   spec has_more = before.seat is :waiting(asked) and before.hints < asked.answer.size
-  claim @hints == if has_more { before.hints + 1 } else { before.hints }
+
+  // A hint that's left to give is sold just when its word is within reach.
+  spec is_reachable = before.seat is :waiting(hinted) and is_within_reach(hinted.answer, before)
+  claim @hints == if has_more and is_reachable { before.hints + 1 } else { before.hints }
+  claim fails == (has_more and not is_reachable)
   claim identical(self, Night { ..before, hints: @hints })
 
   if @can_hint() { @hints += 1 }

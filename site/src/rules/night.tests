@@ -1,5 +1,7 @@
+import ../helpers { waiting_for }
 import ./phrases { order_phrase }
 import ./plumbing { letters_of }
+import ./request { some_of }
 
 fn Night.type_in(edit self, word: Str) {
   for letter in letters_of(word) { @press(letter) }
@@ -141,6 +143,53 @@ test "the glass agrees with a plain line of letters, whatever is typed and spoon
 
     expect night.glass == Glass.spelling(line)
     expect night.levels() == levels and night.has_spilled == has_spilled
+  }
+}
+
+// Whether the word can be finished, found by trying it after each number of spoonfuls and after a
+// dump.
+fn Night.can_be_played_to(self, word: Str) -> Bool {
+  var starts: List<Night> = [copy self], spooned = copy self, dumped = copy self
+  while spooned.glass.can_spoon() {
+    spooned.spoon(1)
+    starts.push(spooned)
+  }
+
+  dumped.dump(1)
+  starts.push(dumped)
+  for edit night in starts {
+    rest = word.strip_prefix(night.word()) else continue
+    night.type_in(rest) catch _ { continue }
+    return true
+  }
+
+  false
+}
+
+// The bottles hold the word and at most two measures more. The player starts on it, and then slips.
+test "a hint is sold just when some way of playing on finishes its word" (
+  spare: [u8; 6],
+  right: u8,
+  slips: [u8?; 3],
+) {
+  set_time_limit(3m)
+  word = each("cuts", "trees", "llama", "mimicked", "balloon")
+  drink = Glass.spelling(word)
+  var bottles = Bottles.filled(0)
+  for it in Ingredient.all { bottles.add(it, drink.amount(it) + spare[Int(it)] % 3) }
+  order = json.encode(some_of(drink.measures[0]))
+  var night = Night { number: 2, bottles, seat: json.decode<Seat>(waiting_for(order, word)) }
+  night.type_in(word.first_bytes(right % 9))
+  for slip in slips {
+    if slip is some(key) {
+      _ = night.press(drink.letters[key % drink.size()]) catch _ {}
+    } else if night.glass.size() > 1 {
+      _ = night.spoon(1) catch _ {}
+    }
+
+    before = copy night
+    _ = night.hint() catch _ { expect night == before }
+    expect night.hints == before.hints + Int(before.can_be_played_to(word))
   }
 }
 
