@@ -17,7 +17,7 @@ It's written in Stet, whose pages are experimental. It has been tried only in Ch
 - **Enter** serves the drink, and calls the next guest. A satisfied guest adds the word to your menu.
 - **Backspace,** or the SPOON key, spoons out the top measure, and takes its letter off the paper.
 - **Delete,** the DUMP key or the Dump button dumps the whole glass. What's poured never goes back.
-- **Hint** gives away the next letter of an answer, and **Give up** shows all of it.
+- **Hint** sells the next letter of an answer, and **Give up** shows all of it.
 - **The tag** on a bottle buys a top-up, and **Shop** appears at closing. Tab reaches both.
 
 A drink pays $1 a measure, $3 more if it's new to the menu, and $2 more if nothing was dumped or
@@ -39,6 +39,14 @@ bill loses the $2 for a clean pour, once.
   guest orders again, or the bar closes. Until the glass is empty, the order and the hints stand.
 - If the glass is empty, its top is shaken or nobody is waiting, the spoon changes nothing and costs
   nothing, and the page says why.
+
+## Hints
+
+A hint is sold only while its word is within reach. That's when the player could still finish it
+with no top-up: by typing on, by spooning first, or by dumping first. Otherwise Hint shows no new
+letter, costs nothing and keeps the tip, and the page says that emptying the glass or a top-up is
+the way on. Hints that were already bought stand until the glass is emptied, and are forgiven then
+if their word can't be poured.
 
 ## Money
 
@@ -82,9 +90,9 @@ An answer is a listed word that fills the order from what's left in the bottles.
 
 If only its night can't be read, that night starts over, and the page says "Your saved night
 couldn't be read, so it starts over. Your menu is safe." If the menu is lost too, it says "Your
-saved game couldn't be read, so this is a new one." Either remark stays until the next key, Give up
-or purchase. The damaged save isn't replaced until a move is made, so a reload before then says it
-again.
+saved game couldn't be read, so this is a new one." Either remark stays until the next key, Give up,
+refused hint, top-up or purchase in the shop. The damaged save isn't replaced until a move is made,
+so a reload before then says it again.
 
 A night that starts over keeps the safe and all that's been bought. Damage to one of those costs
 only that one: a safe that can't be read holds $0, and the page says that some savings are lost. A
@@ -135,10 +143,11 @@ These are proved, for the code in site/src/rules.
 - **A guest keeps an order that some word can still fill.** Dumping empties the glass, and the guest
   orders again only if no listed word is left for the order. After a dump, hints stand if their word
   can still be poured, and are forgiven if it can't.
-- **A hint only adds to the count of hints,** up to the length of the answer. **Giving up** only
-  empties the glass, and records that guest as missed. The word that they show is listed and fills
-  the order. That it can still be poured is proved only while the glass is empty, and may be false
-  after a slip.
+- **A hint that's left to give is sold just when its word is within reach:** the bottles hold the
+  rest of the word, after whatever start of it the spoon or a dump can leave in the glass. It only
+  adds one to the count of hints, and a refused one changes nothing. No other move adds a hint.
+- **Giving up** only empties the glass, and records that guest as missed. The word that it and the
+  hints show is listed and fills the order. After a slip, Give up may show one that can't be poured.
 - **A night has eight guests.** Once one is served or given up on, calling seats the next, with a
   fresh glass and a clean bill. The bar closes earlier only if no listed word can be poured. Five
   served earn the next night, unless the rent was short. Otherwise it's played again.
@@ -195,7 +204,8 @@ These are only tested.
 - That a game reads back as it was saved, that a night which starts over keeps its number and gets
   the cellar's measures, that the page says what was lost, and that a damaged save doesn't break the
   page. Finding the safe in a save, and telling an older save by its lack of one, are only tested.
-- The reason that's given for a refused purchase or spoonful, and what the shop says is lacking.
+- The reason that's given for a refused purchase, spoonful or hint, and what the shop says is
+  lacking.
 - What the page does and shows. Page tests play whole nights and saved games from later ones, and
   read back the guest's words, the ticket, the bills, the menu, the bottles' levels, and the pixels
   of the glass, the bottles, the keys and what's been bought. They also check that typing buys
@@ -209,6 +219,7 @@ These are only tested.
 The judge is also compared with a slow one, on every listed word and on all that four keys can type
 in seven strokes. The money is compared with a plain ledger, over random play with a reload after
 every move. The glass is compared with a plain line of letters, over random typing and spooning.
+"Within reach" is compared with trying each way on by real moves, over random slips and low bottles.
 
 The tests run the code that makes the sounds, but nobody has listened to them. The words' spelling
 hasn't been checked against a dictionary. No test times a guest's arrival, which took under 35 ms in

@@ -121,7 +121,10 @@ fn dump() {
   @reply = remarks.on_spill(before, @night)
 }
 
-pub fn hint() { make(:hint) }
+// A remark on the save would hide the reason for a refusal.
+pub fn hint() {
+  if not make(:hint) { @loss = none }
+}
 
 pub fn turn_down() {
   @loss = none

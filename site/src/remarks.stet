@@ -21,6 +21,7 @@ pub fn on_jam(jam: Jam) -> Text {
     :bottle_empty(ingredient) => "The {ingredient.name} bottle is empty."
     :glass_empty => "The glass is empty, so there's nothing for the spoon to take."
     :all_shaken => "The spoon can't take back what's been shaken. {start_over}"
+    :out_of_reach => "No hint, since too little is left to finish its word. Empty the glass or buy a top-up to go on."
   }
 }
 

@@ -18,8 +18,14 @@ pub type Seat = waiting(Request) | satisfied(Order, Bill) | turned_down(Request)
 
 pub type Outcome = served(word: Text, paid: Int) | missed(answer: Text)
 
-// Why a key pours nothing, or the spoon takes nothing.
-pub type Jam = nobody_waiting | glass_full | bottle_empty(Ingredient) | glass_empty | all_shaken
+// Why a key pours nothing, the spoon takes nothing, or Hint shows nothing.
+pub type Jam =
+  | nobody_waiting
+  | glass_full
+  | bottle_empty(Ingredient)
+  | glass_empty
+  | all_shaken
+  | out_of_reach
 
 // Why a drink isn't taken.
 pub type Refusal = nobody_waiting | empty_glass | not_a_word | wrong_drink
@@ -312,6 +318,36 @@ pub spec fn is_within_reach(word: Str, night: Night) -> Bool {
   }
 }
 
+// The more letters are kept, the less there is to pour, so this tries only the most that can be.
+fn Night.can_finish(self, word: Str) -> Bool {
+  claim result == is_within_reach(word, self)
+
+  drink = Glass.spelling(word)
+  var right = 0
+  while right < min(@glass.size(), drink.size()) and @glass.letters[right] == drink.letters[right] {
+    invariant 0 <= right <= min(@glass.letters.size, drink.letters.size)
+    invariant @glass.letters[..right] == drink.letters[..right]
+
+    right += 1
+  }
+
+  kept = if right >= @glass.shaken { right } else { 0 }
+  rest = Glass.typed(drink.letters[kept..])
+  prove rest.measures == drink.measures[kept..]
+  prove every other in 0..=min(@glass.letters.size, drink.letters.size) {
+    if @glass.letters[..other] == drink.letters[..other] { other <= right }
+  }
+
+  prove every fewer in 0..=kept {
+    every ingredient: Ingredient {
+      drink.measures[kept..].count(it => it == ingredient)
+        <= drink.measures[fewer..].count(it => it == ingredient)
+    }
+  }
+
+  @bottles.can_pour(rest)
+}
+
 // Gives away one more letter of the answer.
 pub fn Night.hint(edit self) {
   spec before = old self
@@ -323,7 +359,9 @@ pub fn Night.hint(edit self) {
   claim fails == (has_more and not is_reachable)
   claim identical(self, Night { ..before, hints: @hints })
 
-  if @can_hint() { @hints += 1 }
+  if not @can_hint() { return }
+  if @seat is :waiting(wanted) and not @can_finish(wanted.answer) { fail Jam.out_of_reach }
+  @hints += 1
 }
 
 // Gives up on the guest. The glass is poured away, and nothing goes back in the bottles.
