@@ -132,3 +132,10 @@ pub fn mimicked_game() -> Save {
     savings: `"safe":7,"owned":["gramophone"]`,
   }
 }
+
+// The saved game, the open dialog, the remark and whatever has the focus, which is all that decides
+// what the next key does.
+pub fn footing(tab: BrowserTab) -> (Text?, List<Text>) {
+  shown = ["dialog > h2", ".remark", ":focus:not(main)"].map(selector => text_of(tab, selector))
+  (tab.stored(:local, "bar"), shown + ["{tab.count(css("button:focus"))} buttons have the focus"])
+}

@@ -1,6 +1,6 @@
 // A press that's thought better of.
-import test_tabs { css }
-import ../helpers { open_bar, text_of, type_word }
+import test_tabs { BrowserTab, css, wait }
+import ../helpers { Save, closed, cuts_game, open_bar, footing, text_of, type_word }
 
 with test_tabs
 
@@ -20,4 +20,39 @@ test "a button that's reached by Tab takes its own Enter" {
   expect tab.is_focused("Give up")
   tab.press("enter")
   expect text_of(tab, ".speech p") == "What a pity. CAM would have done nicely."
+}
+
+type Screen = pouring | bill | closing | help | shop | ending
+
+fn open_at(screen: Screen) -> BrowserTab {
+  savings = `"safe":500,"owned":["deed"]`
+  is_closed = screen is :closing | :shop | :ending
+  tab = (if is_closed { Save { night: 2, seat: closed, savings } } else { cuts_game() }).open()
+  tab.resize(1280, 1000)
+  if not is_closed { type_word(tab, "cuts") }
+  if screen == :bill { tab.press("enter") }
+  if screen == :help { tab.click("Help") }
+  if screen is :shop | :ending { tab.click("Shop") }
+  wait(1s)
+  if screen == :ending { tab.click("See the ending") }
+  wait(1s)
+  tab
+}
+
+// The buttons are found on the page, so this covers any that's added later.
+test "a press that slides off any button changes nothing, wherever the focus is" {
+  set_time_limit(3m)
+  tab = open_at(each(Screen.all))
+  if each(false, true) { tab.press("tab") }
+  before = footing(tab)
+  buttons = if tab.count(css("dialog")) > 0 { "dialog button" } else { "button" }
+  for box in tab.bounding_boxes(css(buttons)) {
+    for (x, y) in [(box.x, box.y - 3.0), (2.0, 2.0)] {
+      tab.point_at(css("main"), box.x + box.width / 2.0, box.y + box.height / 2.0)
+      tab.pointer_down()
+      tab.point_at(css("main"), x, y)
+      tab.pointer_up()
+      expect footing(tab) == before
+    }
+  }
 }

@@ -1,7 +1,9 @@
 import test_tabs { BrowserTab, css, wait }
 import ../helpers {
-  Save, give_up_on, menu_of, open_bar, some_cream, text_of, tinkered, type_word, waiting_for,
+  Save, footing, give_up_on, menu_of, open_bar, some_cream, text_of, tinkered, type_word,
+  waiting_for,
 }
+import ../scene/keyboard { keycaps }
 import ../scene/layout { Layout, Place }
 
 with test_tabs
@@ -56,6 +58,39 @@ test "each click on the spoon's key takes one letter, and the DUMP key takes the
   expect tab.name_of(css("canvas")).starts_with("The glass holds FA:")
   click_typewriter(tab, 59, 300)
   expect tab.name_of(css("canvas")).starts_with("The glass is empty.")
+}
+
+fn slide_on_typewriter(tab: BrowserTab, from: (F64, F64), to: (F64, F64)) {
+  start = spot(tab, plan => plan.typewriter, from.0, from.1)
+  end = spot(tab, plan => plan.typewriter, to.0, to.1)
+  tab.point_at(css("canvas"), start.0, start.1)
+  tab.pointer_down()
+  tab.point_at(css("canvas"), end.0, end.1)
+  tab.pointer_up()
+}
+
+test "a press that slides off any drawn key, or onto one, changes nothing" {
+  set_time_limit(3m)
+  tab = open_bar()
+  type_word(tab, "fan")
+  paper = (300.0, 40.0)
+  for cap in keycaps { slide_on_typewriter(tab, paper, (cap.x, cap.y)) }
+  expect tab.name_of(css("canvas")).starts_with("The glass holds FAN:")
+
+  tab.focus("Help")
+  before = footing(tab)
+  for at, cap in keycaps {
+    next = keycaps[(at + 1) % keycaps.size]
+    for end in [paper, (next.x, next.y)] {
+      slide_on_typewriter(tab, (cap.x, cap.y), end)
+      expect footing(tab) == before
+    }
+  }
+
+  // A press that stays on its key counts, and the Enter after it isn't Help's.
+  slide_on_typewriter(tab, (470.0, 144.0), (510.0, 150.0))
+  tab.press("enter")
+  expect text_of(tab, ".remark").starts_with("FA isn't in the bar's word list.")
 }
 
 fn tap_typewriter(tab: BrowserTab, x: F64, y: F64) {
