@@ -27,6 +27,9 @@ every key.
 
 Up to the fifth night, each has less in the bottles, and later nights are like the fifth.
 
+A press that slides off a button or a drawn key changes nothing, not even what Enter does next. A
+button that's reached by Tab takes its own Enter.
+
 ## The spoon
 
 Each press takes one measure, and a held key takes only one. The measure is thrown away, and typing
@@ -213,6 +216,8 @@ These are only tested.
   scrolled past the header.
 - That a double click skips no bill or guest, and buys one top-up or one thing from the shop. On a
   letter, SPOON or Hint, it counts twice.
+- That a press which slides off changes nothing. That's tried with a mouse, on every button of every
+  screen and on every drawn key.
 - That a held Backspace takes one letter, that each spoonful is seen to go, and that an upright
   phone shows the closing bill's buttons. The paper is read back by the color under each letter.
 

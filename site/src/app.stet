@@ -3,6 +3,7 @@ import ./game
 import ./rules/plumbing { letters_of }
 import ./scene/keyboard { Key }
 import ./sound
+import ./views/clicks
 import ./views/controls { Controls }
 import ./views/masthead { Masthead }
 import ./views/menu { Menu }
@@ -24,6 +25,9 @@ view Page() {
     tabindex="-1"
     autofocus
     on.keydown={hear_key(event)}
+    on.mousedown={clicks.keep_focus(event)}
+    // A button that's disabled sends no mousedown.
+    on.pointerdown={clicks.keep_focus(event)}
   >
     <Masthead/>
     <Stage/>

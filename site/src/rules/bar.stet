@@ -1,7 +1,9 @@
 // All that's kept from one visit to the next.
 import json { Json }
 import ./bill { Bill }
-import ./night { Night, NightNumber, bottle_capacity, differ_only_in_bottles, is_within_reach, opening_stock }
+import ./night {
+  Night, NightNumber, bottle_capacity, differ_only_in_bottles, is_within_reach, opening_stock,
+}
 import ./plumbing { Ingredient, Letter, bottle_for }
 import ./rent { Settlement, rent_for }
 import ./request { is_dry }
@@ -175,7 +177,9 @@ pub fn Bar.play(edit self, move: Move) {
 
   // Nobody is charged for a hint that they didn't ask for, or whose word they can't finish.
   claim @night.hints <= before.hints
-    or (move is :hint and @night.seat is :waiting(wanted) and is_within_reach(wanted.answer, @night))
+    or (move is :hint
+      and @night.seat is :waiting(wanted)
+      and is_within_reach(wanted.answer, @night))
 
   // The safe changes only by a bill, the rent or a purchase.
   claim if succeeds {

@@ -1,4 +1,5 @@
-// Tells a click that was meant from the rest of a double click.
+// Tells a click that was meant from the rest of a double click, and from a press that slides off.
+import browser
 import ../game
 import ../rules/night { Seat }
 
@@ -28,5 +29,8 @@ pub fn may_buy(click: PointerEvent) -> Bool {
   click.click_count <= 1
 }
 
-// A press that slid off a thing for sale would leave the focus there, for the next Enter to buy it.
-pub fn keep_focus(press: PointerEvent) { press.prevent_default() }
+// A press that slid off a button would leave the focus there, for the next Enter to press it.
+pub fn keep_focus(press: PointerEvent) {
+  target = event_of(press.handle)?.target?.as<Element>() else return
+  if target.closest("button") is not none { press.prevent_default() }
+}

@@ -22,14 +22,14 @@ test "a button that's reached by Tab takes its own Enter" {
   expect text_of(tab, ".speech p") == "What a pity. CAM would have done nicely."
 }
 
-type Screen = pouring | bill | closing | help | shop | ending
+type Screen = ordering | pouring | bill | closing | help | shop | ending
 
 fn open_at(screen: Screen) -> BrowserTab {
   savings = `"safe":500,"owned":["deed"]`
   is_closed = screen is :closing | :shop | :ending
   tab = (if is_closed { Save { night: 2, seat: closed, savings } } else { cuts_game() }).open()
-  tab.resize(1280, 1000)
-  if not is_closed { type_word(tab, "cuts") }
+  tab.set_frame_rate(1)
+  if screen is :pouring | :bill { type_word(tab, "cuts") }
   if screen == :bill { tab.press("enter") }
   if screen == :help { tab.click("Help") }
   if screen is :shop | :ending { tab.click("Shop") }
@@ -45,14 +45,16 @@ test "a press that slides off any button changes nothing, wherever the focus is"
   tab = open_at(each(Screen.all))
   if each(false, true) { tab.press("tab") }
   before = footing(tab)
-  buttons = if tab.count(css("dialog")) > 0 { "dialog button" } else { "button" }
-  for box in tab.bounding_boxes(css(buttons)) {
-    for (x, y) in [(box.x, box.y - 3.0), (2.0, 2.0)] {
-      tab.point_at(css("main"), box.x + box.width / 2.0, box.y + box.height / 2.0)
-      tab.pointer_down()
-      tab.point_at(css("main"), x, y)
-      tab.pointer_up()
-      expect footing(tab) == before
-    }
+  within = if tab.count(css("dialog")) > 0 { "dialog" } else { "main" }
+  origin = tab.bounding_box(css(within))
+  for box in tab.bounding_boxes(css("{within} button")) {
+    (x, y) = (box.x - origin.x + box.width / 2.0, box.y - origin.y + box.height / 2.0)
+    tab.point_at(css(within), x, y)
+    tab.pointer_down()
+
+    // This is the window's corner, which is outside any dialog.
+    tab.point_at(css(within), 2.0 - origin.x, 2.0 - origin.y)
+    tab.pointer_up()
+    expect footing(tab) == before
   }
 }

@@ -62,7 +62,6 @@ view Shop(on.close, on.ending) {
             <button
               class.primary={denial is none}
               aria-label="Buy the {ware.name} for ${ware.price}"
-              on.mousedown={clicks.keep_focus(event)}
               on.click={buy(event, ware)}
             >
               "Buy ${ware.price}"

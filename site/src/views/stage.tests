@@ -72,6 +72,7 @@ fn slide_on_typewriter(tab: BrowserTab, from: (F64, F64), to: (F64, F64)) {
 test "a press that slides off any drawn key, or onto one, changes nothing" {
   set_time_limit(3m)
   tab = open_bar()
+  tab.set_frame_rate(1)
   type_word(tab, "fan")
   paper = (300.0, 40.0)
   for cap in keycaps { slide_on_typewriter(tab, paper, (cap.x, cap.y)) }

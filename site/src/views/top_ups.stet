@@ -24,7 +24,6 @@ pub view TopUps() {
         data-tip="Add {top_up_measures} measures of {ingredient.name} for ${top_up_price}"
         style.left="{x}px"
         style.top="{y}px"
-        on.mousedown={clicks.keep_focus(event)}
         on.click={top_up(event, ingredient)}
       >
         <span>"+{top_up_measures} ${top_up_price}"</span>
