@@ -1,5 +1,5 @@
 import test_tabs { BrowserTab, css, wait }
-import ../helpers { Save, give_up_on, guts, levels, text_of, type_word, waiting_for }
+import ../helpers { Save, cuts_game, give_up_on, guts, levels, text_of, type_word, waiting_for }
 
 with test_tabs
 
@@ -88,4 +88,33 @@ test "a tag says what it buys when the pointer rests on it" {
   tab.hover(tag("lime"))
   wait(1s)
   expect tab.is_visible("Add 4 measures of lime for $5")
+}
+
+// Puts a finger on a point of the window, whatever is there.
+fn tap_at(tab: BrowserTab, x: F64, y: F64) {
+  page = tab.bounding_box(css("main"))
+  tab.finger_down(css("main"), x - page.x, y - page.y)
+  tab.finger_up()
+  wait(600ms)
+}
+
+test "a tap on a remark buys nothing, and a finger can still top up" {
+  set_time_limit(2m)
+  tab = cuts_game().open()
+  tab.resize(each(360, 390), 800)
+  type_word(tab, "cute")
+  tab.press("enter")
+  wait(1s)
+
+  // The foot of the remark is what's nearest to the tags.
+  remark = tab.bounding_box(css(".remark"))
+  for box in tab.bounding_boxes(css(".top-ups button")) {
+    tap_at(tab, box.x + box.width / 2.0, remark.y + remark.height - 1.0)
+    expect levels(tab) == [10, 9, 8, 9, 10, 10] and safe(tab) == "$25"
+  }
+
+  expect text_of(tab, ".remark").starts_with("There's mango in it")
+  tab.tap(tag("lime"))
+  expect levels(tab) == [10, 9, 12, 9, 10, 10] and safe(tab) == "$20"
+  expect tab.name_of(css("canvas")).starts_with("The glass holds CUTE:")
 }
