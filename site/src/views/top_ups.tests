@@ -1,5 +1,7 @@
 import test_tabs { BrowserTab, css, wait }
-import ../helpers { Save, cuts_game, give_up_on, guts, levels, text_of, type_word, waiting_for }
+import ../helpers {
+  Save, cuts_game, give_up_on, guts, levels, text_of, type_word, waiting_for, windows,
+}
 
 with test_tabs
 
@@ -117,4 +119,29 @@ test "a tap on a remark buys nothing, and a finger can still top up" {
   tab.tap(tag("lime"))
   expect levels(tab) == [10, 9, 12, 9, 10, 10] and safe(tab) == "$20"
   expect tab.name_of(css("canvas")).starts_with("The glass holds CUTE:")
+}
+
+test "in any window, the longest remark can be read, hides no button, and sells nothing" {
+  set_time_limit(4m)
+  order = `{"parts":[{"ingredient":"soda","count":1},{"ingredient":"mango","count":2}],`
+    + `"style":"shaken"}`
+
+  tab = Save { night: 2, seat: waiting_for(order, "bee"), savings: `"safe":25` }.open()
+  type_word(tab, "due")
+  tab.press("enter")
+  expect text_of(tab, ".remark").starts_with("It isn't all shaken.")
+  for (width, height) in windows {
+    tab.resize(width, height)
+    wait(250ms)
+    remark = tab.bounding_box(css(".remark"))
+    expect remark.y >= tab.bounding_box(css("main")).y
+    expect not tab.bounding_boxes(css("button")).any(button => button.overlaps(remark))
+
+    // A browser moves a tap to a button that's near it, unless it's on something that takes taps.
+    lime = tab.bounding_box(tag("lime"))
+    tab.finger_down(css(".remark"), lime.x + lime.width / 2.0 - remark.x, remark.height - 1.0)
+    tab.finger_up()
+    wait(500ms)
+    expect safe(tab) == "$25"
+  }
 }
