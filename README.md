@@ -61,7 +61,8 @@ bar closes, however it closes. If the safe holds too little, nothing is taken, n
 the night is played again.
 
 **A top-up** costs $5, and adds 4 measures to one bottle, unless that would take it over 20. It can
-be bought at any time until the bar closes, and changes only that bottle and the safe.
+be bought at any time until the bar closes, and changes only that bottle and the safe. A remark
+stays above the tags, so they can always be seen and tapped, and a tap on it does nothing.
 
 **The shop** is open while the bar is closed, after the rent. It sells each of these once, for good.
 On a phone, its button and the one that opens the next night are in view as the bar closes.
@@ -218,6 +219,7 @@ These are only tested.
   letter, SPOON or Hint, it counts twice.
 - That a press which slides off changes nothing. That's tried with a mouse, on every button of every
   screen and on every drawn key.
+- That a remark hides no tag, and that a tap on it buys nothing. That's tried in 54 sizes of window.
 - That a held Backspace takes one letter, that each spoonful is seen to go, and that an upright
   phone shows the closing bill's buttons. The paper is read back by the color under each letter.
 

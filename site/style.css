@@ -61,7 +61,7 @@ h1 {
 .stage canvas { position: absolute; width: 100%; height: 100%; touch-action: manipulation; user-select: none; -webkit-tap-highlight-color: transparent }
 .over-key { cursor: pointer }
 
-/* A tag's button takes in the gauge below it, to be big enough for a finger. --unit is the rack's. */
+/* --unit is the rack's, and --size is how many of those a tag's button takes up. */
 .top-ups { grid-area: stage; position: relative; pointer-events: none }
 
 .top-ups button {
@@ -70,8 +70,8 @@ h1 {
   grid-template: 1fr 1fr / 100%;
   place-items: end center;
   gap: 0;
-  width: calc(94 * var(--unit));
-  height: calc(94 * var(--unit));
+  width: calc(var(--size) * var(--unit));
+  height: calc(var(--size) * var(--unit));
   min-height: 0;
   padding: 0;
   translate: -50% -50%;
@@ -200,18 +200,28 @@ button.primary { background: var(--brass); color: var(--ink); font-weight: 700 }
   overflow: hidden;
 }
 
-.remark {
+/* A remark that's too tall for the room above the tags grows upward, so it can never hide one. */
+.above-tags {
   grid-area: stage;
-  place-self: start center;
   z-index: 1;
-  margin: 0.6rem;
+  display: flex;
+  flex-direction: column;
+  align-items: center;
+  justify-content: flex-end;
+  padding: 0.6rem 0.6rem 0.25rem;
+  pointer-events: none;
+}
+
+.remark {
+  margin: 0 0 auto;
   padding: 0.5rem 1.1rem;
   border-radius: 1.2rem;
   background: #8f2233;
   box-shadow: 0 4px 16px #0008;
   font-size: 1.1rem;
+  line-height: 1.25;
   text-align: center;
-  pointer-events: none;
+  pointer-events: auto;
 }
 
 .remark:empty { padding: 0 }
@@ -309,6 +319,7 @@ button.primary { background: var(--brass); color: var(--ink); font-weight: 700 }
   .parts { gap: 0.15rem }
   .ticket .checks { display: flex; flex-wrap: wrap; gap: 0.1rem 0.7rem; padding: 0.25rem 0; font-size: 0.85rem }
   .advice { font-size: 0.9rem }
+  .remark { padding: 0.4rem 0.7rem; font-size: 1rem }
   .menu { grid-area: menu; margin: 0.5rem }
   .controls { grid-area: controls; margin: 0.5rem }
 

@@ -8,6 +8,7 @@ import ./views/controls { Controls }
 import ./views/masthead { Masthead }
 import ./views/menu { Menu }
 import ./views/receipts { Closing, NoSale, Receipt }
+import ./views/remark { Remark }
 import ./views/speech { Speech }
 import ./views/stage { Stage }
 import ./views/ticket { Ticket }
@@ -43,7 +44,7 @@ view Page() {
       <Menu words={game.bar.menu}/>
     </aside>
     if game.night.seat is not :closed { <TopUps/> }
-    <p class="remark" role="status">{game.remark}</p>
+    <Remark/>
   </main>
 }
 

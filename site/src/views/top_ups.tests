@@ -137,7 +137,6 @@ test "in any window, the longest remark can be read, hides no button, and sells 
     expect remark.y >= tab.bounding_box(css("main")).y
     expect not tab.bounding_boxes(css("button")).any(button => button.overlaps(remark))
 
-    // A browser moves a tap to a button that's near it, unless it's on something that takes taps.
     lime = tab.bounding_box(tag("lime"))
     tab.finger_down(css(".remark"), lime.x + lime.width / 2.0 - remark.x, remark.height - 1.0)
     tab.finger_up()
