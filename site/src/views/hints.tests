@@ -67,3 +67,26 @@ test "a refused hint says why, even over the remark on a damaged save" {
   tab.click("Hint $2")
   expect text_of(tab, ".remark") == out_of_reach
 }
+
+test "the remark that hints are free goes as soon as another is bought" {
+  tab = mimicked_game().open()
+  tab.click("Hint $2")
+  type_word(tab, "t")
+  tab.press("delete")
+  expect text_of(tab, ".remark") == "The hinted word can't be poured now, so those hints are free."
+  tab.click("Hint $2")
+  expect text_of(tab, ".hinted") == "S_______" and text_of(tab, ".remark") == ""
+  tab.click("Hint $2")
+  type_word(tab, "skinnier")
+  tab.press("enter")
+  expect text_of(tab, "dl div") == "8 measures $8 | New to the menu $3 | 2 hints −$4 | Paid $7"
+}
+
+test "a hint leaves a remark that's still true" {
+  tab = cuts_game().open()
+  type_word(tab, "cute")
+  tab.press("enter")
+  tab.click("Hint $2")
+  expect text_of(tab, ".hinted") == "C___"
+  expect text_of(tab, ".remark").starts_with("There's mango in it")
+}
