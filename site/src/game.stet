@@ -24,6 +24,13 @@ var loss = loss_in_save()
 
 pub live remark: Text = if @loss is some(lost) { remarks.on_loss(lost) } else { @reply }
 
+// Whatever has happened since, what the page says of hints is true of the ticket beside it.
+tested claim if @remark == remarks.hints_forgiven { @night.hints == 0 }
+
+tested claim if @remark == remarks.hint_refused {
+  @night.seat is :waiting(wanted) and not @night.can_finish(wanted.answer)
+}
+
 pub var motion = Motion {}
 
 fn loss_in_save() -> Loss? { loss_in(try Storage.get(:local, save_key)) }

@@ -6,6 +6,10 @@ import ./rules/order { Order }
 import ./rules/shop { Denial }
 
 const start_over = "Dump it (Delete) to start over."
+pub const hints_forgiven = "The hinted word can't be poured now, so those hints are free."
+
+pub const hint_refused =
+  "No hint, since too little is left to finish its word. Empty the glass or buy a top-up to go on."
 
 pub table on_loss(loss: Loss) -> Str {
   :night             => "Your saved night couldn't be read, so it starts over. Your menu is safe."
@@ -21,7 +25,7 @@ pub fn on_jam(jam: Jam) -> Text {
     :bottle_empty(ingredient) => "The {ingredient.name} bottle is empty."
     :glass_empty => "The glass is empty, so there's nothing for the spoon to take."
     :all_shaken => "The spoon can't take back what's been shaken. {start_over}"
-    :out_of_reach => "No hint, since too little is left to finish its word. Empty the glass or buy a top-up to go on."
+    :out_of_reach => hint_refused
   }
 }
 
@@ -102,7 +106,7 @@ pub fn on_spill(before: Night, after: Night) -> Text {
   }
 
   if before.hints > after.hints {
-    "The hinted word can't be poured now, so those hints are free."
+    hints_forgiven
   } else {
     ""
   }

@@ -319,7 +319,7 @@ pub spec fn is_within_reach(word: Str, night: Night) -> Bool {
 }
 
 // The more letters are kept, the less there is to pour, so this tries only the most that can be.
-fn Night.can_finish(self, word: Str) -> Bool {
+pub fn Night.can_finish(self, word: Str) -> Bool {
   claim result == is_within_reach(word, self)
 
   drink = Glass.spelling(word)

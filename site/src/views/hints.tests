@@ -82,6 +82,17 @@ test "the remark that hints are free goes as soon as another is bought" {
   expect text_of(tab, "dl div") == "8 measures $8 | New to the menu $3 | 2 hints −$4 | Paid $7"
 }
 
+test "a refusal goes when a hint is sold, even if the top-up was another tab's" {
+  tab = mimicked_game().open()
+  lose_the_lime(tab)
+  tab.click("Hint $2")
+  expect text_of(tab, ".remark") == out_of_reach
+  saved = tab.stored(:local, "bar") else panic("a key saves the game")
+  tab.store(:local, "bar", saved.replace("[9,10,0,", "[9,10,4,"), is_heard: each(true, false))
+  tab.click("Hint $2")
+  expect text_of(tab, ".hinted") == "M_______" and text_of(tab, ".remark") == ""
+}
+
 test "a hint leaves a remark that's still true" {
   tab = cuts_game().open()
   type_word(tab, "cute")
