@@ -49,7 +49,7 @@ A hint is sold only while its word is within reach. That's when the player could
 with no top-up: by typing on, by spooning first, or by dumping first. Otherwise Hint shows no new
 letter, costs nothing and keeps the tip, and the page says that emptying the glass or a top-up is
 the way on. Hints that were already bought stand until the glass is emptied, and are forgiven then
-if their word can't be poured.
+if their word can't be poured. The remark that they're free goes as soon as another is bought.
 
 ## Money
 
@@ -219,6 +219,8 @@ These are only tested.
   letter, SPOON or Hint, it counts twice.
 - That a press which slides off changes nothing. That's tried with a mouse, on every button of every
   screen and on every drawn key.
+- That the page calls hints free only while none is on the ticket, and says that one was refused
+  only while its word is out of reach. That's checked after each event of every page test.
 - That a remark hides no tag, and that a tap on it buys nothing. That's tried in 54 sizes of window.
 - That a held Backspace takes one letter, that each spoonful is seen to go, and that an upright
   phone shows the closing bill's buttons. The paper is read back by the color under each letter.

@@ -128,8 +128,11 @@ fn dump() {
   @reply = remarks.on_spill(before, @night)
 }
 
-// A remark on the save would hide the reason for a refusal.
 pub fn hint() {
+  // Any other remark is still true after a hint.
+  if @reply == remarks.hints_forgiven { @reply = "" }
+
+  // A remark on the save would hide the reason for a refusal.
   if not make(:hint) { @loss = none }
 }
 
