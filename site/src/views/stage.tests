@@ -1,6 +1,6 @@
 import test_tabs { BrowserTab, css, wait }
 import ../helpers {
-  Save, footing, give_up_on, menu_of, open_bar, some_cream, text_of, tinkered, type_word,
+  Save, footing, give_up_on, menu_of, open_bar, serve_all, some_cream, text_of, tinkered, type_word,
   waiting_for,
 }
 import ../scene/keyboard { keycaps }
@@ -140,6 +140,26 @@ test "on a phone the closing bill's buttons are in view, however far the page wa
   expect are_in_view(tab, ".controls button", F64(height))
   tab.tap("Shop")
   expect tab.is_visible("Back to the bar")
+}
+
+test "in a short window both closing buttons are in view, and each works" {
+  set_time_limit(3m)
+  (width, height) = each((800, 390), (844, 390), (667, 375), (1280, 600), (390, 800))
+  tab = open_bar()
+  tab.resize(width, height)
+  serve_all(tab, ["fan"])
+  give_up_on(tab, 6)
+  tab.click("Give up")
+  tab.click("Close up")
+  wait(1s)
+  expect text_of(tab, ".controls button") == "Open for night 1 | Shop"
+  expect are_in_view(tab, ".controls button", F64(height))
+  tab.click("Shop")
+  wait(1s)
+  tab.click("Back to the bar")
+  wait(1s)
+  tab.click("Open for night 1")
+  expect text_of(tab, ".progress") == "Night 1 $0"
 }
 
 test "only the keys that the order calls for are lit" {
