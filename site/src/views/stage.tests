@@ -1,7 +1,7 @@
 import test_tabs { BrowserTab, css, wait }
 import ../helpers {
   Save, footing, give_up_on, menu_of, open_bar, serve_all, some_cream, text_of, tinkered, type_word,
-  waiting_for,
+  waiting_for, windows,
 }
 import ../scene/keyboard { keycaps }
 import ../scene/layout { Layout, Place }
@@ -160,6 +160,36 @@ test "in a short window both closing buttons are in view, and each works" {
   wait(1s)
   tab.click("Open for night 1")
   expect text_of(tab, ".progress") == "Night 1 $0"
+}
+
+// Turns the wheel, after which the closing buttons have to be in view.
+fn scroll_closed_bar(tab: BrowserTab, distance: F64, height: F64) {
+  tab.scroll_by(css(".controls"), 0, distance)
+  expect are_in_view(tab, ".controls button", height)
+}
+
+test "in any window the closing buttons stay in view, and the whole bill can be read clear of them" {
+  set_time_limit(6m)
+  save = Save { night: 5, paid: [5, 5, 5, 5], missed: 3, menu: menu_of(60), savings: `"safe":0` }
+  tab = save.open()
+  give_up_on(tab, 1)
+  for (width, height) in windows {
+    tab.resize(width, height)
+    expect are_in_view(tab, ".controls button", F64(height))
+    scroll_closed_bar(tab, -5000, F64(height))
+
+    // The lines between these two pass through the same gap.
+    for line in [".paper dl:first-child > :first-child", ".accounts > :last-child"] {
+      box = tab.bounding_box(css(line))
+      hidden = box.y + box.height - tab.bounding_box(css(".controls")).y
+      if hidden > 0.0 { scroll_closed_bar(tab, hidden + 1.0, F64(height)) }
+      shown = tab.bounding_box(css(line))
+      expect are_in_view(tab, line, F64(height))
+      expect not tab.bounding_boxes(css("header, .controls")).any(it => it.overlaps(shown))
+    }
+
+    scroll_closed_bar(tab, 5000, F64(height))
+  }
 }
 
 test "only the keys that the order calls for are lit" {
