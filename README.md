@@ -65,7 +65,8 @@ be bought at any time until the bar closes, and changes only that bottle and the
 stays above the tags, so they can always be seen and tapped, and a tap on it does nothing.
 
 **The shop** is open while the bar is closed, after the rent. It sells each of these once, for good.
-On a phone, its button and the one that opens the next night are in view as the bar closes.
+Its button and the one that opens the next night stay in view, and in a short window the bill
+scrolls behind them.
 
 | | Price | |
 |-|-|-|
@@ -222,8 +223,10 @@ These are only tested.
 - That the page calls hints free only while none is on the ticket, and says that one was refused
   only while its word is out of reach. That's checked after each event of every page test.
 - That a remark hides no tag, and that a tap on it buys nothing. That's tried in 54 sizes of window.
-- That a held Backspace takes one letter, that each spoonful is seen to go, and that an upright
-  phone shows the closing bill's buttons. The paper is read back by the color under each letter.
+- That the closing bill's buttons stay in view, and that the bill can be read clear of them, in the
+  same 54 windows as the remark.
+- That a held Backspace takes one letter, and that each spoonful is seen to go. The paper is read
+  back by the color under each letter.
 
 The judge is also compared with a slow one, on every listed word and on all that four keys can type
 in seven strokes. The money is compared with a plain ledger, over random play with a reload after

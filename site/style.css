@@ -94,11 +94,12 @@ h1 {
 .top-ups button.denied span { border-color: #94702c; background: #17181d; color: #b9a57c }
 
 aside {
+  --edge: 1rem;
   grid-area: side;
   display: flex;
   flex-direction: column;
   gap: 0.85rem;
-  padding: 1rem 1.25rem;
+  padding: var(--edge) 1.25rem;
   overflow-y: auto;
 }
 
@@ -173,6 +174,16 @@ aside li { margin: 0 }
 .controls > button:not(.primary), .shop button:not(.primary) { background: #1d4a50 }
 button.primary { background: var(--brass); color: var(--ink); font-weight: 700 }
 
+/* The closing bill is long, so its buttons stick to whichever edge they'd otherwise be beyond. */
+.closed .controls {
+  position: sticky;
+  inset-block: calc(-1 * var(--edge));
+  z-index: 2;
+  margin-block: -0.5rem;
+  padding-block: 0.5rem;
+  background: var(--night);
+}
+
 .menu {
   flex: 1 0 7rem;
   padding: 0.6rem 0.9rem;
@@ -208,6 +219,7 @@ button.primary { background: var(--brass); color: var(--ink); font-weight: 700 }
   flex-direction: column;
   align-items: center;
   justify-content: flex-end;
+  height: var(--room);
   padding: 0.6rem 0.6rem 0.25rem;
   pointer-events: none;
 }
@@ -283,7 +295,7 @@ button.primary { background: var(--brass); color: var(--ink); font-weight: 700 }
 @media (max-height: 32rem) {
   :root { font-size: 80% }
   main > header { padding-block: 0 }
-  aside { gap: 0.5rem; padding: 0.5rem }
+  aside { --edge: 0.5rem; gap: 0.5rem; padding-inline: 0.5rem }
   .speech p { font-size: 1.1rem }
   .ticket .checks { grid-template-columns: auto auto }
 }
@@ -309,7 +321,7 @@ button.primary { background: var(--brass); color: var(--ink); font-weight: 700 }
   .progress, .money { font-size: min(1rem, 4.2vw) }
   .progress { grid-area: progress }
   .money { grid-area: money; justify-self: end; margin-left: 0.6rem }
-  aside { display: contents }
+  aside { --edge: 0px; display: contents }
   .stage { width: 100%; height: min(100vw, 60dvh); min-height: 19rem }
   .speech { grid-area: speech; min-height: 4.6rem; margin: 0.4rem 0.5rem; padding: 0.35rem 0.75rem }
   .speech p { font-size: 1rem }
@@ -323,18 +335,10 @@ button.primary { background: var(--brass); color: var(--ink); font-weight: 700 }
   .menu { grid-area: menu; margin: 0.5rem }
   .controls { grid-area: controls; margin: 0.5rem }
 
-  /* The closing bill is long, so its buttons go above the typewriter. They span the rows below too,
-     so that they can stay in view on a page that had been scrolled down. */
-  main.closed { grid-template: "header" "speech" "paper" "controls" 3.6rem "stage" "menu" 1fr / minmax(0, 1fr) }
-
-  .closed .controls {
-    grid-row-end: menu;
-    align-self: start;
-    position: sticky;
-    top: 0;
-    z-index: 2;
-    margin: 0;
-    padding: 0.5rem;
-    background: var(--night);
-  }
+  /* The closing buttons go above the typewriter. In a grid they couldn't stick beyond their own row. */
+  main.closed { display: flex; flex-direction: column }
+  .closed .controls { margin: 0; padding: 0.5rem }
+  .closed .above-tags { order: 1; margin-bottom: calc(-1 * var(--room)) }
+  .closed .stage { order: 2 }
+  .closed .menu { order: 3; flex-basis: auto }
 }

@@ -6,7 +6,7 @@ import ./top_ups { top_of_tags }
 pub view Remark() {
   room = stage.size.map(((width, height)) => top_of_tags(width, height))
 
-  <div class="above-tags" style.height="{room else 0.0}px">
+  <div class="above-tags" style.--room="{room else 0.0}px">
     <p class="remark" role="status">{game.remark}</p>
   </div>
 }

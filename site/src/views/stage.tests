@@ -138,6 +138,7 @@ test "on a phone the closing bill's buttons are in view, however far the page wa
   wait(1s)
   expect text_of(tab, ".controls button") == "Open for night 5 | Shop"
   expect are_in_view(tab, ".controls button", F64(height))
+  expect tab.bounding_box(css(".menu li:last-child")).overlaps(tab.bounding_box(css(".menu")))
   tab.tap("Shop")
   expect tab.is_visible("Back to the bar")
 }
