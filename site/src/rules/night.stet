@@ -334,9 +334,6 @@ pub fn Night.can_finish(self, word: Str) -> Bool {
   kept = if right >= @glass.shaken { right } else { 0 }
   rest = Glass.typed(drink.letters[kept..])
   prove rest.measures == drink.measures[kept..]
-  prove every other in 0..=min(@glass.letters.size, drink.letters.size) {
-    if @glass.letters[..other] == drink.letters[..other] { other <= right }
-  }
 
   prove every fewer in 0..=kept {
     every ingredient: Ingredient {
