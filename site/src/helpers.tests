@@ -142,5 +142,6 @@ pub fn footing(tab: BrowserTab) -> (Text?, List<Text>) {
 
 // Phones that are held either way, tablets and laptops, with sizes on both sides of each change of
 // layout.
-pub const windows: List<(Int, Int)> = [320, 360, 390, 568, 640, 667, 844, 960, 1280]
-  .flat_map(width => [320, 390, 520, 640, 800, 1024].map(height => (width, height)))
+pub const windows: List<(Int, Int)> = [320, 360, 390, 568, 640, 667, 844, 960, 1280].flat_map(
+  width => [320, 390, 520, 640, 800, 1024].map(height => (width, height))
+)

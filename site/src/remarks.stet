@@ -105,9 +105,5 @@ pub fn on_spill(before: Night, after: Night) -> Text {
     return "There's too little left for that order, so here's a new one."
   }
 
-  if before.hints > after.hints {
-    hints_forgiven
-  } else {
-    ""
-  }
+  if before.hints > after.hints { hints_forgiven } else { "" }
 }
