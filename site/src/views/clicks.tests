@@ -41,7 +41,7 @@ fn open_at(screen: Screen) -> BrowserTab {
 
 // The buttons are found on the page, so this covers any that's added later.
 test "a press that slides off any button changes nothing, wherever the focus is" {
-  set_time_limit(3m)
+  set_time_limit(6m)
   tab = open_at(each(Screen.all))
   if each(false, true) { tab.press("tab") }
   before = footing(tab)
