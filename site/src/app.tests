@@ -1,7 +1,7 @@
 import json
 import test_tabs { css }
-import ./helpers { give_up_on, open_bar, open_second_night, serve_all, text_of, type_word }
-import ./rules/word_list
+import ./fixtures { menu_of, second_night }
+import ./helpers { give_up_on, open_bar, serve_all, text_of, type_word }
 
 with test_tabs
 
@@ -16,7 +16,7 @@ test "the first guest is satisfied by the word that the ticket suggests" {
 }
 
 test "the ticket lists each part's keys, and is ticked off as the glass fills" {
-  tab = open_second_night()
+  tab = second_night.open()
   expect text_of(tab, ".speech p").contains(" two parts lime to one part soda, with cherry on top")
   expect text_of(tab, ".parts li").replace(" ", "") == "2limeCFGTVY|1sodaBHJU|topcherryAQSWZ"
   expect text_of(tab, ".ticked") == ""
@@ -72,7 +72,7 @@ test "Enter serves from wherever Tab leads, unless that's a button" {
   type_word(tab, "fan")
 
   // A menu that's long enough to scroll can take the focus.
-  menu = json.encode(word_list.all[..60].map(word => copy word))
+  menu = json.encode(menu_of(60))
   saved = tab.stored(:local, "bar") else panic("a key saves the game")
   var served_from_menu = false
   for presses in 1..=8 {
@@ -150,7 +150,7 @@ test "layers and shakes are ticked only while they're right" {
   expect text_of(tab, ".checks li:not(.ticked)") == ""
 
   // The second night's fifth guest is the first who wants a drink shaken.
-  later = open_second_night()
+  later = second_night.open()
   give_up_on(later, 4)
 
   type_word(later, "bee")

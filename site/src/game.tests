@@ -2,17 +2,13 @@
 // these check that the page makes the right move, and only that one.
 import json
 import test_tabs { BrowserTab, css, wait }
-import ./helpers {
-  give_up_on, levels, open_bar, open_saved_bar, serve_all, some_cream, text_of, tinkered, type_word,
-}
+import ./fixtures { Save, SavedOrder, boxer, hop, hopx, new_game, reader, tinkered }
+import ./helpers { give_up_on, levels, open_bar, serve_all, text_of, type_word }
 
 with test_tabs
 
-const reader = `{"parts":[{"ingredient":"mango","count":5},{"ingredient":"cherry","count":1}],`
-  + `"style":"plain"}`
-
 test "the guest, the ticket and the judge agree on a layered drink that fills the glass" {
-  tab = open_saved_bar(5, [0, 4, 1, 0, 3, 0], tinkered, "tinkered")
+  tab = Save { night: 5, levels: [0, 4, 1, 0, 3, 0], seat: :waiting(tinkered) }.open()
   expect text_of(tab, ".speech p")
     .contains(" one part lime, three parts violet and four parts mango, layered in that order")
   expect text_of(tab, ".parts li").replace(" ", "") == "1limeCFGTVY|3violetIKMN|4mangoDERX"
@@ -30,7 +26,7 @@ test "the guest, the ticket and the judge agree on a layered drink that fills th
 }
 
 test "a guest who says five parts refuses four" {
-  tab = open_saved_bar(3, [14, 14, 14, 14, 14, 14], reader, "reader")
+  tab = Save { night: 3, levels: [14; 6], seat: :waiting(reader) }.open()
   expect text_of(tab, ".speech p").contains(" five parts mango to one part cherry")
   type_word(tab, "dread")
   tab.press("enter")
@@ -41,11 +37,8 @@ test "a guest who says five parts refuses four" {
   expect text_of(tab, ".menu li") == "READER | JULEP"
 }
 
-const boxers = `{"parts":[{"ingredient":"mango","count":3},{"ingredient":"soda","count":1}],`
-  + `"style":"loose"}`
-
 test "the plural of a rarer word is served and paid for" {
-  tab = open_saved_bar(2, [9, 9, 9, 9, 9, 9], boxers, "boxer")
+  tab = Save { night: 2, seat: :waiting(boxer) }.open()
   expect text_of(tab, ".speech p").contains(" three parts mango to one part soda, plus anything")
   type_word(tab, "boxers")
   tab.press("enter")
@@ -53,7 +46,8 @@ test "the plural of a rarer word is served and paid for" {
 }
 
 test "an ordinary longer word is served and paid for" {
-  tab = open_saved_bar(2, [9, 9, 9, 9, 9, 9], reader.replace("cherry", "lime"), "exceed")
+  exceed = SavedOrder { parts: [(5, "mango"), (1, "lime")], style: "plain", answer: "exceed" }
+  tab = Save { night: 2, seat: :waiting(exceed) }.open()
   expect text_of(tab, ".speech p").contains(" five parts mango to one part lime")
   type_word(tab, "feeder")
   tab.press("enter")
@@ -63,7 +57,7 @@ test "an ordinary longer word is served and paid for" {
 test "on a later night too, only a letter changes the bottles, and only a sale the menu" {
   set_time_limit(2m)
   number = each(2, 5)
-  tab = open_saved_bar(number, [3, 9, 5, 6, 7, 8], reader, "reader")
+  tab = Save { night: number, levels: [3, 9, 5, 6, 7, 8], seat: :waiting(reader) }.open()
   speech = text_of(tab, ".speech p")
   type_word(tab, "red")
   tab.click("Hint $2")
@@ -98,7 +92,7 @@ test "each of the 26 letters pours one measure from its own bottle" {
 }
 
 test "a dump that loses the hinted word keeps the order, and forgives the hint" {
-  tab = open_saved_bar(2, [9, 9, 9, 1, 9, 9], some_cream, "hop")
+  tab = Save { night: 2, levels: [9, 9, 9, 1, 9, 9] }.open()
   speech = text_of(tab, ".speech p")
   tab.click("Hint $2")
   type_word(tab, "u")
@@ -111,7 +105,7 @@ test "a dump that loses the hinted word keeps the order, and forgives the hint" 
 }
 
 test "a save whose answer has left the word list keeps its menu, its night and its best till" {
-  tab = open_saved_bar(4, [9, 9, 9, 9, 9, 9], some_cream, "hopx")
+  tab = Save { night: 4, seat: :waiting(hopx) }.open()
   expect text_of(tab, ".menu li") == "JULEP" and text_of(tab, ".progress") == "Night 4 $0"
   expect levels(tab) == [12, 12, 12, 12, 12, 12]
   give_up_on(tab, 8)
@@ -123,7 +117,7 @@ test "a save whose answer has left the word list keeps its menu, its night and i
 const night_lost = "Your saved night couldn't be read, so it starts over. Your menu is safe."
 
 test "a night that starts over says so until a letter is typed, and not after a reload" {
-  tab = open_saved_bar(4, [9, 9, 9, 9, 9, 9], some_cream, "hopx")
+  tab = Save { night: 4, seat: :waiting(hopx) }.open()
   wait(5s)
   expect text_of(tab, ".remark") == night_lost
   type_word(tab, "a")
@@ -133,7 +127,7 @@ test "a night that starts over says so until a letter is typed, and not after a 
 }
 
 test "the remark on a lost night outlasts the help, but not a key that does nothing" {
-  tab = open_saved_bar(4, [9, 9, 9, 9, 9, 9], some_cream, "hopx")
+  tab = Save { night: 4, seat: :waiting(hopx) }.open()
   for button in ["Help", "Back to the bar", "Turn sound off"] { tab.click(button) }
   expect text_of(tab, ".remark") == night_lost
   tab.press("delete")
@@ -142,11 +136,11 @@ test "the remark on a lost night outlasts the help, but not a key that does noth
 
 test "a first visit and a good save bring no remark" {
   expect text_of(open_bar(), ".remark") == ""
-  expect text_of(open_saved_bar(4, [9, 9, 9, 9, 9, 9], some_cream, "hop"), ".remark") == ""
+  expect text_of(Save { night: 4 }.open(), ".remark") == ""
 }
 
 test "an open tab says so if another's save costs it the night, and not if it costs nothing" {
-  tab = open_saved_bar(4, [9, 9, 9, 9, 9, 9], some_cream, "hop")
+  tab = Save { night: 4 }.open()
   good = tab.stored(:local, "bar") else panic("it's just been stored")
   tab.store(:local, "bar", "nonsense")
   expect text_of(tab, ".remark") == "" and levels(tab) == [9; 6]
@@ -183,14 +177,13 @@ fn misspelled(saved: Str) -> List<Text> {
 test "whatever part of a saved night can't be read, the menu is kept" {
   set_time_limit(3m)
   tab = open_bar()
-  new_game = json.encode(Bar())
   for saved in saves_of_a_night(tab) {
     tab.store(:local, "bar", saved)
     menu = text_of(tab, ".menu li")
     expect menu.ends_with("FAN")
     for damaged in misspelled(saved) {
       // An open tab keeps what it has if it can't read a save, so it's given an empty menu first.
-      tab.store(:local, "bar", new_game)
+      tab.store(:local, "bar", new_game.text())
       tab.store(:local, "bar", damaged)
       expect text_of(tab, ".menu li") == menu
     }
@@ -198,12 +191,12 @@ test "whatever part of a saved night can't be read, the menu is kept" {
 }
 
 test "a saved order with no parts starts the night over" {
-  tab = open_saved_bar(3, [9, 9, 9, 9, 9, 9], `{"parts":[],"style":"loose"}`, "hop")
+  tab = Save { night: 3, seat: :waiting(SavedOrder { ..hop, parts: [] }) }.open()
   expect text_of(tab, ".progress") == "Night 3 $0" and levels(tab) == [14, 14, 14, 14, 14, 14]
 }
 
 test "a saved night whose number is out of range gives way to the first" {
-  tab = open_saved_bar(each(Int.max_value(), 0), [9, 9, 9, 9, 9, 9], some_cream, "hop")
+  tab = Save { night: each(Int.max_value(), 0) }.open()
   expect text_of(tab, ".progress") == "Night 1 $0" and text_of(tab, ".menu li") == "JULEP"
 }
 
@@ -229,9 +222,9 @@ const digits = ascii_set("0123456789")
 
 test "no number or empty list in a save breaks the page" {
   set_time_limit(3m)
-  tab = open_saved_bar(3, [9, 9, 9, 9, 9, 9], some_cream, "top")
+  tab = Save { night: 3, seat: :waiting(SavedOrder { ..hop, answer: "top" }) }.open()
   by_hand = tab.stored(:local, "bar") else panic("it's just been stored")
-  tab.store(:local, "bar", json.encode(Bar()))
+  tab.store(:local, "bar", new_game.text())
   [_, satisfied, _] = saves_of_a_night(tab) else panic("there are three")
   for damaged in stretched(by_hand) + stretched(satisfied) {
     tab.store(:local, "bar", damaged)
@@ -246,7 +239,7 @@ fn state_of_play(tab: BrowserTab) -> Text {
 }
 
 test "the sound's switch and the help leave the game as it was" {
-  tab = open_saved_bar(2, [3, 9, 5, 6, 7, 8], reader, "reader")
+  tab = Save { night: 2, levels: [3, 9, 5, 6, 7, 8], seat: :waiting(reader) }.open()
   type_word(tab, "r")
   before = state_of_play(tab)
   expect before.contains("five parts mango") and before.contains("JULEP | The glass holds R:")
@@ -262,7 +255,7 @@ test "the sound's switch and the help leave the game as it was" {
 test "a later night that's played again keeps the menu and the best till" {
   set_time_limit(2m)
   (number, stock) = each((3, 14), (5, 10))
-  tab = open_saved_bar(number, [9, 9, 9, 9, 9, 9], reader, "reader")
+  tab = Save { night: number, seat: :waiting(reader) }.open()
   give_up_on(tab, 8)
   tab.click("Open for night {number}")
   expect text_of(tab, ".progress") == "Night {number} $0" and levels(tab) == [stock; 6]
@@ -273,7 +266,7 @@ test "a later night that's played again keeps the menu and the best till" {
 
 test "nothing that's done at random takes a word off the menu or lowers the best till" {
   set_time_limit(3m)
-  tab = open_saved_bar(each(2, 4), [9, 9, 9, 9, 9, 9], reader, "reader")
+  tab = Save { night: each(2, 4), seat: :waiting(reader) }.open()
   tab.run_random_steps(40)
   kept = json.decode<Bar>(tab.stored(:local, "bar") else panic("it's been stored"))
   expect kept.menu.first() == "julep" and kept.best_takings >= 45

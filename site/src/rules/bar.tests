@@ -1,4 +1,4 @@
-import ../helpers { Save, closed, menu_of, some_cream, waiting_for }
+import ../fixtures { Save, hopx, menu_of, new_game }
 import ./plumbing { letters_of }
 
 // Serves this many guests, and turns the rest down.
@@ -34,6 +34,14 @@ test "a saved bar reads back as it was" {
   expect Bar.read(json.encode(bar)) == bar and loss_in(json.encode(bar)) is none
 }
 
+test "a new game is the one that the tests write by hand" { expect opened(new_game) == Bar() }
+
+test "a save with no best till and no safe opens whole, with what was bought" {
+  saved = Save { night: 2, owned: ["gramophone"] }.text().replace(`,"best_takings":45`, "")
+  expect Bar.read(saved) == opened(Save { night: 2, best_till: 0, safe: 0, owned: ["gramophone"] })
+  expect loss_in(saved) is none
+}
+
 test "a save that breaks a rule is refused" {
   saved = json.encode(Bar())
   expect json.try_decode<Bar>(saved) is not none
@@ -53,8 +61,8 @@ test "a worse night leaves the best takings as they were" {
 fn opened(save: Save) -> Bar { Bar.read(save.text()) else panic("its menu can be read") }
 
 test "a night that starts over keeps the safe, and an older game's has nothing in it" {
-  save = Save { night: 4, paid: [8], seat: waiting_for(some_cream, "hopx") }
-  expect opened(Save { ..save, savings: `"safe":90` }).safe == 90
+  save = Save { night: 4, paid: [8], seat: :waiting(hopx) }
+  expect opened(Save { ..save, safe: 90 }).safe == 90
   expect opened(save).safe == 0 and loss_in(save.text()) == :night
 }
 
@@ -68,9 +76,10 @@ test "an older game that was saved at a bill has that bill in its safe, once" {
 
 test "whatever is in the safe's place, the menu and the night are kept" {
   damage = each("-1", "1.5", "1e999", "null", `"90"`, "[]", "9223372036854775807", `1,"safe":2`)
-  save = Save { night: 4, paid: [8], savings: `"safe":` + damage }
-  expect opened(save) == opened(Save { ..save, savings: `"safe":0` })
-  expect opened(save).menu == ["julep"] and loss_in(save.text()) == :savings
+  save = Save { night: 4, paid: [8], safe: 0 }
+  damaged = save.text().replace(`"safe":0`, `"safe":` + damage)
+  expect Bar.read(damaged) == opened(save)
+  expect opened(save).menu == ["julep"] and loss_in(damaged) == :savings
 }
 
 test "each night takes its own rent, even if nobody was served" {
@@ -97,7 +106,7 @@ test "a top-up is sold at any time until the bar closes" {
 }
 
 test "a top-up between guests keeps a dry bar open, even with the last of the rent money" {
-  var bar = opened(Save { night: 5, levels: [0, 0, 0, 1, 0, 2], savings: `"safe":0` })
+  var bar = opened(Save { night: 5, levels: [0, 0, 0, 1, 0, 2], safe: 0 })
   for letter in letters_of("hop") { bar.play(:press(letter)) }
   bar.play(:serve)
   var dry = copy bar
@@ -113,7 +122,7 @@ test "a top-up between guests keeps a dry bar open, even with the last of the re
 
 test "the shop sells each thing once, for its price, and only while the bar is closed" {
   (ware, price) = each((Ware.cellar, 60), (:gramophone, 80), (:deed, 300))
-  night = opened(Save { night: 2, seat: closed }).night
+  night = opened(Save { night: 2, seat: :closed }).night
   var bar = Bar { night, menu: menu_of(50), safe: price - 1 }
   expect bar.play(:buy(ware)) fails Denial.lacks(1, 0)
   bar.safe = 2 * price
@@ -126,14 +135,14 @@ test "the shop sells each thing once, for its price, and only while the bar is c
 
 test "with a cellar each night opens with two more measures, up to 20" {
   (number, stock) = each((1, 20), (2, 18), (3, 16), (4, 14), (5, 12), (6, 12))
-  var bar = opened(Save { night: number, seat: closed, savings: `"safe":0,"owned":["cellar"]` })
+  var bar = opened(Save { night: number, seat: :closed, safe: 0, owned: ["cellar"] })
   bar.play(:open_again(1))
   expect Ingredient.all.all(ingredient => bar.night.bottles.left(ingredient) == stock)
 }
 
 test "a guest whose hints were forgiven tips" {
   levels: List<Int> = [9, 9, 9, 1, 9, 9]
-  var bar = opened(Save { night: 2, levels, savings: `"safe":0,"owned":["gramophone"]` })
+  var bar = opened(Save { night: 2, levels, safe: 0, owned: ["gramophone"] })
   for move in [Move.hint, :press('u'), :dump(1), :press('t'), :press('o'), :press('p'), :serve] {
     bar.play(move)
   }
@@ -143,14 +152,17 @@ test "a guest whose hints were forgiven tips" {
 
 test "damage to one thing that was bought costs nothing else" {
   damage = each(`"celar"`, "7", "null", "\{}")
-  save = Save { night: 4, paid: [8], savings: `"safe":90,"owned":["deed",` + damage + "]" }
-  expect opened(save) == opened(Save { ..save, savings: `"safe":90,"owned":["deed"]` })
-  expect opened(save).owned == [:deed] and loss_in(save.text()) == :savings
+  save = Save { night: 4, paid: [8], safe: 90, owned: ["deed"] }
+  damaged = save.text().replace(`"deed"`, `"deed",` + damage)
+  expect Bar.read(damaged) == opened(save)
+  expect opened(save).owned == [:deed] and loss_in(damaged) == :savings
 }
 
 test "a damaged safe doesn't cost what was bought, nor the other way round" {
-  expect opened(Save { night: 4, savings: `"safe":-1,"owned":["deed"]` }).owned == [:deed]
-  bar = opened(Save { night: 4, savings: `"safe":90,"owned":3` })
+  expect opened(Save { night: 4, safe: -1, owned: ["deed"] }).owned == [:deed]
+  damaged = Save { night: 4, safe: 90, owned: ["deed"] }.text().replace(`["deed"]`, "3")
+  bar = Bar.read(damaged) else panic("its menu can be read")
+  expect loss_in(damaged) == :savings
   expect bar.safe == 90 and bar.menu == ["julep"] and bar.night.bottles.left(:lime) == 9
 }
 
@@ -222,7 +234,7 @@ test "the money agrees with a plain ledger, with a reload after every move" (
   // The night is nearly over, so that most runs reach the rent and the shop.
   safe = if is_rich { 300 + Int(dollars) } else { Int(dollars % 40) }
   save = Save { night: 1 + number % 6, paid: [5, 5, 5, 5], missed: 2, menu: menu_of(49) }
-  var bar = opened(Save { ..save, savings: `"safe":` + "{safe}" }), ledger = Ledger { safe }
+  var bar = opened(Save { ..save, safe }), ledger = Ledger { safe }
   for step in steps {
     for move in moves_for(step, bar.night) {
       before = copy bar

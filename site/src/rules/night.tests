@@ -1,7 +1,6 @@
-import ../helpers { waiting_for }
+import ../fixtures { SavedOrder, SavedSeat }
 import ./phrases { order_phrase }
 import ./plumbing { letters_of }
-import ./request { some_of }
 
 fn Night.type_in(edit self, word: Str) {
   for letter in letters_of(word) { @press(letter) }
@@ -177,8 +176,8 @@ test "a hint is sold just when some way of playing on finishes its word" (
   drink = Glass.spelling(word)
   var bottles = Bottles.filled(0)
   for it in Ingredient.all { bottles.add(it, drink.amount(it) + spare[Int(it)] % 3) }
-  order = json.encode(some_of(drink.measures[0]))
-  var night = Night { number: 2, bottles, seat: json.decode<Seat>(waiting_for(order, word)) }
+  order = SavedOrder { parts: [(1, drink.measures[0].name)], style: "loose", answer: word }
+  var night = Night { number: 2, bottles, seat: json.decode<Seat>(SavedSeat.waiting(order).text()) }
   night.type_in(word.first_bytes(right % 9))
   for slip in slips {
     if slip is some(key) {

@@ -1,6 +1,7 @@
 // A press that's thought better of.
 import test_tabs { BrowserTab, css, wait }
-import ../helpers { Save, closed, cuts_game, open_bar, footing, text_of, type_word }
+import ../fixtures { Save, cuts_game }
+import ../helpers { footing, open_bar, text_of, type_word }
 
 with test_tabs
 
@@ -25,9 +26,8 @@ test "a button that's reached by Tab takes its own Enter" {
 type Screen = ordering | pouring | bill | closing | help | shop | ending
 
 fn open_at(screen: Screen) -> BrowserTab {
-  savings = `"safe":500,"owned":["deed"]`
-  is_closed = screen is :closing | :shop | :ending
-  tab = (if is_closed { Save { night: 2, seat: closed, savings } } else { cuts_game() }).open()
+  closed_game = Save { night: 2, seat: :closed, safe: 500, owned: ["deed"] }
+  tab = (if screen is :closing | :shop | :ending { closed_game } else { cuts_game }).open()
   tab.set_frame_rate(1)
   if screen is :pouring | :bill { type_word(tab, "cuts") }
   if screen == :bill { tab.press("enter") }

@@ -1,6 +1,7 @@
 // When a hint is sold, and what the page says of it.
 import test_tabs { BrowserTab }
-import ../helpers { Save, cuts_game, mimicked_game, text_of, type_word }
+import ../fixtures { Save, cuts_game, mimicked_game }
+import ../helpers { text_of, type_word }
 
 with test_tabs
 
@@ -14,7 +15,7 @@ fn lose_the_lime(tab: BrowserTab) {
 }
 
 test "a hint at a word that can't be poured is refused, costs nothing and keeps the tip" {
-  tab = mimicked_game().open()
+  tab = mimicked_game.open()
   lose_the_lime(tab)
   saved = tab.stored(:local, "bar")
   tab.click("Hint $2")
@@ -26,7 +27,7 @@ test "a hint at a word that can't be poured is refused, costs nothing and keeps 
 }
 
 test "after a refused hint, a top-up or an empty glass is the way on" {
-  tab = mimicked_game().open()
+  tab = mimicked_game.open()
   lose_the_lime(tab)
   tab.click("Hint $2")
   expect text_of(tab, ".remark") == out_of_reach
@@ -41,7 +42,7 @@ test "after a refused hint, a top-up or an empty glass is the way on" {
 test "a hint is sold if its word can be finished by typing on, by spooning or by dumping" {
   (lime, letters, is_sold) =
     each((2, "cut", true), (2, "cv", false), (3, "cv", true), (2, "cuu", false), (3, "cuu", true))
-  tab = cuts_game(lime: lime).open()
+  tab = Save { ..cuts_game, levels: [10, 10, lime, 10, 10, 10] }.open()
   type_word(tab, letters)
   tab.click("Hint $2")
   expect text_of(tab, ".hinted") == if is_sold { "C___" } else { "" }
@@ -49,7 +50,7 @@ test "a hint is sold if its word can be finished by typing on, by spooning or by
 }
 
 test "a refused hint leaves the ones that were bought, and Give up still shows their word" {
-  tab = mimicked_game().open()
+  tab = mimicked_game.open()
   tab.click("Hint $2")
   lose_the_lime(tab)
   tab.click("Hint $2")
@@ -59,7 +60,7 @@ test "a refused hint leaves the ones that were bought, and Give up still shows t
 }
 
 test "a refused hint says why, even over the remark on a damaged save" {
-  tab = mimicked_game().open()
+  tab = mimicked_game.open()
   lose_the_lime(tab)
   saved = tab.stored(:local, "bar") else panic("a key saves the game")
   tab.store(:local, "bar", saved.replace(`"safe":7`, `"safe":-7`))
@@ -69,7 +70,7 @@ test "a refused hint says why, even over the remark on a damaged save" {
 }
 
 test "the remark that hints are free goes as soon as another is bought" {
-  tab = mimicked_game().open()
+  tab = mimicked_game.open()
   tab.click("Hint $2")
   type_word(tab, "t")
   tab.press("delete")
@@ -83,7 +84,7 @@ test "the remark that hints are free goes as soon as another is bought" {
 }
 
 test "a refusal goes when a hint is sold, even if the top-up was another tab's" {
-  tab = mimicked_game().open()
+  tab = mimicked_game.open()
   lose_the_lime(tab)
   tab.click("Hint $2")
   expect text_of(tab, ".remark") == out_of_reach
@@ -94,7 +95,7 @@ test "a refusal goes when a hint is sold, even if the top-up was another tab's" 
 }
 
 test "a hint leaves a remark that's still true" {
-  tab = cuts_game().open()
+  tab = cuts_game.open()
   type_word(tab, "cute")
   tab.press("enter")
   tab.click("Hint $2")

@@ -1,5 +1,6 @@
 import test_tabs { css, role }
-import ../helpers { Save, open_bar, text_of, type_word }
+import ../fixtures { Save }
+import ../helpers { open_bar, text_of, type_word }
 
 with test_tabs
 
@@ -31,7 +32,7 @@ test "the sound stays off after a reload" {
 
 test "the safe and the rent fit in the header, at any size" {
   (width, height) = each((320, 700), (667, 375), (650, 600), (1030, 700))
-  tab = Save { night: 12, paid: [13, 13, 13], savings: `"safe":1234` }.open()
+  tab = Save { night: 12, paid: [13, 13, 13], safe: 1234 }.open()
   tab.resize(width, height)
   expect text_of(tab, ".money") == "Safe $1234 Rent $35"
   expect not tab.overflows_horizontally(css("html, header, .progress"))

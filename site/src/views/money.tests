@@ -1,9 +1,7 @@
 // The safe and the rent, as the page shows them.
 import test_tabs { BrowserTab }
-import ../helpers {
-  Save, closed, give_up_on, levels, open_bar, serve_all, some_cream, text_of, type_word,
-  waiting_for,
-}
+import ../fixtures { Save, explored, hopx }
+import ../helpers { give_up_on, levels, open_bar, serve_all, text_of, type_word }
 
 with test_tabs
 
@@ -43,23 +41,19 @@ test "a game from before the safe opens as it was, with its night's takings in t
 }
 
 test "a damaged safe costs neither the menu nor the night, and the page says so" {
-  tab = Save { night: 4, paid: [8], savings: `"safe":-3` }.open()
+  tab = Save { night: 4, paid: [8], safe: -3 }.open()
   expect text_of(tab, ".remark")
     == "Some of your savings couldn't be read, and are lost. Your menu is safe."
   expect text_of(tab, ".progress b, .money b") == "$8 | $0 | $30"
     and text_of(tab, ".menu li") == "JULEP"
-  tab.store(
-    :local,
-    "bar",
-    Save { night: 4, seat: waiting_for(some_cream, "hopx"), savings: `"safe":-3` }.text(),
-  )
+  tab.store(:local, "bar", Save { night: 4, seat: :waiting(hopx), safe: -3 }.text())
   expect text_of(tab, ".remark")
     .starts_with("Your saved night starts over, and some savings are lost")
 }
 
 // Closes night 5, with five guests served.
 fn close_fifth_night(safe: Int) -> BrowserTab {
-  tab = Save { night: 5, paid: [5, 5, 5, 5, 5], missed: 2, savings: `"safe":` + "{safe}" }.open()
+  tab = Save { night: 5, paid: [5, 5, 5, 5, 5], missed: 2, safe }.open()
   give_up_on(tab, 1)
   tab
 }
@@ -84,7 +78,7 @@ test "a safe that holds just the rent is emptied, and the next night opens" {
 }
 
 test "a night that a dump ends early takes its rent" {
-  tab = Save { night: 3, levels: [0, 0, 0, 1, 0, 2], savings: `"safe":40` }.open()
+  tab = Save { night: 3, levels: [0, 0, 0, 1, 0, 2], safe: 40 }.open()
   type_word(tab, "ho")
   tab.press("delete")
   expect text_of(tab, ".speech p").starts_with("We've run dry!")
@@ -92,18 +86,14 @@ test "a night that a dump ends early takes its rent" {
 }
 
 test "a game from before the safe whose bar had closed owes nothing for that night" {
-  tab = Save { night: 4, seat: closed, paid: [5, 5, 5, 6, 6], missed: 3 }.open()
+  tab = Save { night: 4, seat: :closed, paid: [5, 5, 5, 6, 6], missed: 3 }.open()
   expect text_of(tab, ".accounts div") == "Rent paid | Left in the safe $27"
   tab.press("enter")
   expect text_of(tab, ".progress, .money") == "Night 5 $0 | Safe $27 Rent $35"
 }
 
-const explored = `{"parts":[{"ingredient":"mango","count":5},{"ingredient":"cream","count":3}],`
-  + `"style":"loose"}`
-
 test "with the gramophone a guest tips, unless there's a hint on the bill" {
-  seat = waiting_for(explored, "explored")
-  save = Save { night: 2, seat, savings: `"safe":0,"owned":["gramophone"]` }
+  save = Save { night: 2, seat: :waiting(explored), safe: 0, owned: ["gramophone"] }
   tab = save.open()
   type_word(tab, "explored")
   tab.press("enter")
@@ -123,8 +113,7 @@ test "with the gramophone a guest tips, unless there's a hint on the bill" {
 }
 
 test "a night that starts over keeps the safe and the cellar" {
-  seat = waiting_for(some_cream, "hopx")
-  tab = Save { night: 4, seat, paid: [8], savings: `"safe":90,"owned":["cellar"]` }.open()
+  tab = Save { night: 4, seat: :waiting(hopx), paid: [8], safe: 90, owned: ["cellar"] }.open()
   expect text_of(tab, ".remark").starts_with("Your saved night couldn't be read")
   expect text_of(tab, ".progress, .money") == "Night 4 $0 | Safe $90 Rent $30"
   expect levels(tab) == [14; 6]

@@ -1,9 +1,6 @@
-import json
-import test_tabs { BrowserTab, css }
-import ../rules/bar { Bar }
-import ../helpers {
-  give_up_on, open_bar, open_saved_bar, serve_all, some_cream, text_of, type_word,
-}
+import test_tabs { css }
+import ../fixtures { Save, SavedOrder, cuts, new_game }
+import ../helpers { give_up_on, open_bar, serve_all, text_of, type_word }
 
 with test_tabs
 
@@ -40,22 +37,18 @@ test "a double click doesn't skip the bill, or give up on the next guest" {
   expect tab.is_visible(css(".advice"))
 }
 
-// This was saved while the first night's third guest still ordered the spec's example.
-fn open_third_guest() -> BrowserTab {
-  saved = `{"night":{"number":1,"bottles":{"levels":[18,18,19,20,19,20]},`
-    + `"glass":{"letters":[],"measures":[],"shaken":0},"seat":{"waiting":{"order":{"parts":`
-    + `[{"ingredient":"lime","count":2},{"ingredient":"soda","count":1}],"style":"plain",`
-    + `"topping":"cherry"},"answer":"guts"}},"outcomes":[{"served":["fan",8]},{"served":["ear",8]}],`
-    + `"hints":0,"has_spilled":false},"menu":["fan","ear"],"best_takings":0}`
-
-  tab = open_bar()
-  tab.store(:local, "bar", saved)
-  tab.reload()
-  tab
+// The first night's third guest is waiting, with an order that no guest gives on that night.
+const third_guest = Save {
+  night: 1,
+  levels: [18, 18, 19, 20, 19, 20],
+  seat: :waiting(SavedOrder { ..cuts, answer: "guts" }),
+  paid: [8, 8],
+  menu: ["fan", "ear"],
+  best_till: 0,
 }
 
 test "a save opens as it was, even if no guest would give its order now" {
-  tab = open_third_guest()
+  tab = third_guest.open()
   expect text_of(tab, ".speech h2") == "Professor Tawny"
   expect text_of(tab, ".speech p").contains(" two parts lime to one part soda, with cherry on top")
   expect tab.name_of(css("canvas"))
@@ -64,7 +57,7 @@ test "a save opens as it was, even if no guest would give its order now" {
 }
 
 test "a poor night is added up, and then played again with the menu kept" {
-  tab = open_third_guest()
+  tab = third_guest.open()
   serve_all(tab, ["cuts"])
   give_up_on(tab, 5)
 
@@ -82,8 +75,7 @@ test "a poor night is added up, and then played again with the menu kept" {
 
 test "following the hints satisfies every guest, and with the rent earns a night with less" {
   set_time_limit(2m)
-  tab = open_bar()
-  tab.store(:local, "bar", json.encode(Bar()).replace(`"safe":0`, `"safe":15`))
+  tab = Save { ..new_game, safe: 15 }.open()
   for _ in 0..8 {
     while tab.is_enabled("Hint $2") { tab.click("Hint $2") }
     serve_all(tab, [text_of(tab, ".hinted").lower_ascii()])
@@ -92,6 +84,7 @@ test "following the hints satisfies every guest, and with the rent earns a night
   expect text_of(tab, ".speech p").starts_with("Closing time! You served 8 of 8.")
   tab.click("Open for night 2")
   expect tab.name_of(css("canvas")).contains("16 cherry, 16 mango")
+  expect text_of(tab, ".speech p").contains(" two parts lime to one part soda, with cherry on top")
 }
 
 test "a menu's glass shows its layers to scale, from the bottom up" {
@@ -103,7 +96,7 @@ test "a menu's glass shows its layers to scale, from the bottom up" {
 }
 
 test "a double click doesn't skip the night's takings" {
-  tab = open_saved_bar(5, [0, 0, 0, 1, 0, 2], some_cream, "hop")
+  tab = Save { night: 5, levels: [0, 0, 0, 1, 0, 2] }.open()
   type_word(tab, "hop")
   tab.press("enter")
   tab.double_click("Next guest")

@@ -1,8 +1,6 @@
 import test_tabs { BrowserTab, css, role, wait }
-import ../helpers {
-  Save, closed, some_cream, waiting_for, give_up_on, levels, menu_of, open_bar, serve_all, text_of,
-  type_word,
-}
+import ../fixtures { Save, SavedSeat, hop, menu_of }
+import ../helpers { give_up_on, levels, open_bar, serve_all, text_of, type_word }
 
 with test_tabs
 
@@ -12,8 +10,8 @@ const deed = "Buy the deed for $300"
 
 // Closes night 2 with five guests served, and this much left after the rent.
 fn close_with(dollars: Int, drinks: Size = 1) -> BrowserTab {
-  savings = `"safe":` + "{dollars + 20}"
-  tab = Save { night: 2, paid: [5, 5, 5, 5, 5], missed: 2, menu: menu_of(drinks), savings }.open()
+  safe = dollars + 20
+  tab = Save { night: 2, paid: [5, 5, 5, 5, 5], missed: 2, menu: menu_of(drinks), safe }.open()
   expect not tab.is_visible("Shop")
   give_up_on(tab, 1)
   tab
@@ -165,9 +163,8 @@ test "the ending outlasts a double press, tells the player's own story, and can 
 
 test "nothing that's done at random in a rich bar breaks the page, or loses what was bought" {
   set_time_limit(3m)
-  seat = each(Text(closed), waiting_for(some_cream, "hop"))
-  savings = `"safe":500,"owned":["cellar"]`
-  tab = Save { night: 2, seat, missed: 7, menu: menu_of(50), savings }.open()
+  seat = each(SavedSeat.closed, :waiting(hop))
+  tab = Save { night: 2, seat, missed: 7, menu: menu_of(50), safe: 500, owned: ["cellar"] }.open()
   tab.run_random_steps(40)
   tab.reload()
   expect tab.name_of(css("canvas")).contains("The cellar is yours.")

@@ -1,9 +1,7 @@
 // What Backspace does to the glass, the bottles and the bill.
 import test_tabs { BrowserTab, css }
-import ../helpers {
-  Save, give_up_on, levels, open_bar, open_saved_bar, open_second_night, serve_all, some_cream,
-  text_of, type_word,
-}
+import ../fixtures { Save, SavedOrder, explored, hop, hopx, second_night }
+import ../helpers { give_up_on, levels, open_bar, text_of, type_word }
 
 with test_tabs
 
@@ -32,7 +30,7 @@ test "Backspace takes one letter, and costs only that guest the clean pour" {
 
 test "two spoonfuls outlast a reload, lose the clean pour once, and don't cost the tip" {
   has_gramophone = each(false, true)
-  tab = open_second_night(owned: if has_gramophone { [:gramophone] } else { [] })
+  tab = Save { ..second_night, owned: if has_gramophone { ["gramophone"] } else { [] } }.open()
   type_word(tab, "cutex")
   tab.press("backspace")
   tab.press("backspace")
@@ -49,10 +47,7 @@ test "two spoonfuls outlast a reload, lose the clean pour once, and don't cost t
 }
 
 test "the spoon makes room in a full glass" {
-  order = `{"parts":[{"ingredient":"mango","count":5},{"ingredient":"cream","count":3}],`
-    + `"style":"loose"}`
-
-  tab = open_saved_bar(5, [10; 6], order, "explored")
+  tab = Save { night: 5, levels: [10; 6], seat: :waiting(explored) }.open()
   type_word(tab, "explores")
   tab.press("backspace")
   type_word(tab, "d")
@@ -120,7 +115,12 @@ test "the spoon takes what lies on a blend, and then the page points to Delete" 
 }
 
 test "spooning out the last measure brings a new order if it wasted what the old one needed" {
-  tab = open_saved_bar(2, [9, 9, 9, 9, 9, 1], some_cream, "sob")
+  tab = Save {
+    night: 2,
+    levels: [9, 9, 9, 9, 9, 1],
+    seat: :waiting(SavedOrder { ..hop, answer: "sob" }),
+  }.open()
+
   type_word(tab, "so")
   tab.press("backspace")
   expect text_of(tab, ".parts").contains("cream") and text_of(tab, ".remark") == ""
@@ -130,7 +130,7 @@ test "spooning out the last measure brings a new order if it wasted what the old
 }
 
 test "spooning out the last measure forgives hints whose word is lost" {
-  tab = open_saved_bar(2, [9, 9, 9, 1, 9, 9], some_cream, "hop")
+  tab = Save { night: 2, levels: [9, 9, 9, 1, 9, 9] }.open()
   tab.click("Hint $2")
   type_word(tab, "u")
   tab.press("backspace")
@@ -140,7 +140,7 @@ test "spooning out the last measure forgives hints whose word is lost" {
 }
 
 test "a night that the spoon ends early takes its rent" {
-  tab = Save { night: 3, levels: [0, 0, 0, 1, 0, 2], savings: `"safe":40` }.open()
+  tab = Save { night: 3, levels: [0, 0, 0, 1, 0, 2], safe: 40 }.open()
   type_word(tab, "ho")
   tab.press("backspace")
   tab.press("backspace")
@@ -158,6 +158,6 @@ test "two tabs spoon from one glass" {
 }
 
 test "a spoon that takes nothing leaves a damaged save as it was" {
-  tab = open_saved_bar(4, [9; 6], some_cream, "hopx")
+  tab = Save { night: 4, seat: :waiting(hopx) }.open()
   expect refusal(tab).starts_with("The glass is empty")
 }

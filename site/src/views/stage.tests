@@ -1,8 +1,6 @@
 import test_tabs { BrowserTab, css, wait }
-import ../helpers {
-  Save, footing, give_up_on, menu_of, open_bar, serve_all, some_cream, text_of, tinkered, type_word,
-  waiting_for, windows,
-}
+import ../fixtures { Save, SavedSeat, hop, menu_of, tinkered }
+import ../helpers { footing, give_up_on, open_bar, serve_all, text_of, type_word, windows }
 import ../scene/keyboard { keycaps }
 import ../scene/layout { Layout, Place }
 
@@ -129,7 +127,7 @@ test "on a phone a slip is spooned out by touch, and nothing needs a scroll up t
 
 test "on a phone the closing bill's buttons are in view, however far the page was scrolled" {
   (width, height, scroll) = each((390, 800, 400), (390, 800, 2000), (360, 640, 110))
-  seat = `{"turned_down":{"order":` + some_cream + `,"answer":"hop"}}`
+  seat = SavedSeat.turned_down(hop)
   tab = Save { night: 5, paid: [5, 5, 5, 5], missed: 4, seat, menu: menu_of(120) }.open()
   tab.resize(width, height)
   tab.scroll_by(css(".paper"), 0, F64(scroll))
@@ -171,7 +169,7 @@ fn scroll_closed_bar(tab: BrowserTab, distance: F64, height: F64) {
 
 test "in any window the closing buttons stay in view, and the whole bill can be read clear of them" {
   set_time_limit(6m)
-  save = Save { night: 5, paid: [5, 5, 5, 5], missed: 3, menu: menu_of(60), savings: `"safe":0` }
+  save = Save { night: 5, paid: [5, 5, 5, 5], missed: 3, menu: menu_of(60), safe: 0 }
   tab = save.open()
   give_up_on(tab, 1)
   for (width, height) in windows {
@@ -391,8 +389,7 @@ test "a double click goes on just as far as a single one, at every step of a nig
 test "on a phone the order, the glass and the keys stay in view together while a top-up is bought" {
   // The shorter screens have to be scrolled past the header, as they did before there was a safe.
   (width, height, scroll) = each((390, 844, 0), (360, 740, 0), (390, 664, 110), (360, 640, 110))
-  seat = waiting_for(tinkered, "tinkered")
-  tab = Save { night: 12, paid: [13, 13, 13], seat, savings: `"safe":1234` }.open()
+  tab = Save { night: 12, paid: [13, 13, 13], seat: :waiting(tinkered), safe: 1234 }.open()
   tab.resize(width, height)
   tab.scroll_by(css(".ticket"), 0, F64(scroll))
   wait(1s)
@@ -425,7 +422,7 @@ test "each thing that's been bought shows in the room, on a wide screen and a na
     ("gramophone", [false, true, false]),
     ("deed", [false, false, true]),
   )
-  tab = Save { night: 2, savings: `"safe":0,"owned":["` + ware + `"]` }.open()
+  tab = Save { night: 2, safe: 0, owned: [ware] }.open()
   tab.resize(each(1280, 390), 800)
   expect tab.name_of(css("canvas")).contains("The {ware} is yours.")
 

@@ -1,7 +1,6 @@
 import test_tabs { BrowserTab, css, wait }
-import ../helpers {
-  Save, cuts_game, give_up_on, guts, levels, text_of, type_word, waiting_for, windows,
-}
+import ../fixtures { Save, SavedOrder, SavedSeat, bee, cuts, cuts_game }
+import ../helpers { give_up_on, levels, text_of, type_word, windows }
 
 with test_tabs
 
@@ -10,8 +9,8 @@ fn tag(bottle: Str) -> Text { "Top up {bottle}: 4 measures for $5" }
 fn safe(tab: BrowserTab) -> Text { text_of(tab, ".money span:first-child b") }
 
 test "a top-up with letters in the glass saves the order, and isn't a dump" {
-  seat = waiting_for(guts, "guts")
-  tab = Save { night: 5, levels: [10, 10, 2, 10, 10, 10], seat, savings: `"safe":7` }.open()
+  seat = SavedSeat.waiting(SavedOrder { ..cuts, answer: "guts" })
+  tab = Save { night: 5, levels: [10, 10, 2, 10, 10, 10], seat, safe: 7 }.open()
   speech = text_of(tab, ".speech p")
   type_word(tab, "cv")
   tab.click(tag("lime"))
@@ -31,7 +30,7 @@ test "a top-up with letters in the glass saves the order, and isn't a dump" {
 }
 
 test "a top-up can't take a bottle over 20, a double click buys one, and a closed bar sells none" {
-  tab = Save { night: 2, levels: [17, 16, 3, 9, 9, 9], missed: 7, savings: `"safe":16` }.open()
+  tab = Save { night: 2, levels: [17, 16, 3, 9, 9, 9], missed: 7, safe: 16 }.open()
   tab.click(tag("cherry"))
   expect text_of(tab, ".remark") == "A top-up would take the cherry over 20." and safe(tab) == "$16"
   tab.click(tag("mango"))
@@ -44,7 +43,7 @@ test "a top-up can't take a bottle over 20, a double click buys one, and a close
 }
 
 test "the keyboard buys a top-up only on its button, and typing doesn't" {
-  tab = Save { night: 2, savings: `"safe":50` }.open()
+  tab = Save { night: 2, safe: 50 }.open()
   type_word(tab, "h")
   tab.press_in(tag("violet"), each("enter", "space"))
   expect levels(tab) == [9, 9, 9, 8, 13, 9] and safe(tab) == "$45"
@@ -56,7 +55,7 @@ test "the keyboard buys a top-up only on its button, and typing doesn't" {
 }
 
 test "a press that slides off a tag buys nothing, and nor does the Enter after it" {
-  tab = Save { night: 2, savings: `"safe":50` }.open()
+  tab = Save { night: 2, safe: 50 }.open()
   type_word(tab, "hop")
   tab.drag(tag("violet"), css(".speech"))
   tab.press("enter")
@@ -64,7 +63,7 @@ test "a press that slides off a tag buys nothing, and nor does the Enter after i
 }
 
 test "a finger buys a top-up, and a double tap buys one" {
-  tab = Save { night: 2, savings: `"safe":50` }.open()
+  tab = Save { night: 2, safe: 50 }.open()
   tab.resize(390, 844)
   wait(1s)
   tab.tap(tag("soda"))
@@ -76,8 +75,8 @@ test "a finger buys a top-up, and a double tap buys one" {
 }
 
 test "two tabs can't spend the same five dollars" {
-  tab = Save { night: 2, savings: `"safe":9` }.open()
-  spent = Save { night: 2, levels: [13, 9, 9, 9, 9, 9], savings: `"safe":4` }
+  tab = Save { night: 2, safe: 9 }.open()
+  spent = Save { night: 2, levels: [13, 9, 9, 9, 9, 9], safe: 4 }
   tab.store(:local, "bar", spent.text(), is_heard: false)
   tab.click(tag("cream"))
   expect text_of(tab, ".remark") == "You need $1 more in the safe."
@@ -102,7 +101,7 @@ fn tap_at(tab: BrowserTab, x: F64, y: F64) {
 
 test "a tap on a remark buys nothing, and a finger can still top up" {
   set_time_limit(2m)
-  tab = cuts_game().open()
+  tab = cuts_game.open()
   tab.resize(each(360, 390), 800)
   type_word(tab, "cute")
   tab.press("enter")
@@ -123,10 +122,7 @@ test "a tap on a remark buys nothing, and a finger can still top up" {
 
 test "in any window, the longest remark can be read, hides no button, and sells nothing" {
   set_time_limit(4m)
-  order = `{"parts":[{"ingredient":"soda","count":1},{"ingredient":"mango","count":2}],`
-    + `"style":"shaken"}`
-
-  tab = Save { night: 2, seat: waiting_for(order, "bee"), savings: `"safe":25` }.open()
+  tab = Save { night: 2, seat: :waiting(bee), safe: 25 }.open()
   type_word(tab, "due")
   tab.press("enter")
   expect text_of(tab, ".remark").starts_with("It isn't all shaken.")
