@@ -3,7 +3,7 @@
 import json
 import test_tabs { BrowserTab, css, wait }
 import ./fixtures { Save, SavedOrder, boxer, hop, hopx, new_game, reader, tinkered }
-import ./helpers { give_up_on, levels, open_bar, serve_all, text_of, type_word }
+import ./helpers { give_up_on, glass, levels, open_bar, serve_all, text_of, type_word, whole_game }
 
 with test_tabs
 
@@ -63,14 +63,14 @@ test "on a later night too, only a letter changes the bottles, and only a sale t
   tab.click("Hint $2")
   tab.press("enter")
   expect levels(tab) == [3, 6, 5, 6, 7, 8]
-  expect tab.name_of(css("canvas")).starts_with("The glass holds RED:")
+  expect glass(tab).starts_with("The glass holds RED:")
   tab.click("Dump")
   expect levels(tab) == [3, 6, 5, 6, 7, 8]
   expect text_of(tab, ".speech p") == speech and text_of(tab, ".hinted") == "R_____"
 
   type_word(tab, "up")
   tab.click("Give up")
-  expect tab.name_of(css("canvas")).starts_with("The glass is empty.")
+  expect glass(tab) == "The glass is empty"
   type_word(tab, "a")
   expect levels(tab) == [3, 6, 5, 5, 7, 7]
   tab.click("Next guest")
@@ -86,7 +86,7 @@ test "each of the 26 letters pours one measure from its own bottle" {
     type_word(tab, keys)
     expected[bottle] -= keys.size
     expect levels(tab) == expected
-    expect tab.name_of(css("canvas")).starts_with("The glass holds {keys.upper_ascii()}:")
+    expect glass(tab).starts_with("The glass holds {keys.upper_ascii()}:")
     tab.press("delete")
   }
 }
@@ -233,23 +233,18 @@ test "no number or empty list in a save breaks the page" {
   }
 }
 
-// All that the page shows of the guest, the glass, the bottles and the menu.
-fn state_of_play(tab: BrowserTab) -> Text {
-  "{text_of(tab, ".progress, .speech, .ticket, .menu li")} | {tab.name_of(css("canvas"))}"
-}
-
 test "the sound's switch and the help leave the game as it was" {
   tab = Save { night: 2, levels: [3, 9, 5, 6, 7, 8], seat: :waiting(reader) }.open()
   type_word(tab, "r")
-  before = state_of_play(tab)
-  expect before.contains("five parts mango") and before.contains("JULEP | The glass holds R:")
+  before = whole_game(tab)
+  expect before.1.contains("five parts mango") and before.1.contains("JULEP | The glass holds R:")
   for button in ["Turn sound off", "Turn sound on", "Help", "Back to the bar"] {
     tab.click(button)
-    expect state_of_play(tab) == before
+    expect whole_game(tab) == before
   }
 
   tab.reload()
-  expect state_of_play(tab) == before
+  expect whole_game(tab) == before
 }
 
 test "a later night that's played again keeps the menu and the best till" {

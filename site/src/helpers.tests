@@ -31,17 +31,29 @@ pub fn give_up_on(tab: BrowserTab, guests: Int) {
 
 pub fn text_of(tab: BrowserTab, selector: Str) -> Text { tab.texts(css(selector)).join(" | ") }
 
+// The canvas's description, which says what's in the glass, what's been bought and what's left in
+// the bottles.
+pub fn picture(tab: BrowserTab) -> Text { tab.name_of(css(".stage canvas")) }
+
+// As in "The glass holds FA: 1 lime, then 1 cherry".
+pub fn glass(tab: BrowserTab) -> Text { picture(tab).cut('.').0 }
+
 // The bottles' levels, from cherry to cream.
 pub fn levels(tab: BrowserTab) -> List<Int> {
-  description = tab.name_of(css(".stage canvas"))
+  description = picture(tab)
   (_, some(bottles)) =
     description.cut_text("The bottles have") else panic("no bottles are described")
   bottles.words().list().filter_map(word => word.to_int())
 }
 
-// The saved game, the open dialog, the remark and whatever has the focus, which is all that decides
-// what the next key does.
-pub fn footing(tab: BrowserTab) -> (Text?, List<Text>) {
+// The saved game and all that the page shows of it, for a test that something changes none of it.
+pub fn whole_game(tab: BrowserTab) -> (Text?, Text) {
+  shown = text_of(tab, ".progress, .money, .speech, .paper, .menu li")
+  (tab.stored(:local, "bar"), "{shown} | {picture(tab)}")
+}
+
+// The saved game, the open dialog, the remark and whatever has the focus.
+pub fn what_decides_the_next_key(tab: BrowserTab) -> (Text?, List<Text>) {
   shown = ["dialog > h2", ".remark", ":focus:not(main)"].map(selector => text_of(tab, selector))
   (tab.stored(:local, "bar"), shown + ["{tab.count(css("button:focus"))} buttons have the focus"])
 }

@@ -1,7 +1,7 @@
 // A press that's thought better of.
 import test_tabs { BrowserTab, css, wait }
 import ../fixtures { Save, cuts_game }
-import ../helpers { footing, open_bar, text_of, type_word }
+import ../helpers { open_bar, text_of, type_word, what_decides_the_next_key }
 
 with test_tabs
 
@@ -44,7 +44,7 @@ test "a press that slides off any button changes nothing, wherever the focus is"
   set_time_limit(6m)
   tab = open_at(each(Screen.all))
   if each(false, true) { tab.press("tab") }
-  before = footing(tab)
+  before = what_decides_the_next_key(tab)
   within = if tab.count(css("dialog")) > 0 { "dialog" } else { "main" }
   origin = tab.bounding_box(css(within))
   for box in tab.bounding_boxes(css("{within} button")) {
@@ -55,6 +55,6 @@ test "a press that slides off any button changes nothing, wherever the focus is"
     // This is the window's corner, which is outside any dialog.
     tab.point_at(css(within), 2.0 - origin.x, 2.0 - origin.y)
     tab.pointer_up()
-    expect footing(tab) == before
+    expect what_decides_the_next_key(tab) == before
   }
 }

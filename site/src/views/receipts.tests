@@ -1,6 +1,6 @@
 import test_tabs { css }
 import ../fixtures { Save, SavedOrder, cuts, new_game }
-import ../helpers { give_up_on, open_bar, serve_all, text_of, type_word }
+import ../helpers { give_up_on, levels, open_bar, serve_all, text_of, type_word }
 
 with test_tabs
 
@@ -51,8 +51,7 @@ test "a save opens as it was, even if no guest would give its order now" {
   tab = third_guest.open()
   expect text_of(tab, ".speech h2") == "Professor Tawny"
   expect text_of(tab, ".speech p").contains(" two parts lime to one part soda, with cherry on top")
-  expect tab.name_of(css("canvas"))
-    .ends_with("18 cherry, 18 mango, 19 lime, 20 soda, 19 violet, 20 cream.")
+  expect levels(tab) == [18, 18, 19, 20, 19, 20]
   expect text_of(tab, ".menu li") == "EAR | FAN" and text_of(tab, ".remark") == ""
 }
 
@@ -83,7 +82,7 @@ test "following the hints satisfies every guest, and with the rent earns a night
 
   expect text_of(tab, ".speech p").starts_with("Closing time! You served 8 of 8.")
   tab.click("Open for night 2")
-  expect tab.name_of(css("canvas")).contains("16 cherry, 16 mango")
+  expect levels(tab) == [16; 6]
   expect text_of(tab, ".speech p").contains(" two parts lime to one part soda, with cherry on top")
 }
 

@@ -1,6 +1,6 @@
 import test_tabs { BrowserTab, css, role, wait }
 import ../fixtures { Save, SavedSeat, hop, menu_of }
-import ../helpers { give_up_on, levels, open_bar, serve_all, text_of, type_word }
+import ../helpers { give_up_on, levels, open_bar, picture, serve_all, text_of, type_word }
 
 with test_tabs
 
@@ -167,5 +167,5 @@ test "nothing that's done at random in a rich bar breaks the page, or loses what
   tab = Save { night: 2, seat, missed: 7, menu: menu_of(50), safe: 500, owned: ["cellar"] }.open()
   tab.run_random_steps(40)
   tab.reload()
-  expect tab.name_of(css("canvas")).contains("The cellar is yours.")
+  expect picture(tab).contains("The cellar is yours.")
 }

@@ -1,11 +1,9 @@
 // What Backspace does to the glass, the bottles and the bill.
-import test_tabs { BrowserTab, css }
+import test_tabs { BrowserTab }
 import ../fixtures { Save, SavedOrder, explored, hop, hopx, second_night }
-import ../helpers { give_up_on, levels, open_bar, text_of, type_word }
+import ../helpers { give_up_on, glass, levels, open_bar, text_of, type_word, whole_game }
 
 with test_tabs
-
-fn glass(tab: BrowserTab) -> Text { tab.name_of(css("canvas")).cut('.').0 }
 
 // Serves the glass, and returns the lines of the bill.
 fn bill(tab: BrowserTab) -> Text {
@@ -67,26 +65,26 @@ test "the ticks follow what's left in the glass" {
 }
 
 // Presses Backspace where it should do nothing, and returns the reason that the page gives.
-fn refusal(tab: BrowserTab) -> Text {
-  before = (tab.stored(:local, "bar"), glass(tab), text_of(tab, ".paper, .money"))
+fn spoon_in_vain(tab: BrowserTab) -> Text {
+  before = whole_game(tab)
   tab.press("backspace")
-  expect (tab.stored(:local, "bar"), glass(tab), text_of(tab, ".paper, .money")) == before
+  expect whole_game(tab) == before
   text_of(tab, ".remark")
 }
 
 test "with an empty glass or nobody waiting, the spoon costs nothing, and the page says why" {
   nobody = "Nobody is waiting for a drink. Press Enter to go on."
   tab = open_bar()
-  expect refusal(tab) == "The glass is empty, so there's nothing for the spoon to take."
+  expect spoon_in_vain(tab) == "The glass is empty, so there's nothing for the spoon to take."
   type_word(tab, "fan")
   expect bill(tab).ends_with("Paid $8")
-  expect refusal(tab) == nobody and glass(tab).starts_with("The glass holds FAN:")
+  expect spoon_in_vain(tab) == nobody and glass(tab).starts_with("The glass holds FAN:")
   tab.press("enter")
   give_up_on(tab, 6)
   tab.click("Give up")
-  expect refusal(tab) == nobody
+  expect spoon_in_vain(tab) == nobody
   tab.click("Close up")
-  expect refusal(tab) == nobody
+  expect spoon_in_vain(tab) == nobody
 }
 
 test "a held Backspace takes one letter, and Delete dumps the rest" {
@@ -107,7 +105,7 @@ test "the spoon takes what lies on a blend, and then the page points to Delete" 
   type_word(tab, "trees")
   tab.press("backspace")
   expect glass(tab) == "The glass holds TREE: 4 shaken"
-  expect refusal(tab)
+  expect spoon_in_vain(tab)
     == "The spoon can't take back what's been shaken. Dump it (Delete) to start over."
   tab.press("enter")
   expect text_of(tab, ".remark")
@@ -159,5 +157,5 @@ test "two tabs spoon from one glass" {
 
 test "a spoon that takes nothing leaves a damaged save as it was" {
   tab = Save { night: 4, seat: :waiting(hopx) }.open()
-  expect refusal(tab).starts_with("The glass is empty")
+  expect spoon_in_vain(tab).starts_with("The glass is empty")
 }

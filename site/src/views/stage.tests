@@ -1,6 +1,9 @@
 import test_tabs { BrowserTab, css, wait }
 import ../fixtures { Save, SavedSeat, hop, menu_of, tinkered }
-import ../helpers { footing, give_up_on, open_bar, serve_all, text_of, type_word, windows }
+import ../helpers {
+  give_up_on, glass, open_bar, picture, serve_all, text_of, type_word, what_decides_the_next_key,
+  windows,
+}
 import ../scene/keyboard { keycaps }
 import ../scene/layout { Layout, Place }
 
@@ -50,12 +53,12 @@ test "each click on the spoon's key takes one letter, and the DUMP key takes the
   tab.resize(each(1280, 390), 800)
   type_word(tab, "fable")
   click_typewriter(tab, 489, 144)
-  expect tab.name_of(css("canvas")).starts_with("The glass holds FABL:")
+  expect glass(tab).starts_with("The glass holds FABL:")
   wait(1s)
   double_click_typewriter(tab, 489, 144)
-  expect tab.name_of(css("canvas")).starts_with("The glass holds FA:")
+  expect glass(tab).starts_with("The glass holds FA:")
   click_typewriter(tab, 59, 300)
-  expect tab.name_of(css("canvas")).starts_with("The glass is empty.")
+  expect glass(tab) == "The glass is empty"
 }
 
 fn slide_on_typewriter(tab: BrowserTab, from: (F64, F64), to: (F64, F64)) {
@@ -74,15 +77,15 @@ test "a press that slides off any drawn key, or onto one, changes nothing" {
   type_word(tab, "fan")
   paper = (300.0, 40.0)
   for cap in keycaps { slide_on_typewriter(tab, paper, (cap.x, cap.y)) }
-  expect tab.name_of(css("canvas")).starts_with("The glass holds FAN:")
+  expect glass(tab).starts_with("The glass holds FAN:")
 
   tab.focus("Help")
-  before = footing(tab)
+  before = what_decides_the_next_key(tab)
   for at, cap in keycaps {
     next = keycaps[(at + 1) % keycaps.size]
     for end in [paper, (next.x, next.y)] {
       slide_on_typewriter(tab, (cap.x, cap.y), end)
-      expect footing(tab) == before
+      expect what_decides_the_next_key(tab) == before
     }
   }
 
@@ -216,7 +219,7 @@ test "the glass fills with layers, and a doubled letter blends them for good" {
   type_word(tab, "es")
   wait(2s)
   expect glass_colors(tab, 5) == [shaken, shaken, shaken, shaken, cherry]
-  expect tab.name_of(css("canvas"))
+  expect picture(tab)
     == "The glass holds TREES: 4 shaken, then 1 cherry. "
       + "The bottles have 19 cherry, 17 mango, 19 lime, 20 soda, 20 violet, 20 cream."
   tab.reload()
@@ -319,7 +322,7 @@ fn double_click_typewriter(tab: BrowserTab, x: F64, y: F64) {
 test "a double click pours a letter twice, but serves only once" {
   tab = open_bar()
   double_click_typewriter(tab, 57, 196)
-  expect tab.name_of(css("canvas")).starts_with("The glass holds QQ: 2 shaken.")
+  expect glass(tab) == "The glass holds QQ: 2 shaken"
   tab.press("delete")
   type_word(tab, "fan")
   double_click_typewriter(tab, 528, 300)
@@ -333,14 +336,14 @@ test "a double click on NEXT pours nothing when a tall ticket moves the keys" {
   tab.click("Give up")
   double_click_typewriter(tab, 500, 280)
   expect tab.is_visible("Serve")
-  expect tab.name_of(css("canvas")).starts_with("The glass is empty.")
+  expect glass(tab) == "The glass is empty"
 }
 
-// What a click could have changed. It leaves out the order, which depends on luck.
-fn standing(tab: BrowserTab) -> Text {
+// How far the night has got. It leaves out the order, which depends on luck.
+fn how_far_on(tab: BrowserTab) -> Text {
   stools = tab.name_of(css(".stools"))
   buttons = text_of(tab, ".controls button")
-  "{stools}. {buttons}. {text_of(tab, ".hinted")}. {tab.name_of(css("canvas"))}"
+  "{stools}. {buttons}. {text_of(tab, ".hinted")}. {picture(tab)}"
 }
 
 // Clicks the top of the drawn return key, or else the button that does the same.
@@ -371,19 +374,19 @@ test "a double click goes on just as far as a single one, at every step of a nig
   for step in 0..10 {
     if step > 0 and tab.is_visible("Give up") { tab.click("Give up") }
     saved = tab.stored(:local, "bar")
-    before = standing(tab)
+    before = how_far_on(tab)
     click_to_go_on(tab, is_drawn, is_double: false)
-    after = standing(tab)
+    after = how_far_on(tab)
     expect after != before
 
     tab.store(:local, "bar", saved)
     wait(1s)
     click_to_go_on(tab, is_drawn, is_double: true)
-    expect standing(tab) == after
+    expect how_far_on(tab) == after
     wait(1s)
   }
 
-  expect standing(tab).starts_with("0 served, 8 to go.")
+  expect how_far_on(tab).starts_with("0 served, 8 to go.")
 }
 
 test "on a phone the order, the glass and the keys stay in view together while a top-up is bought" {
@@ -424,7 +427,7 @@ test "each thing that's been bought shows in the room, on a wide screen and a na
   )
   tab = Save { night: 2, safe: 0, owned: [ware] }.open()
   tab.resize(each(1280, 390), 800)
-  expect tab.name_of(css("canvas")).contains("The {ware} is yours.")
+  expect picture(tab).contains("The {ware} is yours.")
 
   // The paper slides across the room as the glass fills.
   for word in ["", "explored"] {

@@ -1,6 +1,6 @@
 import test_tabs { BrowserTab, css, wait }
 import ../fixtures { Save, SavedOrder, SavedSeat, bee, cuts, cuts_game }
-import ../helpers { give_up_on, levels, text_of, type_word, windows }
+import ../helpers { give_up_on, glass, levels, text_of, type_word, windows }
 
 with test_tabs
 
@@ -15,7 +15,7 @@ test "a top-up with letters in the glass saves the order, and isn't a dump" {
   type_word(tab, "cv")
   tab.click(tag("lime"))
   expect levels(tab) == [10, 10, 4, 10, 10, 10] and safe(tab) == "$2"
-  expect tab.name_of(css("canvas")).starts_with("The glass holds CV:")
+  expect glass(tab).starts_with("The glass holds CV:")
   tab.click(tag("lime"))
   expect text_of(tab, ".remark") == "You need $3 more in the safe."
   expect levels(tab) == [10, 10, 4, 10, 10, 10] and safe(tab) == "$2"
@@ -117,7 +117,7 @@ test "a tap on a remark buys nothing, and a finger can still top up" {
   expect text_of(tab, ".remark").starts_with("There's mango in it")
   tab.tap(tag("lime"))
   expect levels(tab) == [10, 9, 12, 9, 10, 10] and safe(tab) == "$20"
-  expect tab.name_of(css("canvas")).starts_with("The glass holds CUTE:")
+  expect glass(tab).starts_with("The glass holds CUTE:")
 }
 
 test "in any window, the longest remark can be read, hides no button, and sells nothing" {
