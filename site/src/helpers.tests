@@ -1,5 +1,6 @@
 // What the tests of the page do to it, and read from it.
 import test_tabs { BrowserTab, css, open_blank_tab }
+import ./scene/layout { Layout, Place, fit }
 
 pub fn open_bar() -> BrowserTab {
   tab = open_blank_tab()
@@ -63,3 +64,54 @@ pub fn what_decides_the_next_key(tab: BrowserTab) -> (Text?, List<Text>) {
 pub const windows: List<(Int, Int)> = [320, 360, 390, 568, 640, 667, 844, 960, 1280].flat_map(
   width => [320, 390, 520, 640, 800, 1024].map(height => (width, height))
 )
+
+// Where a point of the typewriter, the rack or the glass is on the canvas.
+pub fn spot(tab: BrowserTab, thing: fn(Layout) -> Place, x: F64, y: F64) -> (F64, F64) {
+  canvas = tab.bounding_box(css("canvas"))
+  (plan, frame) = fit(canvas.width, canvas.height)
+  (scene_x, scene_y) = thing(plan).outward(x, y)
+  frame.outward(scene_x, scene_y)
+}
+
+// Points of the drawn typewriter, in its own units. They're written out, so that the tests notice
+// a key that moves. The return key says SERVE or NEXT.
+pub table Drawn | x: F64 | y: F64 {
+  a | 80 | 248
+  b | 340 | 300
+  e | 165 | 196
+  f | 242 | 248
+  n | 394 | 300
+  q | 57 | 196
+  t | 273 | 196
+  spoon | 489 | 144
+  spoon_left_end | 470 | 144
+  spoon_right_end | 510 | 150
+  dump | 59 | 300
+  return_key | 528 | 300
+  return_key_top | 500 | 280
+  paper | 300 | 40
+}
+
+pub fn Drawn.point(self) -> (F64, F64) { (@x, @y) }
+
+pub fn point_at_typewriter(tab: BrowserTab, at: (F64, F64)) {
+  point = spot(tab, plan => plan.typewriter, at.0, at.1)
+  tab.point_at(css("canvas"), point.0, point.1)
+}
+
+pub fn click_drawn(tab: BrowserTab, key: Drawn) {
+  point_at_typewriter(tab, key.point())
+  tab.pointer_down()
+  tab.pointer_up()
+}
+
+pub fn double_click_drawn(tab: BrowserTab, key: Drawn) {
+  point_at_typewriter(tab, key.point())
+  tab.double_click(css("canvas"))
+}
+
+pub fn tap_drawn(tab: BrowserTab, key: Drawn) {
+  point = spot(tab, plan => plan.typewriter, key.x, key.y)
+  tab.finger_down(css("canvas"), point.0, point.1)
+  tab.finger_up()
+}

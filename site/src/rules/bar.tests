@@ -1,4 +1,5 @@
 import ../fixtures { Save, hopx, menu_of, new_game }
+import ../helpers { levels }
 import ./plumbing { letters_of }
 
 // Serves this many guests, and turns the rest down.

@@ -1,4 +1,5 @@
 import ../fixtures { SavedOrder, SavedSeat }
+import ../helpers { glass, levels }
 import ./phrases { order_phrase }
 import ./plumbing { letters_of }
 

@@ -1,28 +1,13 @@
 import test_tabs { BrowserTab, css, wait }
 import ../fixtures { Save, SavedSeat, hop, menu_of, tinkered }
 import ../helpers {
-  give_up_on, glass, open_bar, picture, serve_all, text_of, type_word, what_decides_the_next_key,
-  windows,
+  Drawn, click_drawn, double_click_drawn, give_up_on, glass, open_bar, picture, point_at_typewriter,
+  serve_all, spot, tap_drawn, text_of, type_word, what_decides_the_next_key, windows,
 }
 import ../scene/keyboard { keycaps }
 import ../scene/layout { Layout, Place }
 
 with test_tabs
-
-// Where a point of the typewriter, the rack or the glass is on the canvas.
-fn spot(tab: BrowserTab, thing: fn(Layout) -> Place, x: F64, y: F64) -> (F64, F64) {
-  canvas = tab.bounding_box(css("canvas"))
-  (plan, frame) = fit(canvas.width, canvas.height)
-  (scene_x, scene_y) = thing(plan).outward(x, y)
-  frame.outward(scene_x, scene_y)
-}
-
-fn click_typewriter(tab: BrowserTab, x: F64, y: F64) {
-  point = spot(tab, plan => plan.typewriter, x, y)
-  tab.point_at(css("canvas"), point.0, point.1)
-  tab.pointer_down()
-  tab.pointer_up()
-}
 
 fn color_in(tab: BrowserTab, thing: fn(Layout) -> Place, x: F64, y: F64) -> (Int, Int, Int) {
   point = spot(tab, thing, x, y)
@@ -38,12 +23,7 @@ const soda = (92, 200, 240)
 test "the drawn keys pour, dump and serve, on a wide screen and a narrow one" {
   tab = open_bar()
   tab.resize(each(1280, 390), 800)
-
-  // These are Q, DUMP, the paper, F, A, N and SERVE.
-  for (x, y) in [(57, 196), (59, 300), (300, 40), (242, 248), (80, 248), (394, 300), (528, 300)] {
-    click_typewriter(tab, F64(x), F64(y))
-  }
-
+  for key in [Drawn.q, :dump, :paper, :f, :a, :n, :return_key] { click_drawn(tab, key) }
   expect text_of(tab, ".speech p").starts_with("The FAN!")
   expect not tab.overflows_horizontally(css("html"))
 }
@@ -52,21 +32,19 @@ test "each click on the spoon's key takes one letter, and the DUMP key takes the
   tab = open_bar()
   tab.resize(each(1280, 390), 800)
   type_word(tab, "fable")
-  click_typewriter(tab, 489, 144)
+  click_drawn(tab, :spoon)
   expect glass(tab).starts_with("The glass holds FABL:")
   wait(1s)
-  double_click_typewriter(tab, 489, 144)
+  double_click_drawn(tab, :spoon)
   expect glass(tab).starts_with("The glass holds FA:")
-  click_typewriter(tab, 59, 300)
+  click_drawn(tab, :dump)
   expect glass(tab) == "The glass is empty"
 }
 
 fn slide_on_typewriter(tab: BrowserTab, from: (F64, F64), to: (F64, F64)) {
-  start = spot(tab, plan => plan.typewriter, from.0, from.1)
-  end = spot(tab, plan => plan.typewriter, to.0, to.1)
-  tab.point_at(css("canvas"), start.0, start.1)
+  point_at_typewriter(tab, from)
   tab.pointer_down()
-  tab.point_at(css("canvas"), end.0, end.1)
+  point_at_typewriter(tab, to)
   tab.pointer_up()
 }
 
@@ -75,7 +53,7 @@ test "a press that slides off any drawn key, or onto one, changes nothing" {
   tab = open_bar()
   tab.set_frame_rate(1)
   type_word(tab, "fan")
-  paper = (300.0, 40.0)
+  paper = Drawn.paper.point()
   for cap in keycaps { slide_on_typewriter(tab, paper, (cap.x, cap.y)) }
   expect glass(tab).starts_with("The glass holds FAN:")
 
@@ -90,15 +68,9 @@ test "a press that slides off any drawn key, or onto one, changes nothing" {
   }
 
   // A press that stays on its key counts, and the Enter after it isn't Help's.
-  slide_on_typewriter(tab, (470.0, 144.0), (510.0, 150.0))
+  slide_on_typewriter(tab, Drawn.spoon_left_end.point(), Drawn.spoon_right_end.point())
   tab.press("enter")
   expect text_of(tab, ".remark").starts_with("FA isn't in the bar's word list.")
-}
-
-fn tap_typewriter(tab: BrowserTab, x: F64, y: F64) {
-  point = spot(tab, plan => plan.typewriter, x, y)
-  tab.finger_down(css("canvas"), point.0, point.1)
-  tab.finger_up()
 }
 
 // Whether all of these are wholly on a screen that's this high.
@@ -111,11 +83,9 @@ test "on a phone a slip is spooned out by touch, and nothing needs a scroll up t
   set_time_limit(2m)
   tab = open_bar()
   tab.resize(390, 800)
-
-  // These are F, A, B, SPOON, N and SERVE.
-  for (x, y) in [(242, 248), (80, 248), (340, 300), (489, 144), (394, 300), (528, 300)] {
+  for key in [Drawn.f, :a, :b, :spoon, :n, :return_key] {
     expect are_in_view(tab, ".speech, .ticket, canvas", 800)
-    tap_typewriter(tab, F64(x), F64(y))
+    tap_drawn(tab, key)
   }
 
   expect text_of(tab, "dl div:last-child") == "Paid $6"
@@ -194,12 +164,17 @@ test "in any window the closing buttons stay in view, and the whole bill can be 
   }
 }
 
+// This looks to the left of the key's letter.
+fn key_color(tab: BrowserTab, key: Drawn) -> (Int, Int, Int) {
+  color_in(tab, plan => plan.typewriter, key.x - 15.0, key.y)
+}
+
 test "only the keys that the order calls for are lit" {
   tab = open_bar()
   wait(1s)
-  expect color_in(tab, plan => plan.typewriter, 57 - 15, 196) == cherry
-  expect color_in(tab, plan => plan.typewriter, 165 - 15, 196) == (29, 30, 36)
-  expect color_in(tab, plan => plan.typewriter, 273 - 15, 196) == lime
+  expect key_color(tab, :q) == cherry
+  expect key_color(tab, :e) == (29, 30, 36)
+  expect key_color(tab, :t) == lime
 }
 
 // The color of each of the lowest measures, from the bottom up.
@@ -313,19 +288,13 @@ test "a shake takes a moment, unless less motion has been asked for" {
   expect (glass_colors(tab, 1) == [(223, 178, 50)]) == is_still
 }
 
-fn double_click_typewriter(tab: BrowserTab, x: F64, y: F64) {
-  point = spot(tab, plan => plan.typewriter, x, y)
-  tab.point_at(css("canvas"), point.0, point.1)
-  tab.double_click(css("canvas"))
-}
-
 test "a double click pours a letter twice, but serves only once" {
   tab = open_bar()
-  double_click_typewriter(tab, 57, 196)
+  double_click_drawn(tab, :q)
   expect glass(tab) == "The glass holds QQ: 2 shaken"
   tab.press("delete")
   type_word(tab, "fan")
-  double_click_typewriter(tab, 528, 300)
+  double_click_drawn(tab, :return_key)
   expect tab.is_visible("Next guest")
 }
 
@@ -334,7 +303,7 @@ test "a double click on NEXT pours nothing when a tall ticket moves the keys" {
   tab.resize(320, 800)
   give_up_on(tab, 1)
   tab.click("Give up")
-  double_click_typewriter(tab, 500, 280)
+  double_click_drawn(tab, :return_key_top)
   expect tab.is_visible("Serve")
   expect glass(tab) == "The glass is empty"
 }
@@ -349,8 +318,12 @@ fn how_far_on(tab: BrowserTab) -> Text {
 // Clicks the top of the drawn return key, or else the button that does the same.
 fn click_to_go_on(tab: BrowserTab, is_drawn: Bool, is_double: Bool) {
   target = css(if is_drawn { "canvas" } else { ".controls .primary" })
-  point = if is_drawn { spot(tab, plan => plan.typewriter, 500, 280) } else { (60.0, 4.0) }
-  tab.point_at(target, point.0, point.1)
+  if is_drawn {
+    point_at_typewriter(tab, Drawn.return_key_top.point())
+  } else {
+    tab.point_at(target, 60, 4)
+  }
+
   if is_double {
     tab.double_click(target)
   } else {
