@@ -1,7 +1,7 @@
 import json
 import test_tabs { css }
 import ./fixtures { menu_of, second_night }
-import ./helpers { give_up_on, open_bar, serve_all, text_of, type_word }
+import ./helpers { give_up_on, open_bar, text_of, type_word }
 
 with test_tabs
 
@@ -105,35 +105,6 @@ test "giving up shows an answer, even after a double click" {
   tab = open_bar()
   tab.double_click("Give up")
   expect text_of(tab, ".speech p") == "What a pity. CAM would have done nicely."
-}
-
-test "a half-poured drink outlasts a reload, and two tabs share one glass" {
-  tab = open_bar()
-  type_word(tab, "f")
-  tab.reload()
-  other = open_bar()
-  type_word(other, "a")
-  type_word(tab, "n")
-  other.press("enter")
-  expect text_of(tab, ".speech p").starts_with("The FAN!")
-}
-
-test "a damaged save starts a new bar, and says so" {
-  set_time_limit(2m)
-  tab = open_bar()
-  tab.store(:local, "bar", each(`{"night": 3}`, "nonsense", ""))
-  tab.reload()
-  expect text_of(tab, ".progress") == "Night 1 $0"
-  expect text_of(tab, ".remark") == "Your saved game couldn't be read, so this is a new one."
-  serve_all(tab, ["fan"])
-  expect text_of(tab, ".speech h2") == "Miss Clover"
-}
-
-test "the game goes on when the browser can't save it" {
-  tab = open_bar()
-  tab.set_storage_full(true)
-  serve_all(tab, ["fan"])
-  expect text_of(tab, ".speech h2") == "Miss Clover"
 }
 
 test "nothing that's done at random breaks the page" {

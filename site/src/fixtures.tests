@@ -151,3 +151,13 @@ pub const mimicked_game = Save {
 
 // This many different drinks.
 pub fn menu_of(drinks: Size) -> List<Text> { word_list.all[..drinks].map(word => copy word) }
+
+// The first night's third guest is waiting, with an order that no guest gives on that night.
+pub const third_guest = Save {
+  night: 1,
+  levels: [18, 18, 19, 20, 19, 20],
+  seat: :waiting(SavedOrder { ..cuts, answer: "guts" }),
+  paid: [8, 8],
+  menu: ["fan", "ear"],
+  best_till: 0,
+}

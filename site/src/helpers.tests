@@ -75,21 +75,21 @@ pub fn spot(tab: BrowserTab, thing: fn(Layout) -> Place, x: F64, y: F64) -> (F64
 
 // Points of the drawn typewriter, in its own units. They're written out, so that the tests notice
 // a key that moves. The return key says SERVE or NEXT.
-pub table Drawn | x: F64 | y: F64 {
-  a | 80 | 248
-  b | 340 | 300
-  e | 165 | 196
-  f | 242 | 248
-  n | 394 | 300
-  q | 57 | 196
-  t | 273 | 196
-  spoon | 489 | 144
-  spoon_left_end | 470 | 144
-  spoon_right_end | 510 | 150
-  dump | 59 | 300
-  return_key | 528 | 300
-  return_key_top | 500 | 280
-  paper | 300 | 40
+pub table Drawn   | x: F64 | y: F64 {
+  a               | 80     | 248
+  b               | 340    | 300
+  e               | 165    | 196
+  f               | 242    | 248
+  n               | 394    | 300
+  q               | 57     | 196
+  t               | 273    | 196
+  spoon           | 489    | 144
+  spoon_left_end  | 470    | 144
+  spoon_right_end | 510    | 150
+  dump            | 59     | 300
+  return_key      | 528    | 300
+  return_key_top  | 500    | 280
+  paper           | 300    | 40
 }
 
 pub fn Drawn.point(self) -> (F64, F64) { (@x, @y) }
@@ -115,3 +115,6 @@ pub fn tap_drawn(tab: BrowserTab, key: Drawn) {
   tab.finger_down(css("canvas"), point.0, point.1)
   tab.finger_up()
 }
+
+pub const no_hint = "No hint, since too little is left to finish its word. "
+  + "Empty the glass or buy a top-up to go on."

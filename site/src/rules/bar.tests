@@ -1,5 +1,4 @@
 import ../fixtures { Save, hopx, menu_of, new_game }
-import ../helpers { levels }
 import ./plumbing { letters_of }
 
 // Serves this many guests, and turns the rest down.

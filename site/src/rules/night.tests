@@ -1,5 +1,4 @@
 import ../fixtures { SavedOrder, SavedSeat }
-import ../helpers { glass, levels }
 import ./phrases { order_phrase }
 import ./plumbing { letters_of }
 

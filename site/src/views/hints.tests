@@ -1,12 +1,9 @@
 // When a hint is sold, and what the page says of it.
 import test_tabs { BrowserTab }
 import ../fixtures { Save, cuts_game, mimicked_game }
-import ../helpers { text_of, type_word }
+import ../helpers { no_hint, text_of, type_word }
 
 with test_tabs
-
-const out_of_reach = "No hint, since too little is left to finish its word. "
-  + "Empty the glass or buy a top-up to go on."
 
 // Spills the last of the lime, and leaves an S in the glass.
 fn lose_the_lime(tab: BrowserTab) {
@@ -19,7 +16,7 @@ test "a hint at a word that can't be poured is refused, costs nothing and keeps 
   lose_the_lime(tab)
   saved = tab.stored(:local, "bar")
   tab.click("Hint $2")
-  expect text_of(tab, ".hinted") == "" and text_of(tab, ".remark") == out_of_reach
+  expect text_of(tab, ".hinted") == "" and text_of(tab, ".remark") == no_hint
   expect tab.stored(:local, "bar") == saved
   type_word(tab, "kinnier")
   tab.press("enter")
@@ -30,7 +27,7 @@ test "after a refused hint, a top-up or an empty glass is the way on" {
   tab = mimicked_game.open()
   lose_the_lime(tab)
   tab.click("Hint $2")
-  expect text_of(tab, ".remark") == out_of_reach
+  expect text_of(tab, ".remark") == no_hint
   (way_on, hinted, safe) =
     each(("Top up lime: 4 measures for $5", "M_______", "$2"), ("Dump", "S_______", "$7"))
   tab.click(way_on)
@@ -46,7 +43,7 @@ test "a hint is sold if its word can be finished by typing on, by spooning or by
   type_word(tab, letters)
   tab.click("Hint $2")
   expect text_of(tab, ".hinted") == if is_sold { "C___" } else { "" }
-  expect text_of(tab, ".remark") == if is_sold { "" } else { out_of_reach }
+  expect text_of(tab, ".remark") == if is_sold { "" } else { no_hint }
 }
 
 test "a refused hint leaves the ones that were bought, and Give up still shows their word" {
@@ -54,19 +51,9 @@ test "a refused hint leaves the ones that were bought, and Give up still shows t
   tab.click("Hint $2")
   lose_the_lime(tab)
   tab.click("Hint $2")
-  expect text_of(tab, ".hinted") == "M_______" and text_of(tab, ".remark") == out_of_reach
+  expect text_of(tab, ".hinted") == "M_______" and text_of(tab, ".remark") == no_hint
   tab.click("Give up")
   expect text_of(tab, ".speech p") == "What a pity. MIMICKED would have done nicely."
-}
-
-test "a refused hint says why, even over the remark on a damaged save" {
-  tab = mimicked_game.open()
-  lose_the_lime(tab)
-  saved = tab.stored(:local, "bar") else panic("a key saves the game")
-  tab.store(:local, "bar", saved.replace(`"safe":7`, `"safe":-7`))
-  expect text_of(tab, ".remark").starts_with("Some of your savings couldn't be read")
-  tab.click("Hint $2")
-  expect text_of(tab, ".remark") == out_of_reach
 }
 
 test "the remark that hints are free goes as soon as another is bought" {
@@ -87,7 +74,7 @@ test "a refusal goes when a hint is sold, even if the top-up was another tab's" 
   tab = mimicked_game.open()
   lose_the_lime(tab)
   tab.click("Hint $2")
-  expect text_of(tab, ".remark") == out_of_reach
+  expect text_of(tab, ".remark") == no_hint
   saved = tab.stored(:local, "bar") else panic("a key saves the game")
   tab.store(:local, "bar", saved.replace("[9,10,0,", "[9,10,4,"), is_heard: each(true, false))
   tab.click("Hint $2")

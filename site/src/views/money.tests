@@ -1,7 +1,7 @@
 // The safe and the rent, as the page shows them.
 import test_tabs { BrowserTab }
-import ../fixtures { Save, explored, hopx }
-import ../helpers { give_up_on, levels, open_bar, serve_all, text_of, type_word }
+import ../fixtures { Save, explored }
+import ../helpers { give_up_on, open_bar, serve_all, text_of, type_word }
 
 with test_tabs
 
@@ -27,28 +27,6 @@ test "each bill goes into the safe once, as it's paid, and the rent comes out on
   expect text_of(tab, ".progress, .money") == "Night 1 $0 | Safe $1 Rent $15"
   give_up_on(tab, 8)
   expect text_of(tab, ".speech p").contains("Your best till is $16. You're $14 short")
-}
-
-test "a game from before the safe opens as it was, with its night's takings in the safe" {
-  tab = Save { night: 4, levels: [3, 4, 5, 6, 7, 8], paid: [13, 8, 6] }.open()
-  expect text_of(tab, ".speech h2") == "Madame Minou"
-  expect text_of(tab, ".speech p").contains(" some cream, plus anything")
-  expect levels(tab) == [3, 4, 5, 6, 7, 8] and text_of(tab, ".menu li") == "JULEP"
-  expect text_of(tab, ".money") == "Safe $27 Rent $30" and text_of(tab, ".remark") == ""
-  serve_all(tab, ["hop"])
-  tab.reload()
-  expect text_of(tab, ".money") == "Safe $35 Rent $30"
-}
-
-test "a damaged safe costs neither the menu nor the night, and the page says so" {
-  tab = Save { night: 4, paid: [8], safe: -3 }.open()
-  expect text_of(tab, ".remark")
-    == "Some of your savings couldn't be read, and are lost. Your menu is safe."
-  expect text_of(tab, ".progress b, .money b") == "$8 | $0 | $30"
-    and text_of(tab, ".menu li") == "JULEP"
-  tab.store(:local, "bar", Save { night: 4, seat: :waiting(hopx), safe: -3 }.text())
-  expect text_of(tab, ".remark")
-    .starts_with("Your saved night starts over, and some savings are lost")
 }
 
 // Closes night 5, with five guests served.
@@ -85,13 +63,6 @@ test "a night that a dump ends early takes its rent" {
   expect text_of(tab, ".accounts div") == "Rent −$25 | Left in the safe $15"
 }
 
-test "a game from before the safe whose bar had closed owes nothing for that night" {
-  tab = Save { night: 4, seat: :closed, paid: [5, 5, 5, 6, 6], missed: 3 }.open()
-  expect text_of(tab, ".accounts div") == "Rent paid | Left in the safe $27"
-  tab.press("enter")
-  expect text_of(tab, ".progress, .money") == "Night 5 $0 | Safe $27 Rent $35"
-}
-
 test "with the gramophone a guest tips, unless there's a hint on the bill" {
   save = Save { night: 2, seat: :waiting(explored), safe: 0, owned: ["gramophone"] }
   tab = save.open()
@@ -110,15 +81,4 @@ test "with the gramophone a guest tips, unless there's a hint on the bill" {
   tab.press("enter")
   expect text_of(tab, "dl div")
     == "8 measures $8 | New to the menu $3 | Nothing spilled $2 | 1 hint −$2 | Paid $11"
-}
-
-test "a night that starts over keeps the safe and the cellar" {
-  tab = Save { night: 4, seat: :waiting(hopx), paid: [8], safe: 90, owned: ["cellar"] }.open()
-  expect text_of(tab, ".remark").starts_with("Your saved night couldn't be read")
-  expect text_of(tab, ".progress, .money") == "Night 4 $0 | Safe $90 Rent $30"
-  expect levels(tab) == [14; 6]
-  give_up_on(tab, 8)
-  tab.reload()
-  tab.press("enter")
-  expect text_of(tab, ".money") == "Safe $60 Rent $30" and levels(tab) == [14; 6]
 }

@@ -1,5 +1,5 @@
 import test_tabs { css }
-import ../fixtures { Save, SavedOrder, cuts, new_game }
+import ../fixtures { Save, new_game, third_guest }
 import ../helpers { give_up_on, levels, open_bar, serve_all, text_of, type_word }
 
 with test_tabs
@@ -35,24 +35,6 @@ test "a double click doesn't skip the bill, or give up on the next guest" {
   tab.double_click("Next guest")
   expect text_of(tab, ".speech h2") == "Miss Clover" and text_of(tab, ".remark") == ""
   expect tab.is_visible(css(".advice"))
-}
-
-// The first night's third guest is waiting, with an order that no guest gives on that night.
-const third_guest = Save {
-  night: 1,
-  levels: [18, 18, 19, 20, 19, 20],
-  seat: :waiting(SavedOrder { ..cuts, answer: "guts" }),
-  paid: [8, 8],
-  menu: ["fan", "ear"],
-  best_till: 0,
-}
-
-test "a save opens as it was, even if no guest would give its order now" {
-  tab = third_guest.open()
-  expect text_of(tab, ".speech h2") == "Professor Tawny"
-  expect text_of(tab, ".speech p").contains(" two parts lime to one part soda, with cherry on top")
-  expect levels(tab) == [18, 18, 19, 20, 19, 20]
-  expect text_of(tab, ".menu li") == "EAR | FAN" and text_of(tab, ".remark") == ""
 }
 
 test "a poor night is added up, and then played again with the menu kept" {

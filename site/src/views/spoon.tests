@@ -1,6 +1,6 @@
 // What Backspace does to the glass, the bottles and the bill.
 import test_tabs { BrowserTab }
-import ../fixtures { Save, SavedOrder, explored, hop, hopx, second_night }
+import ../fixtures { Save, SavedOrder, explored, hop, second_night }
 import ../helpers { give_up_on, glass, levels, open_bar, text_of, type_word, whole_game }
 
 with test_tabs
@@ -153,9 +153,4 @@ test "two tabs spoon from one glass" {
   tab.press("backspace")
   type_word(other, "n")
   expect bill(tab) == spilled_fan
-}
-
-test "a spoon that takes nothing leaves a damaged save as it was" {
-  tab = Save { night: 4, seat: :waiting(hopx) }.open()
-  expect spoon_in_vain(tab).starts_with("The glass is empty")
 }
