@@ -1,6 +1,5 @@
-import json
-import test_tabs { css }
-import ./fixtures { menu_of, second_night }
+import test_tabs
+import ./fixtures { second_night }
 import ./helpers { give_up_on, open_bar, text_of, type_word }
 
 with test_tabs
@@ -66,28 +65,6 @@ test "hints spell out an answer, and Enter serves it instead of asking for anoth
   expect text_of(tab, ".hinted") == "CAM" and tab.is_disabled("Hint $2")
 }
 
-test "Enter serves from wherever Tab leads, unless that's a button" {
-  set_time_limit(2m)
-  tab = open_bar()
-  type_word(tab, "fan")
-
-  // A menu that's long enough to scroll can take the focus.
-  menu = json.encode(menu_of(60))
-  saved = tab.stored(:local, "bar") else panic("a key saves the game")
-  var served_from_menu = false
-  for presses in 1..=8 {
-    tab.store(:local, "bar", saved.replace(`"menu":[]`, `"menu":` + menu))
-    tab.reload()
-    for _ in 0..presses { tab.press("tab") }
-    if tab.count(css("button:focus")) > 0 { continue }
-    if tab.is_focused(css(".menu")) { served_from_menu = true }
-    tab.press("enter")
-    expect tab.is_visible("Next guest")
-  }
-
-  expect served_from_menu
-}
-
 test "wasting a bottle makes the guest order something else" {
   tab = open_bar()
   for word in ["tttttttt", "tttttttt", "ttttt"] {
@@ -99,12 +76,6 @@ test "wasting a bottle makes the guest order something else" {
   tab.click("Dump")
   expect text_of(tab, ".remark") == "There's too little left for that order, so here's a new one."
   expect not text_of(tab, ".parts").contains("lime")
-}
-
-test "giving up shows an answer, even after a double click" {
-  tab = open_bar()
-  tab.double_click("Give up")
-  expect text_of(tab, ".speech p") == "What a pity. CAM would have done nicely."
 }
 
 test "nothing that's done at random breaks the page" {

@@ -2,7 +2,7 @@
 // names for things, so that the tests notice a change of format.
 import json
 import test_tabs { BrowserTab, wait }
-import ./helpers { open_bar }
+import ./helpers { give_up_on, open_bar, type_word }
 import ./rules/word_list
 
 // An order, and the answer that the guest has in mind.
@@ -160,4 +160,30 @@ pub const third_guest = Save {
   paid: [8, 8],
   menu: ["fan", "ear"],
   best_till: 0,
+}
+
+// Closes night 2 with five guests served, and this much left after the rent.
+pub fn close_with(dollars: Int, drinks: Size = 1) -> BrowserTab {
+  safe = dollars + 20
+  tab = Save { night: 2, paid: [5, 5, 5, 5, 5], missed: 2, menu: menu_of(drinks), safe }.open()
+  expect not tab.is_visible("Shop")
+  give_up_on(tab, 1)
+  tab
+}
+
+// Between them, these show every button that the page has.
+pub type Screen = ordering | pouring | bill | closing | help | shop | ending
+
+pub fn open_at(screen: Screen) -> BrowserTab {
+  closed_game = Save { night: 2, seat: :closed, safe: 500, owned: ["deed"] }
+  tab = (if screen is :closing | :shop | :ending { closed_game } else { cuts_game }).open()
+  tab.set_frame_rate(1)
+  if screen is :pouring | :bill { type_word(tab, "cuts") }
+  if screen == :bill { tab.press("enter") }
+  if screen == :help { tab.click("Help") }
+  if screen is :shop | :ending { tab.click("Shop") }
+  wait(1s)
+  if screen == :ending { tab.click("See the ending") }
+  wait(1s)
+  tab
 }

@@ -53,12 +53,6 @@ pub fn whole_game(tab: BrowserTab) -> (Text?, Text) {
   (tab.stored(:local, "bar"), "{shown} | {picture(tab)}")
 }
 
-// The saved game, the open dialog, the remark and whatever has the focus.
-pub fn what_decides_the_next_key(tab: BrowserTab) -> (Text?, List<Text>) {
-  shown = ["dialog > h2", ".remark", ":focus:not(main)"].map(selector => text_of(tab, selector))
-  (tab.stored(:local, "bar"), shown + ["{tab.count(css("button:focus"))} buttons have the focus"])
-}
-
 // Phones that are held either way, tablets and laptops, with sizes on both sides of each change of
 // layout.
 pub const windows: List<(Int, Int)> = [320, 360, 390, 568, 640, 667, 844, 960, 1280].flat_map(
@@ -118,3 +112,13 @@ pub fn tap_drawn(tab: BrowserTab, key: Drawn) {
 
 pub const no_hint = "No hint, since too little is left to finish its word. "
   + "Empty the glass or buy a top-up to go on."
+
+// The labels of the shop's buttons.
+pub const buy_cellar = "Buy the cellar for $60"
+pub const buy_gramophone = "Buy the gramophone for $80"
+pub const buy_deed = "Buy the deed for $300"
+
+// The label of a bottle's tag.
+pub fn tag(bottle: Str) -> Text { "Top up {bottle}: 4 measures for $5" }
+
+pub fn in_safe(tab: BrowserTab) -> Text { text_of(tab, ".money span:first-child b") }

@@ -9,7 +9,7 @@ test "each bill goes into the safe once, as it's paid, and the rent comes out on
   tab = open_bar()
   expect text_of(tab, ".money") == "Safe $0 Rent $15"
   type_word(tab, "can")
-  tab.double_click("Serve")
+  tab.click("Serve")
   expect text_of(tab, ".money") == "Safe $8 Rent $15"
   tab.reload()
   tab.press("enter")

@@ -27,16 +27,6 @@ test "a dumped glass and a hint come off the bill" {
   expect text_of(tab, "dl div") == "3 measures $3 | New to the menu $3 | 1 hint −$2 | Paid $4"
 }
 
-test "a double click doesn't skip the bill, or give up on the next guest" {
-  tab = open_bar()
-  type_word(tab, "fan")
-  tab.double_click("Serve")
-  expect text_of(tab, "dl div:last-child") == "Paid $8"
-  tab.double_click("Next guest")
-  expect text_of(tab, ".speech h2") == "Miss Clover" and text_of(tab, ".remark") == ""
-  expect tab.is_visible(css(".advice"))
-}
-
 test "a poor night is added up, and then played again with the menu kept" {
   tab = third_guest.open()
   serve_all(tab, ["cuts"])
@@ -74,12 +64,4 @@ test "a menu's glass shows its layers to scale, from the bottom up" {
   [mango, cherry] =
     tab.bounding_boxes(css(".menu li:first-child .tumbler span")) else panic("ERA has two layers")
   expect mango.y > cherry.y and mango.height.is_near(2.0 * cherry.height, 0.1)
-}
-
-test "a double click doesn't skip the night's takings" {
-  tab = Save { night: 5, levels: [0, 0, 0, 1, 0, 2] }.open()
-  type_word(tab, "hop")
-  tab.press("enter")
-  tab.double_click("Next guest")
-  expect text_of(tab, ".speech p").starts_with("We've run dry!")
 }

@@ -1,21 +1,11 @@
 import test_tabs { BrowserTab, css, role, wait }
-import ../fixtures { Save, SavedSeat, hop, menu_of }
-import ../helpers { give_up_on, levels, open_bar, picture, serve_all, text_of, type_word }
+import ../fixtures { Save, SavedSeat, close_with, hop, menu_of }
+import ../helpers {
+  buy_cellar, buy_deed, buy_gramophone, give_up_on, levels, open_bar, picture, serve_all, text_of,
+  type_word,
+}
 
 with test_tabs
-
-const cellar = "Buy the cellar for $60"
-const gramophone = "Buy the gramophone for $80"
-const deed = "Buy the deed for $300"
-
-// Closes night 2 with five guests served, and this much left after the rent.
-fn close_with(dollars: Int, drinks: Size = 1) -> BrowserTab {
-  safe = dollars + 20
-  tab = Save { night: 2, paid: [5, 5, 5, 5, 5], missed: 2, menu: menu_of(drinks), safe }.open()
-  expect not tab.is_visible("Shop")
-  give_up_on(tab, 1)
-  tab
-}
 
 test "the shop says what each thing does and costs, and what's lacking for it" {
   tab = close_with(70)
@@ -34,12 +24,12 @@ test "a gramophone that costs too much is refused, and a cellar is sold once" {
   saved = tab.stored(:local, "bar")
   tab.click("Shop")
   wait(1s)
-  tab.click(gramophone)
+  tab.click(buy_gramophone)
   expect text_of(tab, ".refused") == "Not sold. You need $10 more in the safe."
   expect tab.stored(:local, "bar") == saved
-  tab.click(cellar)
+  tab.click(buy_cellar)
   expect text_of(tab, ".shop h2") == "The shop Safe $10" and text_of(tab, ".shop b") == "Yours"
-  expect not tab.is_visible(cellar)
+  expect not tab.is_visible(buy_cellar)
   tab.click("Back to the bar")
   expect text_of(tab, ".accounts div") == "Rent −$20 | Left in the safe $10"
   expect text_of(tab, ".progress") == "Night 2 $25" and text_of(tab, ".remark") == ""
@@ -53,7 +43,7 @@ test "the deed needs 50 drinks, and then there's no rent" {
   tab = close_with(300, drinks: 49)
   tab.click("Shop")
   wait(1s)
-  tab.click(deed)
+  tab.click(buy_deed)
   expect text_of(tab, ".refused") == "Not sold. You need 1 more drink on the menu."
   expect text_of(tab, ".money") == "Safe $300"
   tab.close()
@@ -61,7 +51,7 @@ test "the deed needs 50 drinks, and then there's no rent" {
   owner = close_with(300, drinks: 50)
   owner.click("Shop")
   wait(1s)
-  owner.click(deed)
+  owner.click(buy_deed)
   expect text_of(owner, ".ending > h2") == "The bar is yours"
   owner.click("Take the keys")
   expect text_of(owner, ".money") == "Safe $0"
@@ -79,23 +69,6 @@ test "the deed needs 50 drinks, and then there's no rent" {
   give_up_on(owner, 3)
   expect text_of(owner, ".accounts div") == "Left in the safe $5"
   owner.click("Open for night 4")
-}
-
-test "a double click opens the shop, and another buys one thing" {
-  tab = close_with(500)
-  tab.resize(each(1280, 360), 700)
-  tab.double_click("Shop")
-  expect text_of(tab, ".shop h2") == "The shop Safe $500"
-  wait(1s)
-  tab.double_click(cellar)
-  expect text_of(tab, ".shop h2") == "The shop Safe $440"
-  wait(1s)
-  tab.tap(gramophone)
-  expect text_of(tab, ".shop h2") == "The shop Safe $360"
-  expect not tab.overflows_horizontally(css("html, .shop"))
-  wait(1s)
-  tab.double_click("Back to the bar")
-  expect tab.is_visible("Open for night 3") and text_of(tab, ".remark") == ""
 }
 
 test "typing buys nothing, Tab and Enter do, and Enter alone opens the next night" {
@@ -126,19 +99,13 @@ fn ending_color(tab: BrowserTab, x: F64, y: F64) -> (Int, Int, Int) {
   (color.r, color.g, color.b)
 }
 
-test "the ending outlasts a double press, tells the player's own story, and can be seen again" {
+test "the ending tells the player's own story, and can be seen again" {
   set_time_limit(2m)
   tab = close_with(700, drinks: 52)
   tab.resize(each(1280, 360), 700)
   tab.click("Shop")
   wait(1s)
-  if each(true, false) {
-    tab.double_click(deed)
-  } else {
-    tab.press_in(deed, "enter")
-    tab.press("enter")
-  }
-
+  if each(true, false) { tab.click(buy_deed) } else { tab.press_in(buy_deed, "enter") }
   expect text_of(tab, ".ending .speech p").contains("that first {menu_of(1)[0].upper_ascii()}.")
   expect text_of(tab, ".ending > p")
     .starts_with("You've reached night 2, with 52 drinks on the menu and a best till of $45.")

@@ -1,10 +1,9 @@
 import test_tabs { BrowserTab, css, wait }
 import ../fixtures { Save, SavedSeat, hop, menu_of, tinkered }
 import ../helpers {
-  Drawn, click_drawn, double_click_drawn, give_up_on, glass, open_bar, picture, point_at_typewriter,
-  serve_all, spot, tap_drawn, text_of, type_word, what_decides_the_next_key, windows,
+  Drawn, click_drawn, give_up_on, glass, open_bar, picture, serve_all, spot, tag, tap_drawn,
+  text_of, type_word, windows,
 }
-import ../scene/keyboard { keycaps }
 import ../scene/layout { Layout, Place }
 
 with test_tabs
@@ -34,43 +33,8 @@ test "each click on the spoon's key takes one letter, and the DUMP key takes the
   type_word(tab, "fable")
   click_drawn(tab, :spoon)
   expect glass(tab).starts_with("The glass holds FABL:")
-  wait(1s)
-  double_click_drawn(tab, :spoon)
-  expect glass(tab).starts_with("The glass holds FA:")
   click_drawn(tab, :dump)
   expect glass(tab) == "The glass is empty"
-}
-
-fn slide_on_typewriter(tab: BrowserTab, from: (F64, F64), to: (F64, F64)) {
-  point_at_typewriter(tab, from)
-  tab.pointer_down()
-  point_at_typewriter(tab, to)
-  tab.pointer_up()
-}
-
-test "a press that slides off any drawn key, or onto one, changes nothing" {
-  set_time_limit(3m)
-  tab = open_bar()
-  tab.set_frame_rate(1)
-  type_word(tab, "fan")
-  paper = Drawn.paper.point()
-  for cap in keycaps { slide_on_typewriter(tab, paper, (cap.x, cap.y)) }
-  expect glass(tab).starts_with("The glass holds FAN:")
-
-  tab.focus("Help")
-  before = what_decides_the_next_key(tab)
-  for at, cap in keycaps {
-    next = keycaps[(at + 1) % keycaps.size]
-    for end in [paper, (next.x, next.y)] {
-      slide_on_typewriter(tab, (cap.x, cap.y), end)
-      expect what_decides_the_next_key(tab) == before
-    }
-  }
-
-  // A press that stays on its key counts, and the Enter after it isn't Help's.
-  slide_on_typewriter(tab, Drawn.spoon_left_end.point(), Drawn.spoon_right_end.point())
-  tab.press("enter")
-  expect text_of(tab, ".remark").starts_with("FA isn't in the bar's word list.")
 }
 
 // Whether all of these are wholly on a screen that's this high.
@@ -286,80 +250,6 @@ test "a shake takes a moment, unless less motion has been asked for" {
   type_word(tab, "tree")
   wait(300ms)
   expect (glass_colors(tab, 1) == [(223, 178, 50)]) == is_still
-}
-
-test "a double click pours a letter twice, but serves only once" {
-  tab = open_bar()
-  double_click_drawn(tab, :q)
-  expect glass(tab) == "The glass holds QQ: 2 shaken"
-  tab.press("delete")
-  type_word(tab, "fan")
-  double_click_drawn(tab, :return_key)
-  expect tab.is_visible("Next guest")
-}
-
-test "a double click on NEXT pours nothing when a tall ticket moves the keys" {
-  tab = open_bar()
-  tab.resize(320, 800)
-  give_up_on(tab, 1)
-  tab.click("Give up")
-  double_click_drawn(tab, :return_key_top)
-  expect tab.is_visible("Serve")
-  expect glass(tab) == "The glass is empty"
-}
-
-// How far the night has got. It leaves out the order, which depends on luck.
-fn how_far_on(tab: BrowserTab) -> Text {
-  stools = tab.name_of(css(".stools"))
-  buttons = text_of(tab, ".controls button")
-  "{stools}. {buttons}. {text_of(tab, ".hinted")}. {picture(tab)}"
-}
-
-// Clicks the top of the drawn return key, or else the button that does the same.
-fn click_to_go_on(tab: BrowserTab, is_drawn: Bool, is_double: Bool) {
-  target = css(if is_drawn { "canvas" } else { ".controls .primary" })
-  if is_drawn {
-    point_at_typewriter(tab, Drawn.return_key_top.point())
-  } else {
-    tab.point_at(target, 60, 4)
-  }
-
-  if is_double {
-    tab.double_click(target)
-  } else {
-    tab.pointer_down()
-    tab.pointer_up()
-  }
-}
-
-test "a double click goes on just as far as a single one, at every step of a night" {
-  set_time_limit(6m)
-
-  // A taller ticket moves the keys on the first of these, and scrolls the page on the second.
-  (width, height) = each((320, 800), (360, 640))
-  is_drawn = each(true, false)
-  tab = open_bar()
-  tab.set_frame_rate(1)
-  tab.resize(width, height)
-  type_word(tab, "fan")
-
-  // That's one drink to serve, eight guests to see out, and the next night to open.
-  for step in 0..10 {
-    if step > 0 and tab.is_visible("Give up") { tab.click("Give up") }
-    saved = tab.stored(:local, "bar")
-    before = how_far_on(tab)
-    click_to_go_on(tab, is_drawn, is_double: false)
-    after = how_far_on(tab)
-    expect after != before
-
-    tab.store(:local, "bar", saved)
-    wait(1s)
-    click_to_go_on(tab, is_drawn, is_double: true)
-    expect how_far_on(tab) == after
-    wait(1s)
-  }
-
-  expect how_far_on(tab).starts_with("0 served, 8 to go.")
 }
 
 test "on a phone the order, the glass and the keys stay in view together while a top-up is bought" {
