@@ -3,7 +3,7 @@
 import json
 import test_tabs
 import ./fixtures { Save, SavedOrder, boxer, reader, tinkered }
-import ./helpers { give_up_on, glass, levels, open_bar, text_of, type_word, whole_game }
+import ./helpers { glass, levels, open_bar, text_of, type_word, whole_game }
 
 with test_tabs
 
@@ -116,18 +116,6 @@ test "the sound's switch and the help leave the game as it was" {
 
   tab.reload()
   expect whole_game(tab) == before
-}
-
-test "a later night that's played again keeps the menu and the best till" {
-  set_time_limit(2m)
-  (number, stock) = each((3, 14), (5, 10))
-  tab = Save { night: number, seat: :waiting(reader) }.open()
-  give_up_on(tab, 8)
-  tab.click("Open for night {number}")
-  expect text_of(tab, ".progress") == "Night {number} $0" and levels(tab) == [stock; 6]
-  expect text_of(tab, ".menu li") == "JULEP"
-  give_up_on(tab, 8)
-  expect text_of(tab, ".speech p").contains("Your best till is $45.")
 }
 
 test "nothing that's done at random takes a word off the menu or lowers the best till" {

@@ -122,3 +122,9 @@ pub const buy_deed = "Buy the deed for $300"
 pub fn tag(bottle: Str) -> Text { "Top up {bottle}: 4 measures for $5" }
 
 pub fn in_safe(tab: BrowserTab) -> Text { text_of(tab, ".money span:first-child b") }
+
+// Whether all of these are wholly on a screen that's this high.
+pub fn are_in_view(tab: BrowserTab, selector: Str, height: F64) -> Bool {
+  boxes = tab.bounding_boxes(css(selector))
+  not boxes.is_empty() and boxes.all(box => box.y >= 0.0 and box.y + box.height <= height)
+}
