@@ -1,7 +1,7 @@
 // When a hint is sold, and what the page says of it.
 import test_tabs { BrowserTab }
 import ../fixtures { Save, cuts_game, mimicked_game }
-import ../helpers { no_hint, text_of, type_word }
+import ../helpers { no_hint, open_bar, text_of, type_word }
 
 with test_tabs
 
@@ -88,4 +88,15 @@ test "a hint leaves a remark that's still true" {
   tab.click("Hint $2")
   expect text_of(tab, ".hinted") == "C___"
   expect text_of(tab, ".remark").starts_with("There's mango in it")
+}
+
+test "hints spell out an answer, and Enter serves it instead of asking for another" {
+  tab = open_bar()
+  tab.click("Hint $2")
+  expect text_of(tab, ".hinted") == "C__"
+  tab.press("enter")
+  expect text_of(tab, ".hinted") == "C__"
+  tab.press_in("Hint $2", "enter")
+  tab.click("Hint $2")
+  expect text_of(tab, ".hinted") == "CAM" and tab.is_disabled("Hint $2")
 }

@@ -1,6 +1,7 @@
+// The header, with its help and the sound's switch.
 import test_tabs { css, role }
-import ../fixtures { Save }
-import ../helpers { open_bar, text_of, type_word }
+import ../fixtures { Save, reader }
+import ../helpers { open_bar, text_of, type_word, whole_game }
 
 with test_tabs
 
@@ -56,4 +57,18 @@ test "the help says which key spoons, and which dumps" {
   help = text_of(tab, ".help")
   expect help.contains("Backspace or SPOON takes out the top measure")
   expect help.contains("Delete or DUMP empties the whole glass")
+}
+
+test "the sound's switch and the help leave the game as it was" {
+  tab = Save { night: 2, levels: [3, 9, 5, 6, 7, 8], seat: :waiting(reader) }.open()
+  type_word(tab, "r")
+  before = whole_game(tab)
+  expect before.1.contains("five parts mango") and before.1.contains("JULEP | The glass holds R:")
+  for button in ["Turn sound off", "Turn sound on", "Help", "Back to the bar"] {
+    tab.click(button)
+    expect whole_game(tab) == before
+  }
+
+  tab.reload()
+  expect whole_game(tab) == before
 }

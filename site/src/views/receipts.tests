@@ -1,3 +1,4 @@
+// A guest's bill, and the menu.
 import test_tabs { css }
 import ../helpers { open_bar, serve_all, text_of, type_word }
 

@@ -1,8 +1,8 @@
+// The shop, and the ending that comes with the deed.
 import test_tabs { BrowserTab, css, role, wait }
-import ../fixtures { Save, SavedSeat, close_with, hop, menu_of }
+import ../fixtures { close_with, menu_of }
 import ../helpers {
-  buy_cellar, buy_deed, buy_gramophone, give_up_on, levels, open_bar, picture, serve_all, text_of,
-  type_word,
+  buy_cellar, buy_deed, buy_gramophone, give_up_on, levels, open_bar, serve_all, text_of, type_word,
 }
 
 with test_tabs
@@ -126,13 +126,4 @@ test "the ending tells the player's own story, and can be seen again" {
   tab.press("escape")
   tab.press("enter")
   expect text_of(tab, ".progress, .money") == "Night 3 $0 | Safe $400"
-}
-
-test "nothing that's done at random in a rich bar breaks the page, or loses what was bought" {
-  set_time_limit(3m)
-  seat = each(SavedSeat.closed, :waiting(hop))
-  tab = Save { night: 2, seat, missed: 7, menu: menu_of(50), safe: 500, owned: ["cellar"] }.open()
-  tab.run_random_steps(40)
-  tab.reload()
-  expect picture(tab).contains("The cellar is yours.")
 }

@@ -1,3 +1,4 @@
+// Buying a top-up by the tag on a bottle.
 import test_tabs { css, wait }
 import ../fixtures { Save, SavedOrder, SavedSeat, cuts }
 import ../helpers { give_up_on, glass, in_safe, levels, open_bar, spot, tag, text_of, type_word }
