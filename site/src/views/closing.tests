@@ -51,6 +51,16 @@ test "a later night that's played again keeps the menu and the best till" {
   expect text_of(tab, ".speech p").contains("Your best till is $45.")
 }
 
+test "with the deed the old landlady closes up, and there's no rent to hold back the next night" {
+  tab = Save { night: 6, paid: [5, 5, 5, 5, 5], missed: 2, safe: 3, owned: ["deed"] }.open()
+  tab.click("Give up")
+  expect text_of(tab, "dl div") == "HOP not poured | Paid $0"
+  tab.click("Close up")
+  expect text_of(tab, ".speech h2") == "Your old landlady"
+  expect text_of(tab, ".accounts div") == "Left in the safe $3"
+  expect text_of(tab, ".controls .primary") == "Open for night 7"
+}
+
 test "on a phone the closing bill's buttons are in view, however far the page was scrolled" {
   (width, height, scroll) = each((390, 800, 400), (390, 800, 2000), (360, 640, 110))
   seat = SavedSeat.turned_down(hop)

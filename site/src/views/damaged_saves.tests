@@ -2,7 +2,7 @@
 import test_tabs { BrowserTab, css, wait }
 import ../fixtures { Save, SavedOrder, hop, hopx, mimicked_game, new_game }
 import ../helpers {
-  give_up_on, levels, no_hint, open_bar, serve_all, text_of, type_word, whole_game,
+  give_up_on, levels, no_hint, open_bar, serve_all, tag, text_of, type_word, whole_game,
 }
 
 with test_tabs
@@ -33,6 +33,13 @@ test "a save whose answer has left the word list keeps its menu, its night and i
   tab.reload()
   expect text_of(tab, ".menu li") == "JULEP"
   expect text_of(tab, ".speech p").contains("Your best till is $45.")
+}
+
+test "a best till that can't be read costs the whole game" {
+  tab = Save { night: 4, best_till: none, safe: 250, owned: ["deed"] }.open()
+  expect text_of(tab, ".remark") == "Your saved game couldn't be read, so this is a new one."
+  expect text_of(tab, ".progress, .money") == "Night 1 $0 | Safe $0 Rent $15"
+  expect text_of(tab, ".menu h2") == "Menu 0 drinks"
 }
 
 test "a saved order with no parts starts the night over" {
@@ -85,6 +92,20 @@ test "the remark on a lost night outlasts the help, but not a key that does noth
   expect text_of(tab, ".remark") == ""
 }
 
+test "a refused top-up leaves a damaged save as it was, and a hint replaces it" {
+  tab = Save { night: 4, seat: :waiting(hopx), safe: 4 }.open()
+  expect text_of(tab, ".remark") == night_lost
+  tab.click(tag("lime"))
+  expect text_of(tab, ".remark") == "You need $1 more in the safe." and levels(tab) == [12; 6]
+  tab.reload()
+  expect text_of(tab, ".remark") == night_lost
+  tab.click("Hint $2")
+  hinted = text_of(tab, ".hinted")
+  expect hinted.replace("_", "").size == 1 and text_of(tab, ".remark") == night_lost
+  tab.reload()
+  expect text_of(tab, ".hinted") == hinted and text_of(tab, ".remark") == ""
+}
+
 test "a spoon that takes nothing leaves a damaged save as it was" {
   tab = Save { night: 4, seat: :waiting(hopx) }.open()
   before = whole_game(tab)
@@ -112,6 +133,15 @@ test "an open tab says so if another's save costs it the night, and not if it co
   expect text_of(tab, ".remark") == night_lost and levels(tab) == [12; 6]
   tab.store(:local, "bar", good)
   expect text_of(tab, ".remark") == "" and levels(tab) == [9; 6]
+}
+
+test "damage that a move is the first to find is told ahead of that move's refusal" {
+  tab = Save { night: 4 }.open()
+  tab.store(:local, "bar", Save { night: 4, seat: :waiting(hopx) }.text(), is_heard: false)
+  tab.press("enter")
+  expect text_of(tab, ".remark") == night_lost
+  tab.press("delete")
+  expect text_of(tab, ".remark") == "The glass is empty. Type a word to pour."
 }
 
 // The first night, saved with its second guest waiting, satisfied and turned down.
