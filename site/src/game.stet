@@ -2,9 +2,9 @@
 import storage
 import ./remarks
 import ./rules/bar { Bar, Loss, Move, loss_in }
-import ./rules/night { Jam, Refusal }
+import ./rules/night { DrinkRefusal, HintRefusal, LetterRefusal, SpoonRefusal }
 import ./rules/plumbing { Ingredient, Letter, bottle_for }
-import ./rules/shop { Denial, Ware }
+import ./rules/shop { PurchaseRefusal, Ware }
 import ./scene/keyboard { Key }
 import ./scene/motion { Motion, Spoonful }
 import ./sound { play }
@@ -63,9 +63,11 @@ pub fn strike(key: Key) {
 fn make(move: Move) -> ignorable Bool {
   @saved.change(it => it.play(move)) catch failure {
     @reply = match failure {
-      Jam(jam) => remarks.on_jam(jam)
-      Refusal(refusal) => remarks.on_refusal(refusal, @night)
-      Denial(denial) => remarks.on_denial(denial)
+      LetterRefusal(refusal) => remarks.on_letter(refusal)
+      SpoonRefusal(refusal) => remarks.on_spoon(refusal)
+      HintRefusal(_) => remarks.hint_refused
+      DrinkRefusal(refusal) => remarks.on_drink(refusal, @night)
+      PurchaseRefusal(refusal) => remarks.on_purchase(refusal)
     }
 
     play(:jam)

@@ -1,10 +1,11 @@
 // What the page says when something doesn't go as the player hoped.
 import ./rules/bar { Loss }
 import ./rules/glass { Glass }
-import ./rules/night { Jam, Night, Refusal, bottle_capacity }
+import ./rules/night { DrinkRefusal, LetterRefusal, Night, SpoonRefusal, bottle_capacity }
 import ./rules/order { Order }
-import ./rules/shop { Denial }
+import ./rules/shop { PurchaseRefusal }
 
+const nobody_waiting = "Nobody is waiting for a drink. Press Enter to go on."
 const start_over = "Dump it (Delete) to start over."
 pub const hints_forgiven = "The hinted word can't be poured now, so those hints are free."
 
@@ -18,19 +19,24 @@ pub table on_loss(loss: Loss) -> Str {
   :game              => "Your saved game couldn't be read, so this is a new one."
 }
 
-pub fn on_jam(jam: Jam) -> Text {
-  match jam {
-    :nobody_waiting => "Nobody is waiting for a drink. Press Enter to go on."
+pub fn on_letter(refusal: LetterRefusal) -> Text {
+  match refusal {
+    :nobody_waiting => nobody_waiting
     :glass_full => "The glass is full. Serve it or dump it."
     :bottle_empty(ingredient) => "The {ingredient.name} bottle is empty."
-    :glass_empty => "The glass is empty, so there's nothing for the spoon to take."
-    :all_shaken => "The spoon can't take back what's been shaken. {start_over}"
-    :out_of_reach => hint_refused
   }
 }
 
-pub fn on_denial(denial: Denial) -> Text {
-  match denial {
+pub fn on_spoon(refusal: SpoonRefusal) -> Text {
+  match refusal {
+    :nobody_waiting => nobody_waiting
+    :glass_empty => "The glass is empty, so there's nothing for the spoon to take."
+    :all_shaken => "The spoon can't take back what's been shaken. {start_over}"
+  }
+}
+
+pub fn on_purchase(refusal: PurchaseRefusal) -> Text {
+  match refusal {
     :bar_closed => "The bar has closed, so it's too late for a top-up."
     :overflows(ingredient) => "A top-up would take the {ingredient.name} over {bottle_capacity}."
     :shop_closed => "The shop is open only while the bar is closed."
@@ -49,11 +55,11 @@ fn shortfall(dollars: Int, drinks: Int) -> Text {
   wants.join(" and ")
 }
 
-pub fn on_refusal(refusal: Refusal, night: Night) -> Text {
+pub fn on_drink(refusal: DrinkRefusal, night: Night) -> Text {
   :waiting(wanted) = night.seat else return ""
   match refusal {
     :nobody_waiting => ""
-    :empty_glass => "The glass is empty. Type a word to pour."
+    :glass_empty => "The glass is empty. Type a word to pour."
     :not_a_word =>
       "{night.word().upper_ascii()} isn't in the bar's word list. {way_out(night.glass)}"
     :wrong_drink => "{complaint(wanted.order, night.glass)} {way_out(night.glass)}"

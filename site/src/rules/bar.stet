@@ -8,7 +8,7 @@ import ./plumbing { Ingredient, Letter, bottle_for }
 import ./rent { Settlement, rent_for }
 import ./request { is_dry }
 import ./savings { are_savings_whole, predates_safe, safe_in, wares_in }
-import ./shop { Denial, Ware, top_up_measures, top_up_price }
+import ./shop { PurchaseRefusal, Ware, top_up_measures, top_up_price }
 import ./word_list
 
 pub const guests_to_move_on = 5
@@ -307,7 +307,7 @@ fn Bar.serve(edit self) {
 }
 
 // Why this bottle can't be topped up now, if it can't.
-pub fn Bar.top_up_denial(self, ingredient: Ingredient) -> Denial? {
+pub fn Bar.top_up_refusal(self, ingredient: Ingredient) -> PurchaseRefusal? {
   if @night.seat is :closed { return :bar_closed }
   if @night.bottles.left(ingredient) > bottle_capacity - top_up_measures {
     return :overflows(ingredient)
@@ -337,13 +337,13 @@ fn Bar.top_up(edit self, ingredient: Ingredient) {
       == before.night.bottles.left(other) + 4 * Int(succeeds and other == ingredient)
   }
 
-  if @top_up_denial(ingredient) is some(denial) { fail denial }
+  if @top_up_refusal(ingredient) is some(refusal) { fail refusal }
   @safe -= top_up_price
   @night.top_up(ingredient)
 }
 
 // Why the shop won't sell this now, if it won't.
-pub fn Bar.shop_denial(self, ware: Ware) -> Denial? {
+pub fn Bar.shop_refusal(self, ware: Ware) -> PurchaseRefusal? {
   if @night.seat is not :closed { return :shop_closed }
   if @owned.has(ware) { return :owned(ware) }
   dollars = max(ware.price - @safe, 0)
@@ -367,7 +367,7 @@ fn Bar.buy(edit self, ware: Ware) {
 
   claim if fails { identical(self, before) }
 
-  if @shop_denial(ware) is some(denial) { fail denial }
+  if @shop_refusal(ware) is some(refusal) { fail refusal }
   @safe -= ware.price
   @owned.push(ware)
 }

@@ -101,7 +101,7 @@ test "a top-up is sold at any time until the bar closes" {
   expect bar.safe == 50 and bar.night.bottles.left(:lime) == 18
   bar.play(:call_next(1))
   bar.play_night(0)
-  expect bar.play(:top_up(:soda)) fails Denial.bar_closed
+  expect bar.play(:top_up(:soda)) fails PurchaseRefusal.bar_closed
   expect bar.safe == 15 and bar.night.bottles.left(:soda) == 10
 }
 
@@ -124,12 +124,12 @@ test "the shop sells each thing once, for its price, and only while the bar is c
   (ware, price) = each((Ware.cellar, 60), (:gramophone, 80), (:deed, 300))
   night = opened(Save { night: 2, seat: :closed }).night
   var bar = Bar { night, menu: menu_of(50), safe: price - 1 }
-  expect bar.play(:buy(ware)) fails Denial.lacks(1, 0)
+  expect bar.play(:buy(ware)) fails PurchaseRefusal.lacks(1, 0)
   bar.safe = 2 * price
   var open = Bar { ..bar, night: Night(2, 1) }
-  expect open.play(:buy(ware)) fails Denial.shop_closed
+  expect open.play(:buy(ware)) fails PurchaseRefusal.shop_closed
   bar.play(:buy(ware))
-  expect bar.play(:buy(ware)) fails Denial.owned(_)
+  expect bar.play(:buy(ware)) fails PurchaseRefusal.owned(_)
   expect bar.safe == price and bar.owned == [ware]
 }
 

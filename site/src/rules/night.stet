@@ -18,17 +18,11 @@ pub type Seat = waiting(Request) | satisfied(Order, Bill) | turned_down(Request)
 
 pub type Outcome = served(word: Text, paid: Int) | missed(answer: Text)
 
-// Why a key pours nothing, the spoon takes nothing, or Hint shows nothing.
-pub type Jam =
-  | nobody_waiting
-  | glass_full
-  | bottle_empty(Ingredient)
-  | glass_empty
-  | all_shaken
-  | out_of_reach
-
-// Why a drink isn't taken.
-pub type Refusal = nobody_waiting | empty_glass | not_a_word | wrong_drink
+// Each move that can be refused has its own reasons.
+pub type LetterRefusal = nobody_waiting | glass_full | bottle_empty(Ingredient)
+pub type SpoonRefusal = nobody_waiting | glass_empty | all_shaken
+pub type HintRefusal = | out_of_reach
+pub type DrinkRefusal = nobody_waiting | glass_empty | not_a_word | wrong_drink
 
 pub type NightNumber = Size where it >= 1
 
@@ -143,9 +137,9 @@ pub fn Night.press(edit self, letter: Letter) {
   claim if succeeds { @glass.letters == before.glass.letters + [letter] }
   claim identical(self, Night { ..before, bottles: @bottles, glass: @glass })
 
-  if @seat is not :waiting(_) { fail Jam.nobody_waiting }
-  if @glass.size() == word_list.longest { fail Jam.glass_full }
-  if @bottles.left(bottle_for(letter)) == 0 { fail Jam.bottle_empty(bottle_for(letter)) }
+  if @seat is not :waiting(_) { fail LetterRefusal.nobody_waiting }
+  if @glass.size() == word_list.longest { fail LetterRefusal.glass_full }
+  if @bottles.left(bottle_for(letter)) == 0 { fail LetterRefusal.bottle_empty(bottle_for(letter)) }
   @bottles.draw(bottle_for(letter))
   @glass.pour(letter)
 }
@@ -227,9 +221,9 @@ pub fn Night.spoon(edit self, luck: Int) {
     is_reseated(before, asked, self, luck)
   }
 
-  if @seat is not :waiting(_) { fail Jam.nobody_waiting }
-  if @glass.is_empty() { fail Jam.glass_empty }
-  if not @glass.can_spoon() { fail Jam.all_shaken }
+  if @seat is not :waiting(_) { fail SpoonRefusal.nobody_waiting }
+  if @glass.is_empty() { fail SpoonRefusal.glass_empty }
+  if not @glass.can_spoon() { fail SpoonRefusal.all_shaken }
   if @glass.size() == 1 {
     @dump(luck)
   } else {
@@ -268,11 +262,11 @@ pub fn Night.serve(
     or (menu == old menu + [before.word()] and not (old menu).has(before.word()))
   claim identical(@glass, before.glass) and identical(@bottles, before.bottles)
 
-  :waiting(wanted) = @seat else fail Refusal.nobody_waiting
+  :waiting(wanted) = @seat else fail DrinkRefusal.nobody_waiting
   word = @word()
-  if @glass.is_empty() { fail Refusal.empty_glass }
-  if not word_list.has(word) { fail Refusal.not_a_word }
-  if not wanted.order.is_filled_by(@glass) { fail Refusal.wrong_drink }
+  if @glass.is_empty() { fail DrinkRefusal.glass_empty }
+  if not word_list.has(word) { fail DrinkRefusal.not_a_word }
+  if not wanted.order.is_filled_by(@glass) { fail DrinkRefusal.wrong_drink }
 
   bill = Bill {
     measures: @glass.size(),
@@ -303,7 +297,10 @@ pub fn Night.top_up(edit self, ingredient: Ingredient) {
   @bottles.add(ingredient, top_up_measures)
 }
 
-pub fn Night.can_hint(self) -> Bool { @seat is :waiting(wanted) and @hints < wanted.answer.size }
+// Whether some of the answer is still hidden. That hint may yet be refused.
+pub fn Night.has_hints_left(self) -> Bool {
+  @seat is :waiting(wanted) and @hints < wanted.answer.size
+}
 
 // Whether the player could still finish this word with no top-up. They type on from the letters
 // that they keep, which are none after a dump, and at least the blend after the spoon.
@@ -356,8 +353,8 @@ pub fn Night.hint(edit self) {
   claim fails == (has_more and not is_reachable)
   claim identical(self, Night { ..before, hints: @hints })
 
-  if not @can_hint() { return }
-  if @seat is :waiting(wanted) and not @can_finish(wanted.answer) { fail Jam.out_of_reach }
+  if not @has_hints_left() { return }
+  if @seat is :waiting(wanted) and not @can_finish(wanted.answer) { fail HintRefusal.out_of_reach }
   @hints += 1
 }
 

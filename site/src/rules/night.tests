@@ -26,8 +26,8 @@ test "a satisfied guest pays, and adds the word to the menu" {
   night.serve(edit menu)
   expect menu == ["fan"] and night.takings() == 3 + 3 + 2
   expect night.levels() == [19, 20, 19, 20, 19, 20]
-  expect night.serve(edit menu) fails Refusal.nobody_waiting
-  expect night.press('a') fails Jam.nobody_waiting
+  expect night.serve(edit menu) fails DrinkRefusal.nobody_waiting
+  expect night.press('a') fails LetterRefusal.nobody_waiting
 }
 
 test "an old word, a spill and a hint each cost something" {
@@ -46,20 +46,20 @@ test "an old word, a spill and a hint each cost something" {
 
 test "only a listed word that fills the order is taken" {
   var night = Night(1, 1), menu = List<Text>()
-  expect night.serve(edit menu) fails Refusal.empty_glass
+  expect night.serve(edit menu) fails DrinkRefusal.glass_empty
   night.type_in("cqn")
-  expect night.serve(edit menu) fails Refusal.not_a_word
+  expect night.serve(edit menu) fails DrinkRefusal.not_a_word
   night.dump(1)
   night.type_in("cat")
-  expect night.serve(edit menu) fails Refusal.wrong_drink
+  expect night.serve(edit menu) fails DrinkRefusal.wrong_drink
 }
 
 test "a full glass or an empty bottle jams the key" {
   var night = Night(1, 1)
   night.waste('o', 20)
-  expect night.press('p') fails Jam.bottle_empty(:cream)
+  expect night.press('p') fails LetterRefusal.bottle_empty(:cream)
   night.type_in("abcdefgh")
-  expect night.press('a') fails Jam.glass_full
+  expect night.press('a') fails LetterRefusal.glass_full
 }
 
 test "a guest orders again only when the last measure that was needed has been wasted" {
@@ -80,19 +80,19 @@ test "the spoon takes one measure at a time, and puts none back" {
     expect night.levels() == [19, 20, 19, 19, 20, 20]
   }
 
-  expect night.spoon(1) fails Jam.glass_empty
+  expect night.spoon(1) fails SpoonRefusal.glass_empty
   night.turn_down()
-  expect night.spoon(1) fails Jam.nobody_waiting
+  expect night.spoon(1) fails SpoonRefusal.nobody_waiting
 }
 
 test "the spoon stops at the blend, and is no spill if it takes nothing" {
   var night = Night(1, 1)
   night.type_in("tree")
-  expect night.spoon(1) fails Jam.all_shaken
+  expect night.spoon(1) fails SpoonRefusal.all_shaken
   expect not night.has_spilled
   night.type_in("s")
   night.spoon(1)
-  expect night.spoon(1) fails Jam.all_shaken
+  expect night.spoon(1) fails SpoonRefusal.all_shaken
   expect night.word() == "tree" and night.glass.shaken == 4
 }
 
@@ -133,7 +133,7 @@ test "the glass agrees with a plain line of letters, whatever is typed and spoon
       line.add(letter)
       levels[number % 3] -= 1
     } else if line.is_empty() or ["aa", "ee", "tt"].any(pair => line.ends_with(pair)) {
-      expect night.spoon(1) fails Jam(_)
+      expect night.spoon(1) fails SpoonRefusal(_)
     } else {
       night.spoon(1)
       line.truncate(line.size - 1)

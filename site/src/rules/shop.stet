@@ -15,8 +15,8 @@ pub table Ware | price: Size | drinks: Size {
 
 pub Ware is Json
 
-// Why something isn't sold.
-pub type Denial =
+// Why a top-up or a ware isn't sold.
+pub type PurchaseRefusal =
   | bar_closed
   | shop_closed
   | overflows(Ingredient)

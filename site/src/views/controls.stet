@@ -17,7 +17,7 @@ pub view Controls() {
       >
         "Dump"
       </button>
-      <button disabled={not game.night.can_hint()} on.click={click(event, () => game.hint())}>
+      <button disabled={not game.night.has_hints_left()} on.click={click(event, () => game.hint())}>
         "Hint ${hint_cost}"
       </button>
       <button on.click={click(event, () => game.turn_down())}>"Give up"</button>

@@ -51,16 +51,16 @@ view Shop(on.close, on.ending) {
     <h2 id="shop" tabindex="-1" autofocus>"The shop " <small>"Safe ${game.bar.safe}"</small></h2>
     <ul>
       for ware in Ware.all {
-        denial = game.bar.shop_denial(ware)
+        refusal = game.bar.shop_refusal(ware)
         <li>
           <Icon name={icon_of(ware)}/>
           <h3>{title_of(ware)}</h3>
           <p>{purpose_of(ware)}</p>
-          if denial is some(:owned(_)) {
+          if refusal is some(:owned(_)) {
             <b>"Yours"</b>
           } else {
             <button
-              class.primary={denial is none}
+              class.primary={refusal is none}
               aria-label="Buy the {ware.name} for ${ware.price}"
               on.click={buy(event, ware)}
             >
@@ -68,9 +68,9 @@ view Shop(on.close, on.ending) {
             </button>
           }
           <p class="lack" class.refused={@refused == ware} role="status">
-            if denial is some(reason) and reason is not :owned(_) {
+            if refusal is some(reason) and reason is not :owned(_) {
               if @refused == ware { "Not sold. " }
-              {remarks.on_denial(reason)}
+              {remarks.on_purchase(reason)}
             }
           </p>
         </li>

@@ -30,7 +30,7 @@ pub view TopUps() {
       (x, y) = frame.outward(scene_x, scene_y)
       <button
         class="plain"
-        class.denied={game.bar.top_up_denial(ingredient) is not none}
+        class.denied={game.bar.top_up_refusal(ingredient) is not none}
         aria-label="Top up {ingredient.name}: {top_up_measures} measures for ${top_up_price}"
         data-tip="Add {top_up_measures} measures of {ingredient.name} for ${top_up_price}"
         style.left="{x}px"
