@@ -144,38 +144,39 @@ pub fn Night.press(edit self, letter: Letter) {
   @glass.pour(letter)
 }
 
+// What becomes of a waiting guest's order and hints when the glass is emptied, by a dump or by the
+// spoon.
+spec fn is_right_after_emptying(before: Night, after: Night, luck: Int) -> Bool {
+  :waiting(asked) = before.seat else return true
+
+  // Both stand while the hinted word can be poured.
+  if after.bottles.can_pour(Glass.spelling(asked.answer)) {
+    return after.seat == before.seat and after.hints == before.hints
+  }
+
+  // Otherwise the hints are forgiven, and the order stands if any other listed word can fill it.
+  if after.hints != 0 { return false }
+  if can_be_made(asked.order, after.bottles) {
+    return after.seat is :waiting(kept) and kept.order == asked.order
+  }
+
+  // A new order is held to the limits, as a new guest's is. The bar closes only if it's dry.
+  (after.seat is :waiting(_) or (after.seat is :closed and is_dry(after.bottles)))
+    and is_fairly_seated(after.seat, after.number, after.outcomes.size, after.bottles, luck)
+}
+
 // Pours the whole glass away. If that wasted what the order needed, the guest orders again.
 pub fn Night.dump(edit self, luck: Int) {
   spec before = old self
   claim if before.seat is :waiting(_) and not before.glass.letters.is_empty() {
-    @glass.letters.is_empty()
-      and @has_spilled
-      and (@seat is :waiting(_) or (@seat is :closed and is_dry(@bottles)))
+    @glass.letters.is_empty() and @has_spilled
   } else {
     identical(self, before)
   }
 
   claim identical(@bottles, before.bottles)
   claim @number == before.number and @outcomes == before.outcomes
-
-  // A guest keeps an order for as long as any listed word can fill it.
-  claim if before.seat is :waiting(asked) and can_be_made(asked.order, @bottles) {
-    @seat is :waiting(kept) and kept.order == asked.order
-  }
-
-  // A new order is held to the limits, as a new guest's is.
-  claim if before.seat is :waiting(asked) and not can_be_made(asked.order, @bottles) {
-    is_fairly_seated(@seat, @number, @outcomes.size, @bottles, luck)
-  }
-
-  // Hints stand while their word can be poured, and are forgiven once it can't.
-  claim if before.seat is :waiting(asked) {
-    if @bottles.can_pour(Glass.spelling(asked.answer)) {
-      @seat == before.seat and @hints == before.hints
-    } else {
-      @hints == 0
-    }
-  }
+  claim is_right_after_emptying(before, self, luck)
 
   :waiting(wanted) = @seat else return
   if @glass.is_empty() { return }
@@ -216,10 +217,7 @@ pub fn Night.spoon(edit self, luck: Int) {
     identical(self, Night { ..before, glass: @glass, has_spilled: true })
   }
 
-  // Once it's empty, they fare as they do after a dump.
-  claim if succeeds and left == 0 and before.seat is :waiting(asked) {
-    is_reseated(before, asked, self, luck)
-  }
+  claim if succeeds and left == 0 { is_right_after_emptying(before, self, luck) }
 
   if @seat is not :waiting(_) { fail SpoonRefusal.nobody_waiting }
   if @glass.is_empty() { fail SpoonRefusal.glass_empty }
@@ -229,18 +227,6 @@ pub fn Night.spoon(edit self, luck: Int) {
   } else {
     @glass.spoon()
     @has_spilled = true
-  }
-}
-
-spec fn is_reseated(before: Night, asked: Request, after: Night, luck: Int) -> Bool {
-  if after.bottles.can_pour(Glass.spelling(asked.answer)) {
-    after.seat == before.seat and after.hints == before.hints
-  } else if can_be_made(asked.order, after.bottles) {
-    after.seat is :waiting(kept) and kept.order == asked.order and after.hints == 0
-  } else {
-    (after.seat is :waiting(_) or (after.seat is :closed and is_dry(after.bottles)))
-      and is_fairly_seated(after.seat, after.number, after.outcomes.size, after.bottles, luck)
-      and after.hints == 0
   }
 }
 
