@@ -1,19 +1,18 @@
-// All that's kept from one visit to the next.
+// All that's kept from one visit to the next, and the moves that change it.
 import json { Json }
 import ./bill { Bill }
-import ./night {
-  Night, NightNumber, bottle_capacity, differ_only_in_bottles, is_within_reach, opening_stock,
-}
+import ./night { Night, bottle_capacity, differ_only_in_bottles, is_within_reach, opening_stock }
 import ./plumbing { Ingredient, Letter, bottle_for }
 import ./rent { Settlement, rent_for }
 import ./request { is_dry }
-import ./savings { are_savings_whole, predates_safe, safe_in, wares_in }
 import ./shop { PurchaseRefusal, Ware, top_up_measures, top_up_price }
 import ./word_list
 
+part save
+
 pub const guests_to_move_on = 5
 
-// Other files can't write any of this, so the claims on `play` cover every change to it.
+// Other modules can't write any of this, so the claims on `play` cover every change to it.
 pub type Bar {
   pub readonly night: Night,
   pub readonly menu: List<Text> = [],
@@ -28,100 +27,6 @@ pub Bar is Json
 
 // The first order is the same for everyone, so it needs no luck.
 pub fn Bar.new() -> Bar { Bar { night: Night(1, 0) } }
-
-// All of a save but the savings.
-data Game { night: Night, menu: List<Text> = [], best_takings: Int = 0, rent: Settlement? = none }
-
-// The parts of a save that the word list and the rules have no say in.
-data Keepsakes { menu: List<Text>, best_takings: Int }
-data Progress { night: Numbered }
-data Numbered { number: NightNumber }
-
-Game is Json
-Keepsakes is Json
-Progress is Json
-Numbered is Json
-
-// A night can't be read if it rests on a word that's no longer listed. It's then started over, so
-// that the player loses nothing else.
-pub fn Bar.read(saved: Str) -> Bar? {
-  claim if json.try_decode<Bar>(saved) is some(whole) {
-    result == if predates_safe(saved) { with_first_safe(whole) } else { whole }
-  } else if json.try_decode<Game>(saved) is some(game) {
-    result is some(bar)
-      and bar.night == game.night
-      and bar.menu == game.menu
-      and bar.best_takings == game.best_takings
-      and bar.rent == game.rent
-  } else if json.try_decode<Keepsakes>(saved) is some(kept) {
-    result is some(bar) and bar.menu == kept.menu and bar.best_takings == kept.best_takings
-  }
-
-  // Whatever else has to be given up, the savings that can be read are kept.
-  claim if json.try_decode<Bar>(saved) is none and result is some(bar) {
-    bar.safe == (safe_in(saved) else 0) and bar.owned == wares_in(saved)
-  }
-
-  if json.try_decode<Bar>(saved) is some(whole) {
-    return if predates_safe(saved) { with_first_safe(whole) } else { whole }
-  }
-
-  owned = wares_in(saved)
-  game = json.try_decode<Game>(saved) else (try started_over(saved, owned.has(:cellar)))
-  Bar {
-    night: game.night,
-    menu: game.menu,
-    best_takings: game.best_takings,
-    rent: game.rent,
-    safe: safe_in(saved) else 0,
-    owned,
-  }
-}
-
-// Brings a game from before the safe up to date.
-fn with_first_safe(bar: Bar) -> Bar {
-  claim identical(result, Bar { ..bar, safe: result.safe, rent: result.rent })
-  claim result.safe == bar.night.takings()
-  claim if bar.night.seat is :closed { result.rent == :paid(0) }
-
-  rent: Settlement? = if bar.night.seat is :closed { :paid(0) } else { none }
-  Bar { ..bar, safe: bar.night.takings(), rent }
-}
-
-fn started_over(saved: Str, has_cellar: Bool) -> Game? {
-  kept = try json.try_decode<Keepsakes>(saved)
-  number = json.try_decode<Progress>(saved)?.night.number else 1
-  Game {
-    night: Night(number, 0, has_cellar: has_cellar),
-    menu: kept.menu,
-    best_takings: kept.best_takings,
-  }
-}
-
-pub type Loss = night | savings | night_and_savings | game
-
-// What `Bar.read` has to give up of this save, if anything.
-pub fn loss_in(saved: Str) -> Loss? {
-  claim (result is none) == (json.try_decode<Bar>(saved) is not none)
-  claim if Bar.read(saved) returns opened { (result == :game) == (opened is none) }
-
-  // A player who's told that the menu is safe does have the one that was saved.
-  claim if Bar.read(saved) returns opened {
-    match result {
-      some(:night | :night_and_savings) =>
-        json.try_decode<Keepsakes>(saved) is some(kept) and opened?.menu == kept.menu
-      some(:savings) => json.try_decode<Game>(saved) is some(game)
-        and opened?.menu == game.menu
-        and opened?.night == game.night
-      else => true
-    }
-  }
-
-  if json.try_decode<Bar>(saved) is not none { return none }
-  if json.try_decode<Game>(saved) is not none { return :savings }
-  if json.try_decode<Keepsakes>(saved) is none { return :game }
-  if are_savings_whole(saved) { :night } else { :night_and_savings }
-}
 
 // All that a player can do. Those that may bring a new order need some luck to choose it by.
 pub type Move =

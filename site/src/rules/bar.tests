@@ -1,4 +1,4 @@
-import ../fixtures { Save, hopx, menu_of, new_game }
+import ../fixtures { Save, menu_of }
 import ./plumbing { letters_of }
 
 // Serves this many guests, and turns the rest down.
@@ -25,32 +25,6 @@ test "five guests served earn the next night, and four don't" {
   expect bar.best_takings == takings and bar.menu.size == served
 }
 
-test "a saved bar reads back as it was" {
-  var bar = Bar()
-  bar.play_night(3)
-  bar.open_again(1)
-  for letter in letters_of("fizzy") { bar.night.press(letter) }
-  expect json.try_decode<Bar>(json.encode(bar)) == bar
-  expect Bar.read(json.encode(bar)) == bar and loss_in(json.encode(bar)) is none
-}
-
-test "a new game is the one that the tests write by hand" { expect opened(new_game) == Bar() }
-
-test "a save with no best till and no safe opens whole, with what was bought" {
-  saved = Save { night: 2, owned: ["gramophone"] }.text().replace(`,"best_takings":45`, "")
-  expect Bar.read(saved) == opened(Save { night: 2, best_till: 0, safe: 0, owned: ["gramophone"] })
-  expect loss_in(saved) is none
-}
-
-test "a save that breaks a rule is refused" {
-  saved = json.encode(Bar())
-  expect json.try_decode<Bar>(saved) is not none
-  expect json.try_decode<Bar>(saved.replace("layered", "shaken")) is none
-  expect json.try_decode<Bar>(saved.replace("20", "0")) is none
-  expect loss_in(saved.replace("layered", "shaken")) == :night
-  expect loss_in(saved.replace("20", "0")) == :night
-}
-
 test "a worse night leaves the best takings as they were" {
   var bar = Bar { ..Bar(), best_takings: 40 }
   bar.play_night(1)
@@ -59,28 +33,6 @@ test "a worse night leaves the best takings as they were" {
 }
 
 fn opened(save: Save) -> Bar { Bar.read(save.text()) else panic("its menu can be read") }
-
-test "a night that starts over keeps the safe, and an older game's has nothing in it" {
-  save = Save { night: 4, paid: [8], seat: :waiting(hopx) }
-  expect opened(Save { ..save, safe: 90 }).safe == 90
-  expect opened(save).safe == 0 and loss_in(save.text()) == :night
-}
-
-test "an older game that was saved at a bill has that bill in its safe, once" {
-  var bar = Bar()
-  for move in [Move.press('f'), :press('a'), :press('n'), :serve] { bar.play(move) }
-  older = json.encode(bar).replace(`,"has_tip":false`, "").replace(`,"safe":8,"owned":[]`, "")
-  expect predates_safe(older) and not older.contains("tip")
-  expect Bar.read(older) == bar
-}
-
-test "whatever is in the safe's place, the menu and the night are kept" {
-  damage = each("-1", "1.5", "1e999", "null", `"90"`, "[]", "9223372036854775807", `1,"safe":2`)
-  save = Save { night: 4, paid: [8], safe: 0 }
-  damaged = save.text().replace(`"safe":0`, `"safe":` + damage)
-  expect Bar.read(damaged) == opened(save)
-  expect opened(save).menu == ["julep"] and loss_in(damaged) == :savings
-}
 
 test "each night takes its own rent, even if nobody was served" {
   (number, rent) = each((1, 15), (2, 20), (3, 25), (4, 30), (5, 35), (6, 35), (1000, 35))
@@ -150,26 +102,10 @@ test "a guest whose hints were forgiven tips" {
   expect bar.safe == 3 + 3 + 2 and bar.night.takings() == 8
 }
 
-test "damage to one thing that was bought costs nothing else" {
-  damage = each(`"celar"`, "7", "null", "\{}")
-  save = Save { night: 4, paid: [8], safe: 90, owned: ["deed"] }
-  damaged = save.text().replace(`"deed"`, `"deed",` + damage)
-  expect Bar.read(damaged) == opened(save)
-  expect opened(save).owned == [:deed] and loss_in(damaged) == :savings
-}
-
-test "a damaged safe doesn't cost what was bought, nor the other way round" {
-  expect opened(Save { night: 4, safe: -1, owned: ["deed"] }).owned == [:deed]
-  damaged = Save { night: 4, safe: 90, owned: ["deed"] }.text().replace(`["deed"]`, "3")
-  bar = Bar.read(damaged) else panic("its menu can be read")
-  expect loss_in(damaged) == :savings
-  expect bar.safe == 90 and bar.menu == ["julep"] and bar.night.bottles.left(:lime) == 9
-}
-
 // What a player might do next. An answer is typed and served, and the rest are single moves.
 type Step = answer | waste | slip | hint | give_up | go_on | top_up(Ingredient) | buy(Ware)
 
-// The money, as the ticket tells it. It shares no code with the bar, and only watches it.
+// The money, as README.md tells it. It shares no code with the bar, and only watches it.
 data Ledger { safe: Int, owned: List<Ware> = [], is_short: Bool = false, is_clean: Bool = true }
 
 fn Ledger.follow(edit self, before: Bar, move: Move, after: Bar) {
