@@ -1,6 +1,6 @@
 // The game's state, and everything that the player can do to it.
 import storage
-import ./remarks
+import ./remarks { Cue, Remark }
 import ./rules/bar { Bar, Loss, Move, loss_in }
 import ./rules/night { DrinkRefusal, HintRefusal, LetterRefusal, SpoonRefusal }
 import ./rules/plumbing { Ingredient, Letter, bottle_for }
@@ -16,30 +16,37 @@ pub live bar = @saved.value
 pub live night = @bar.night
 pub live is_waiting = @night.seat is :waiting(_)
 
-// Why the last thing that the player tried didn't work.
-var reply = ""
+// The remarks that haven't ended, of which the page shows the first. There's a second only if a
+// move finds that another tab has damaged the save, and then has a remark of its own.
+var standing = remarks_on_arrival()
 
-// What couldn't be read of the save. Any key ends this, even one that does nothing else.
-var loss = loss_in_save()
-
-pub live remark: Text = if @loss is some(lost) { remarks.on_loss(lost) } else { @reply }
+pub live remark: Text = @standing.first()?.text() else ""
 
 // Whatever has happened since, what the page says of hints is true of the ticket beside it.
-tested claim if @remark == remarks.hints_forgiven { @night.hints == 0 }
+tested claim if @standing.has(:hints_forgiven) { @night.hints == 0 }
 
-tested claim if @remark == remarks.hint_refused {
+tested claim if @standing.has(:hint_refused) {
   @night.seat is :waiting(wanted) and not @night.can_finish(wanted.answer)
 }
 
 pub var motion = Motion {}
 
+fn say(news: Remark?) {
+  if news is some(said) { @standing.push(said) }
+}
+
+fn end_remarks(cue: Cue) { @standing.retain(said => not remarks.is_ended(said, cue)) }
+
 fn loss_in_save() -> Loss? { loss_in(try Storage.get(:local, save_key)) }
+
+fn remarks_on_arrival() -> List<Remark> {
+  if loss_in_save() is some(loss) { [:save_damaged(loss)] } else { [] }
+}
 
 // An open tab keeps its own game if it can read nothing of a save, so it never loses all of it.
 fn hear_other_tab() {
-  @reply = ""
-  lost = loss_in_save()
-  @loss = if lost == :game { none } else { lost }
+  end_remarks(:other_tab_saved)
+  if loss_in_save() is some(loss) and loss != :game { say(:save_damaged(loss)) }
 }
 
 pub fn tick(seconds: F64, is_still: Bool) {
@@ -48,7 +55,6 @@ pub fn tick(seconds: F64, is_still: Bool) {
 }
 
 pub fn strike(key: Key) {
-  @loss = none
   @motion.struck = key
   @motion.struck_at = @motion.now
   match key {
@@ -59,27 +65,32 @@ pub fn strike(key: Key) {
   }
 }
 
-// This is the only place where the game is changed. If the move is refused, it says why.
-fn make(move: Move) -> ignorable Bool {
+// This is the only place where the game is changed. If the move is refused, it returns why.
+fn make(move: Move) -> Remark? {
   @saved.change(it => it.play(move)) catch failure {
-    @reply = match failure {
-      LetterRefusal(refusal) => remarks.on_letter(refusal)
-      SpoonRefusal(refusal) => remarks.on_spoon(refusal)
-      HintRefusal(_) => remarks.hint_refused
-      DrinkRefusal(refusal) => remarks.on_drink(refusal, @night)
-      PurchaseRefusal(refusal) => remarks.on_purchase(refusal)
-    }
-
     play(:jam)
-    return false
+    return match failure {
+      LetterRefusal(refusal) => :refusal(remarks.on_letter(refusal))
+      SpoonRefusal(refusal) => :refusal(remarks.on_spoon(refusal))
+      HintRefusal(_) => :hint_refused
+      DrinkRefusal(refusal) => :refusal(remarks.on_drink(refusal, @night))
+      PurchaseRefusal(refusal) => :refusal(remarks.on_purchase(refusal))
+    }
   }
 
-  true
+  none
+}
+
+// Returns false if the move is refused, and says why.
+fn attempt(move: Move) -> ignorable Bool {
+  end_remarks(:move)
+  refusal = make(move)
+  say(refusal)
+  refusal is none
 }
 
 fn press(letter: Letter) {
-  @reply = ""
-  if not make(:press(letter)) { return }
+  if not attempt(:press(letter)) { return }
   @motion.poured_at[@night.glass.size() - 1] = @motion.now
   play(:pour(bottle_for(letter)))
   if @night.glass.shaken == @night.glass.size() { play(:shake) }
@@ -87,7 +98,6 @@ fn press(letter: Letter) {
 
 // The return key does whatever comes next.
 fn carriage_return() {
-  @reply = ""
   match @night.seat {
     :waiting(_) => serve()
     :satisfied(_, _) | :turned_down(_) => call_next()
@@ -96,66 +106,63 @@ fn carriage_return() {
 }
 
 fn serve() {
-  if not make(:serve) { return }
+  if not attempt(:serve) { return }
   @motion.served_at = @motion.now
   play(:bell)
 }
 
 fn call_next() {
-  make(:call_next(roll()))
+  attempt(:call_next(roll()))
   @motion.seated_at = @motion.now
 }
 
 fn open_again() {
-  make(:open_again(roll()))
+  attempt(:open_again(roll()))
   @motion.seated_at = @motion.now
 }
 
 fn spoon() {
   before = copy @night
-  if not make(:spoon(roll())) { return }
+  if not attempt(:spoon(roll())) { return }
   if before.glass.letters.last() is some(letter) {
     @motion.spoonfuls[before.glass.size() - 1] = Spoonful { letter, taken_at: @motion.now }
   }
 
   play(:spoon)
-  @reply = remarks.on_spill(before, @night)
+  say(remarks.on_spill(before, @night))
 }
 
 fn dump() {
-  if not @is_waiting or @night.glass.is_empty() { return }
+  if not @is_waiting or @night.glass.is_empty() {
+    end_remarks(:idle_dump)
+    return
+  }
+
   before = copy @night
   toss_glass()
-  make(:dump(roll()))
-  @reply = remarks.on_spill(before, @night)
+  attempt(:dump(roll()))
+  say(remarks.on_spill(before, @night))
 }
 
 pub fn hint() {
-  // Any other remark is still true after a hint.
-  if @reply == remarks.hints_forgiven { @reply = "" }
-
-  // A remark on the save would hide the reason for a refusal.
-  if not make(:hint) { @loss = none }
+  refusal = make(:hint)
+  end_remarks(if refusal is none { :hint_sold } else { :hint_refused })
+  say(refusal)
 }
 
 pub fn turn_down() {
-  @loss = none
-  @reply = ""
   toss_glass()
-  make(:turn_down)
+  attempt(:turn_down)
 }
 
 pub fn top_up(ingredient: Ingredient) {
-  @loss = none
-  @reply = ""
-  if make(:top_up(ingredient)) { play(:coins) }
+  if attempt(:top_up(ingredient)) { play(:coins) }
 }
 
 // Returns false if the shop refuses. It says why itself, since it covers the page's remark.
 pub fn buy(ware: Ware) -> Bool {
-  is_sold = make(:buy(ware))
-  @loss = none
-  @reply = ""
+  is_sold = make(:buy(ware)) is none
+  end_remarks(:purchase)
   if is_sold { play(:coins) }
   is_sold
 }

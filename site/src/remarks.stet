@@ -1,18 +1,54 @@
-// What the page says when something doesn't go as the player hoped.
+// What the page says when something doesn't go as the player hoped, and when it stops saying it.
 import ./rules/bar { Loss }
 import ./rules/glass { Glass }
 import ./rules/night { DrinkRefusal, LetterRefusal, Night, SpoonRefusal, bottle_capacity }
 import ./rules/order { Order }
 import ./rules/shop { PurchaseRefusal }
 
+pub type Remark =
+  | save_damaged(Loss)
+  // Why any move but a hint was refused.
+  | refusal(Text)
+  | hint_refused
+  | hints_forgiven
+  | new_order
+
+// All that can end a remark. The help, the sound's switch and the passing of time end none.
+pub type Cue =
+  // A letter, the spoon, a dump, Enter, Give up or a top-up is about to be tried.
+  | move
+  // Dump was struck with nothing to dump.
+  | idle_dump
+  | hint_sold
+  | hint_refused
+  // The shop has sold something, or refused to.
+  | purchase
+  | other_tab_saved
+
+pub table is_ended(remark: Remark, cue: Cue) -> Bool {
+  // Any key ends this, even one that does nothing else.
+  :save_damaged(_) | :idle_dump               => true
+  // This is the only remark that a hint makes untrue.
+  :hints_forgiven  | :hint_sold               => true
+  _                | :idle_dump or :hint_sold => false
+  // Every other cue ends every remark.
+  _                | _                        => true
+}
+
+pub fn Remark.text(self) -> Text {
+  match self {
+    :save_damaged(loss) => on_loss(loss)
+    :refusal(reason) => reason
+    :hint_refused => "No hint, since too little is left to finish its word. Empty the glass or buy a top-up to go on."
+    :hints_forgiven => "The hinted word can't be poured now, so those hints are free."
+    :new_order => "There's too little left for that order, so here's a new one."
+  }
+}
+
 const nobody_waiting = "Nobody is waiting for a drink. Press Enter to go on."
 const start_over = "Dump it (Delete) to start over."
-pub const hints_forgiven = "The hinted word can't be poured now, so those hints are free."
 
-pub const hint_refused =
-  "No hint, since too little is left to finish its word. Empty the glass or buy a top-up to go on."
-
-pub table on_loss(loss: Loss) -> Str {
+table on_loss(loss: Loss) -> Str {
   :night             => "Your saved night couldn't be read, so it starts over. Your menu is safe."
   :savings           => "Some of your savings couldn't be read, and are lost. Your menu is safe."
   :night_and_savings => "Your saved night starts over, and some savings are lost, since they couldn't be read. Your menu is safe."
@@ -104,12 +140,9 @@ fn complaint(order: Order, glass: Glass) -> Text {
 
 pub fn ratio(order: Order) -> Text { order.parts.map(part => "{part.count}").join(" : ") }
 
-pub fn on_spill(before: Night, after: Night) -> Text {
-  :waiting(was) = before.seat else return ""
-  :waiting(now) = after.seat else return ""
-  if was.order != now.order {
-    return "There's too little left for that order, so here's a new one."
-  }
-
-  if before.hints > after.hints { hints_forgiven } else { "" }
+pub fn on_spill(before: Night, after: Night) -> Remark? {
+  :waiting(was) = before.seat else return none
+  :waiting(now) = after.seat else return none
+  if was.order != now.order { return :new_order }
+  if before.hints > after.hints { :hints_forgiven } else { none }
 }

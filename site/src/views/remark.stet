@@ -1,4 +1,4 @@
-// Why the last thing didn't work. It lies over the bottles, and stops short of their tags.
+// The remark, if there is one. It lies over the bottles, and stops short of their tags.
 import ../game
 import ./stage
 import ./top_ups { top_of_tags }
