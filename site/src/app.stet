@@ -5,6 +5,7 @@ import ./scene/keyboard { Key }
 import ./sound
 import ./views/clicks
 import ./views/controls { Controls }
+import ./views/focus
 import ./views/masthead { Masthead }
 import ./views/menu { Menu }
 import ./views/receipts { Closing, NoSale, Receipt }
@@ -20,12 +21,13 @@ claim never uses Storage.set except [game.make, sound.toggle]
 
 view Page() {
   <main
-    id="bar"
+    id={focus.bar_id}
     class="dark"
     class.closed={game.night.seat is :closed}
     tabindex="-1"
     autofocus
     on.keydown={hear_key(event)}
+    on.click={focus.return_from_button(event)}
     on.mousedown={clicks.keep_focus(event)}
     // A button that's disabled sends no mousedown.
     on.pointerdown={clicks.keep_focus(event)}
@@ -51,7 +53,7 @@ view Page() {
 fn hear_key(event: KeyEvent) {
   key = typewriter_key(event) else return
   event.prevent_default()
-  Window.focus("bar")
+  focus.return_to_bar()
 
   // A held key would drain a bottle, empty the glass, or rush past a guest.
   if not event.repeat { game.strike(key) }

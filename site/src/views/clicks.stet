@@ -1,7 +1,7 @@
 // Tells a click that was meant from the rest of a double click, and from a press that slides off.
-import browser
 import ../game
 import ../rules/night { Seat }
+import ./focus { button_under }
 
 // Taps this close together, in milliseconds, make a double tap.
 const double_tap_time = 500.0
@@ -31,6 +31,5 @@ pub fn may_buy(click: PointerEvent) -> Bool {
 
 // A press that slid off a button would leave the focus there, for the next Enter to press it.
 pub fn keep_focus(press: PointerEvent) {
-  target = event_of(press.handle)?.target?.as<Element>() else return
-  if target.closest("button") is not none { press.prevent_default() }
+  if button_under(press) is not none { press.prevent_default() }
 }

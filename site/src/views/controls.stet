@@ -27,8 +27,6 @@ pub view Controls() {
 }
 
 fn click(event: PointerEvent, act: fn()) {
-  // The focus goes back to the bar, or the next Enter would press the same button again.
-  Window.focus("bar")
   if clicks.is_meant(event) { act() }
 }
 

@@ -3,20 +3,15 @@ import icons { Icon }
 import ../game
 import ../rules/night { Night, guests_a_night }
 import ../sound
+import ./focus
 import ./help { Help }
 
 pub view Masthead() {
   var shows_help = false
 
-  // The focus goes back to the bar, so that Enter serves a drink and doesn't press this again.
   fn close_help() {
     @shows_help = false
-    Window.focus("bar")
-  }
-
-  fn toggle_sound() {
-    game.toggle_sound()
-    Window.focus("bar")
+    focus.return_to_bar()
   }
 
   night = game.night
@@ -42,7 +37,7 @@ pub view Masthead() {
       <button
         class="ghost icon"
         aria-label={if sound.is_muted { "Turn sound on" } else { "Turn sound off" }}
-        on.click={toggle_sound()}
+        on.click={game.toggle_sound()}
       >
         <Icon name={if sound.is_muted { icons.volume_x } else { icons.volume_2 }}/>
       </button>

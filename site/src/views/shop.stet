@@ -9,16 +9,16 @@ import ../rules/shop { Ware, cellar_measures }
 import ../sound
 import ./clicks
 import ./ending { Ending }
+import ./focus
 
 type Showing = shop | ending
 
 pub view ShopButton() {
   var showing: Showing? = none
 
-  // The focus goes back to the bar, so that Enter opens the next night.
   fn close() {
     @showing = none
-    Window.focus("bar")
+    focus.return_to_bar()
   }
 
   fn show_ending() {

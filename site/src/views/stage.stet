@@ -8,6 +8,7 @@ import ../scene/keyboard { Key, key_at }
 import ../scene/layout { fit }
 import ../scene/scene { draw_scene }
 import ./clicks
+import ./focus
 
 // The width and height of the canvas, as it was last painted.
 pub var size: (F64, F64)? = none
@@ -59,7 +60,7 @@ fn press(event: PointerEvent) {
 
 fn click(event: PointerEvent) {
   if clicks.is_meant(event) and key_under(event) is some(key) and @pressed == key {
-    Window.focus("bar")
+    focus.return_to_bar()
     game.strike(key)
   }
 }

@@ -45,7 +45,5 @@ pub view TopUps() {
 }
 
 fn top_up(click: PointerEvent, ingredient: Ingredient) {
-  // The focus goes back to the bar, so that the next Enter serves a drink and buys nothing.
-  Window.focus("bar")
   if clicks.may_buy(click) { game.top_up(ingredient) }
 }
