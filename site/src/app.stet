@@ -26,11 +26,11 @@ view Page() {
     class.closed={game.night.seat is :closed}
     tabindex="-1"
     autofocus
+    on.mount={focus.return_after_buttons()}
     on.keydown={hear_key(event)}
-    on.click={focus.return_from_button(event)}
-    on.mousedown={clicks.keep_focus(event)}
+    on.mousedown={clicks.begin_on_page(event)}
     // A button that's disabled sends no mousedown.
-    on.pointerdown={clicks.keep_focus(event)}
+    on.pointerdown={clicks.begin_on_page(event)}
   >
     <Masthead/>
     <Stage/>

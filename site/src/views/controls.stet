@@ -7,27 +7,29 @@ import ./shop { ShopButton }
 
 pub view Controls() {
   <div class="controls">
-    <button class="primary" on.click={click(event, () => game.strike(:carriage_return))}>
+    <button
+      class="primary"
+      on.click={clicks.run_action(event, () => game.strike(:carriage_return))}
+    >
       {next_step()}
     </button>
     if game.is_waiting {
       <button
         disabled={game.night.glass.is_empty()}
-        on.click={click(event, () => game.strike(:dump))}
+        on.click={clicks.run_action(event, () => game.strike(:dump))}
       >
         "Dump"
       </button>
-      <button disabled={not game.night.has_hints_left()} on.click={click(event, () => game.hint())}>
+      <button
+        disabled={not game.night.has_hints_left()}
+        on.click={clicks.run_action(event, () => game.hint())}
+      >
         "Hint ${hint_cost}"
       </button>
-      <button on.click={click(event, () => game.turn_down())}>"Give up"</button>
+      <button on.click={clicks.run_action(event, () => game.turn_down())}>"Give up"</button>
     }
     if game.night.seat is :closed { <ShopButton/> }
   </div>
-}
-
-fn click(event: PointerEvent, act: fn()) {
-  if clicks.is_meant(event) { act() }
 }
 
 fn next_step() -> Text {

@@ -26,7 +26,7 @@ pub view ShopButton() {
     sound.play(:fanfare)
   }
 
-  <button on.click={if clicks.is_meant(event) { @showing = :shop }}>
+  <button on.click={clicks.run_action(event, () => { @showing = :shop })}>
     "Shop"
   </button>
   match @showing {
@@ -39,8 +39,7 @@ pub view ShopButton() {
 view Shop(on.close, on.ending) {
   var refused: Ware? = none
 
-  fn buy(click: PointerEvent, ware: Ware) {
-    if not clicks.may_buy(click) { return }
+  fn buy(ware: Ware) {
     @refused = if game.buy(ware) { none } else { ware }
     if @refused is not none { return }
     if ware == :deed { on.ending() } else { Window.focus("shop") }
@@ -62,7 +61,7 @@ view Shop(on.close, on.ending) {
             <button
               class.primary={refusal is none}
               aria-label="Buy the {ware.name} for ${ware.price}"
-              on.click={buy(event, ware)}
+              on.click={clicks.run_purchase(event, () => buy(ware))}
             >
               "Buy ${ware.price}"
             </button>

@@ -13,9 +13,6 @@ import ./focus
 // The width and height of the canvas, as it was last painted.
 pub var size: (F64, F64)? = none
 
-// The key that the last press began on. The browser sends a click wherever on the canvas it ends.
-var pressed: Key? = none
-
 pub view Stage() {
   var is_over_key = false
 
@@ -25,8 +22,8 @@ pub view Stage() {
     class.over-key={@is_over_key}
     role="presentation"
     on.pointermove={@is_over_key = key_under(event) is not none}
-    on.mousedown={press(event)}
-    on.click={click(event)}
+    on.mousedown={clicks.begin_on_canvas(event, key_under(event))}
+    on.click={clicks.end_on_canvas(event, key_under(event), strike)}
   >
     <canvas
       role="img"
@@ -52,17 +49,9 @@ fn description(night: Night, owned: [Ware]) -> Text {
   "The glass {drink}. {wares}The bottles have {levels.join(", ")}."
 }
 
-// As with a button, the focus stays where it is until the press turns out to be a click.
-fn press(event: PointerEvent) {
-  @pressed = key_under(event)
-  if @pressed is not none { event.prevent_default() }
-}
-
-fn click(event: PointerEvent) {
-  if clicks.is_meant(event) and key_under(event) is some(key) and @pressed == key {
-    focus.return_to_bar()
-    game.strike(key)
-  }
+fn strike(key: Key) {
+  focus.return_to_bar()
+  game.strike(key)
 }
 
 fn key_under(event: PointerEvent) -> Key? {

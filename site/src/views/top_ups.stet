@@ -35,15 +35,11 @@ pub view TopUps() {
         data-tip="Add {top_up_measures} measures of {ingredient.name} for ${top_up_price}"
         style.left="{x}px"
         style.top="{y}px"
-        on.click={top_up(event, ingredient)}
+        on.click={clicks.run_purchase(event, () => game.top_up(ingredient))}
       >
         <span>"+{top_up_measures} ${top_up_price}"</span>
       </button>
     }
     <tooltips.Tooltips/>
   </div>
-}
-
-fn top_up(click: PointerEvent, ingredient: Ingredient) {
-  if clicks.may_buy(click) { game.top_up(ingredient) }
 }
