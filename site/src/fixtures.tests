@@ -1,5 +1,5 @@
-// The saved games that tests start from. They're written out without the game's own encoder or its
-// names for things, so that the tests notice a change of format.
+// The games that tests start from. Their saves are written out without the game's own encoder or
+// its names for things, so that the tests notice a change of format.
 import json
 import test_tabs { BrowserTab, wait }
 import ./helpers { give_up_on, open_bar, type_word }

@@ -19,7 +19,7 @@ pub type Bar {
   pub readonly best_takings: Int = 0,
   pub readonly safe: Size = 0,
   pub readonly owned: List<Ware> = [],
-  // How tonight's rent was settled, once the bar has closed. With the deed, there's none.
+  // How tonight's rent was settled, once the bar has closed. It's none if no rent was asked.
   pub readonly rent: Settlement? = none,
 }
 

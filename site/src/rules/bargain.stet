@@ -46,7 +46,7 @@ pub spec fn layers_in(measures: [Ingredient]) -> [Ingredient] {
   if below.last() == top { layers_in(below) } else { layers_in(below) + [top] }
 }
 
-// This is the customer's side of the bargain: nobody is ever satisfied by a drink that's nearly
+// This is the guest's side of the bargain: nobody is ever satisfied by a drink that's nearly
 // right.
 pub proof fn only_the_exact_drink_will_do(order: Order, glass: Glass) {
   require order.is_filled_by(glass)

@@ -1,4 +1,4 @@
-// What a satisfied customer pays, in dollars.
+// What a satisfied guest pays, in dollars.
 import json { Json }
 
 pub const new_word_bonus = 3

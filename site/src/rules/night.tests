@@ -290,7 +290,7 @@ test "the first night brings every kind of order but a shaken one" {
   expect orders.count(order => order.topping is not none) == 3
 }
 
-test "the second night opens with the spec's example" {
+test "the second night opens with the order that CUTS fills" {
   var night = Night(2, each(0..5)), menu = List<Text>()
   expect order_phrase(night.wanted().order) == "two parts lime to one part soda, with cherry on top"
   night.type_in("guys")

@@ -1,4 +1,4 @@
-// What a customer can ask for, and whether a glass is it.
+// What a guest can ask for, and whether a glass is it.
 import json { Json }
 import ./bargain { below_topping, is_as_ordered, layers_in }
 import ./glass { Glass }
@@ -62,7 +62,7 @@ pub fn Order.has_ratio(self, glass: Glass) -> Bool {
 
 pub fn Order.has_no_strays(self, glass: Glass) -> Bool { @stray_in(glass) is none }
 
-// The lowest ingredient in the body that the customer won't have there.
+// The lowest ingredient in the body that the guest won't have there.
 pub fn Order.stray_in(self, glass: Glass) -> Ingredient? {
   if @style == :loose { return none }
   glass.measures[..@body_size(glass)].first_where(measure => not @has_part(measure))

@@ -34,7 +34,7 @@ pub fn Request.find(order: Order, bottles: Bottles) -> Request? {
 }
 
 // Takes the first of the ideas that has neither too few answers nor too many. If there's none, the
-// customer settles for whatever the bottles can still spell.
+// guest settles for whatever the bottles can still spell.
 pub fn Request.choose(ideas: [Order], night: Int, bottles: Bottles) -> Request? {
   claim if result is some(found) { bottles.can_pour(Glass.spelling(found.answer)) }
   claim if result is none { is_dry(bottles) }

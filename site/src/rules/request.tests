@@ -20,7 +20,7 @@ test "an order can be made with exactly enough, but not with a measure less" {
   expect Request.find(shaken_bee, bottles_of([(:mango, 1), (:soda, 9)])) is none
 }
 
-test "a customer whose ideas can't be made takes what there is" {
+test "a guest whose ideas can't be made takes what there is" {
   request =
     Request.choose([shaken_bee], 2, bottles_of([(:cream, 3)])) else panic("LOP can be poured")
   expect request.answer == "lop"

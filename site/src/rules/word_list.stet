@@ -16,7 +16,7 @@ const more_verbs: Str = embed "words/more_verbs.txt"
 const more_adjectives: Str = embed "words/more_adjectives.txt"
 const more_others: Str = embed "words/more_others.txt"
 
-// Well-known words in their plain forms, which customers think of first.
+// Well-known words in their plain forms, which guests think of first.
 pub const everyday: List<Text> =
   tidy([nouns, verbs, irregular_verbs, adjectives, others].flat_map(words_in))
 
