@@ -1,265 +1,215 @@
 # The Cocktail Typewriter
 
-A word game on a canvas. The bar's only equipment is a typewriter that's plumbed to six bottles, so
-you fill each order by finding a word that pours it. "Two parts lime to one part soda, with cherry
-on top" is CUTS, or TUGS, or GUYS.
+This is a word game that runs in a web page. You tend a bar whose only equipment is a typewriter
+that's plumbed to six bottles. Each letter pours a measure from one of them, so you fill a guest's
+order by finding a word that pours it. Pay the rent each night, and save up to buy the bar.
 
-It's written in Stet, whose pages are experimental. It has been tried only in Chromium.
+## Serve the first guest
 
-    stet run --watch    # serves the page, and needs Node 22.15 or later
-    stet test           # needs Chromium too
-    stet prove
+The game is written in Stet, and needs Node 22.15 or later. Run this in the project's folder:
 
-## How to play
+    stet run --watch
 
-- **Type,** or tap the drawn keys. Each letter pours a measure of its key's color, and a doubled
-  letter shakes all that's in the glass. The ticket ticks off what's right so far.
-- **Enter** serves the drink, and calls the next guest. A satisfied guest adds the word to your menu.
-- **Backspace,** or the SPOON key, spoons out the top measure, and takes its letter off the paper.
-- **Delete,** the DUMP key or the Dump button dumps the whole glass. What's poured never goes back.
-- **Hint** sells the next letter of an answer, and **Give up** shows all of it.
-- **The tag** on a bottle buys a top-up, and **Shop** appears at closing. Tab reaches both.
+Open http://127.0.0.1:8080. Mr. Reynard asks for "equal parts lime, cherry and violet, layered in
+that order", and his ticket shows which keys pour each of those.
 
-A drink pays $1 a measure, $3 more if it's new to the menu, and $2 more if nothing was dumped or
-spooned out. Each hint takes off $2, down to a minimum of $1. Serve five of a night's eight guests,
-and pay the rent, to reach the next night. There's no clock, and the game is saved in the browser at
-every key.
+1. Type `FAN`. F pours lime, A pours cherry and N pours violet, and the ticket is ticked off.
+2. Press Enter to serve it. He pays $8, and FAN goes on your menu.
+3. Press Enter again to call the next guest.
 
-Up to the fifth night, each has less in the bottles, and later nights are like the fifth.
+## The rules
 
-A press that slides off a button or a drawn key changes nothing, not even what Enter does next. A
-button that's reached by Tab takes its own Enter.
+### Pouring
 
-## The spoon
+You can type, or tap the drawn keys. Each letter pours exactly one measure from the bottle of its
+key's color, into a glass that holds eight. A key jams if nobody is waiting, the glass is full or
+its bottle is empty. What's poured never goes back.
 
-Each press takes one measure, and a held key takes only one. The measure is thrown away, and typing
-goes on from the letters that are left. The spoon costs no money, but it's a spill, so that guest's
-bill loses the $2 for a clean pour, once.
+A doubled letter pours both its measures, and then shakes all that's in the glass into one blend,
+which never separates. Two different keys of one bottle don't shake. Above the blend, each run of
+one ingredient is a layer.
 
-- **It can't take a measure that's been shaken in,** since shaken layers never separate. It takes
-  the S off TREES, and then stops. Only a dump clears the rest.
-- **Spooning out the last measure is the same as a dump.** If no word is left for the order, the
-  guest orders again, or the bar closes. Until the glass is empty, the order and the hints stand.
-- If the glass is empty, its top is shaken or nobody is waiting, the spoon changes nothing and costs
-  nothing, and the page says why.
+Backspace, or the SPOON key, throws away the top measure and its letter, unless it's been shaken in.
+So it takes the S off TREES, and then stops. Delete, the DUMP key or the Dump button throws away the
+whole glass. Both are spills, and they work only while a guest is waiting.
 
-## Hints
+### How an order is read
 
-A hint is sold only while its word is within reach. That's when the player could still finish it
-with no top-up: by typing on, by spooning first, or by dumping first. Otherwise Hint shows no new
-letter, costs nothing and keeps the tip, and the page says that emptying the glass or a top-up is
-the way on. Hints that were already bought stand until the glass is emptied, and are forgiven then
-if their word can't be poured. The remark that they're free goes as soon as another is bought.
+Enter serves the glass. A guest takes it if it holds a listed word that fills the order, and that
+word then goes on your menu for good, unless it's there already.
 
-## Money
-
-**The safe** starts at $0, and keeps money from night to night. Each bill goes into it as it's paid.
-Spending never changes the night's till or the best till.
-
-**Rent** is $15, $20, $25, $30 and $35 on nights 1 to 5, and $35 after that. It's taken once, as the
-bar closes, however it closes. If the safe holds too little, nothing is taken, no debt is kept, and
-the night is played again.
-
-**A top-up** costs $5, and adds 4 measures to one bottle, unless that would take it over 20. It can
-be bought at any time until the bar closes, and changes only that bottle and the safe. A remark
-stays above the tags, so they can always be seen and tapped, and a tap on it does nothing.
-
-**The shop** is open while the bar is closed, after the rent. It sells each of these once, for good.
-Its button and the one that opens the next night stay in view, and in a short window the bill
-scrolls behind them.
-
-| | Price | |
-|-|-|-|
-| A cellar | $60 | Every night opens with 2 more measures in each bottle, up to 20. |
-| A gramophone | $80 | A guest whose bill has no hints on it tips $2, which counts in the till. |
-| The deed | $300, with 50 drinks on the menu | The bar is yours, and play goes on with no rent. |
-
-A purchase that's refused says why, and changes nothing. A double click buys once, and typing never
-buys anything. Hints that were forgiven aren't on the bill, so they don't cost the tip. The shop can
-show the ending again.
-
-## What guests order
-
-An answer is a listed word that fills the order from what's left in the bottles.
-
-- No order has more than 150 answers, and on the first night each has at least 8.
-- Both limits apply when an order is given. If the bottles are too low for such an order, any that
-  can be made will do. A guest keeps an order for as long as some word can fill it.
-- While the bottles allow, the first night brings a layered order, a plain one, a topping and "plus
-  anything you like". Shaken orders wait for the second, which opens with the order at the top of
-  this page.
-- With full bottles, the median order has fewer answers on each night than on the one before, up to
-  the fifth.
-
-## When a save can't be read
-
-If only its night can't be read, that night starts over, and the page says "Your saved night
-couldn't be read, so it starts over. Your menu is safe." If the menu is lost too, it says "Your
-saved game couldn't be read, so this is a new one." Either remark stays until the next key, Give up,
-refused hint, top-up or purchase in the shop. The damaged save isn't replaced until a move is made,
-so a reload before then says it again.
-
-A night that starts over keeps the safe and all that's been bought. Damage to one of those costs
-only that one: a safe that can't be read holds $0, and the page says that some savings are lost. A
-new game has none of them. Text that's no longer JSON at all can't be read in parts.
-
-A save with no safe is taken to be from before there was one, and opens with that night's takings in
-it. If its bar had closed, that night's rent counts as paid, at no cost.
-
-## How an order is read
-
+- The ratio has to be exact, but it can be scaled up.
 - A topping is the top layer, of any thickness, and mustn't be shaken in. The ratio is of what's
   below it.
 - Nothing else may be in the glass, unless the guest says "plus anything you like".
 - "Layered" needs one layer for each part, in the order given, and no shake. "Shaken" needs all
   that's below the topping to be one blend. Other orders take the parts in any arrangement.
-- Both letters of a pair pour before the shake. Two different keys of one bottle don't shake.
-- A glass holds eight measures. The list has about 36,000 words of three to eight letters. It was
-  written for this game and can't be complete, so some real words are refused. A noun comes with its
-  plural, and a verb with its forms, where English has them and they fit.
 
-## The rules that it keeps
+The list has about 36,000 words of three to eight letters, with plurals and most verbs' forms.
 
-These are proved, for the code in site/src/rules.
+### What guests order
 
-- **Each letter pours exactly one measure.** It leaves that key's bottle and lands in the glass, and
-  nothing else changes. A key jams, and changes nothing, just when nobody is waiting, the glass is
-  full or its bottle is empty.
-- **The spoon takes just the top measure and its letter,** and that's a spill. It works just when a
-  guest is waiting and the top measure isn't shaken in, and otherwise changes nothing. The order and
-  the hints stand until it empties the glass, and then fare as they do after a dump.
-- **The glass's letters always match its measures,** one for one. That the paper shows those letters
-  is only tested.
-- **Only a top-up adds to a bottle** until the next night. Serving, spooning, dumping, a hint,
-  giving up and calling a guest all leave them as they were. A top-up is sold just when the bar is
-  open, the safe has $5 and 4 more measures fit. It changes only that bottle and the safe.
-- **Shaken layers never separate.** The blend always reaches up to the last doubled letter, no move
-  takes from it without emptying the glass, and it's one whole layer at the bottom. Above it, each
-  run of one ingredient is one layer.
-- **Every right drink is accepted, and no other.** A guest is satisfied just when the glass holds a
-  listed word that fills the order, in the exact ratio, as "How an order is read" says. That covers
-  all four styles, with a topping or without. A refused drink changes nothing.
-- **Every order can be made from an empty glass.** Whenever a guest is waiting at one, some listed
-  word fills the order from what's left in the bottles. Any such word can be typed without a jam,
-  and is served. After a slip, the order may be impossible until the glass is empty again.
-- **An order has 8 to 150 answers on the first night, and 1 to 150 after it,** if the guest thought
-  of any such order. That covers each new guest, and one who orders again. That guests do think of
-  one, unless the bottles are too low, is only tested.
-- **A guest keeps an order that some word can still fill.** Dumping empties the glass, and the guest
-  orders again only if no listed word is left for the order. After a dump, hints stand if their word
-  can still be poured, and are forgiven if it can't.
-- **A hint that's left to give is sold just when its word is within reach:** the bottles hold the
-  rest of the word, after whatever start of it the spoon or a dump can leave in the glass. It only
-  adds one to the count of hints, and a refused one changes nothing. No other move adds a hint.
-- **Giving up** only empties the glass, and records that guest as missed. The word that it and the
-  hints show is listed and fills the order. After a slip, Give up may show one that can't be poured.
-- **A night has eight guests.** Once one is served or given up on, calling seats the next, with a
-  fresh glass and a clean bill. The bar closes earlier only if no listed word can be poured. Five
-  served earn the next night, unless the rent was short. Otherwise it's played again.
-- **A satisfied guest's word is on the menu,** and the guest pays once, at the prices above. No word
-  is added twice or removed, and only serving adds one.
-- **The safe changes only by a bill, the rent or a purchase,** by exactly that amount, and is never
-  below $0. Spending leaves the till and the best till alone.
-- **The rent is settled once,** by whichever move closes the bar. All of it is taken if the safe
-  has enough, and otherwise none, and what it's short by is recorded. With the deed there's none.
-- **The player gets a thing just when they pay for it.** The shop sells it just when the bar is
-  closed, it isn't theirs yet, and they have the price, and 50 drinks for the deed. A refusal changes
-  nothing, and no move takes a thing away. The cellar and the gramophone do as "Money" says.
+An *answer* is a listed word that fills the order from what's left in the bottles. Whenever a guest
+is waiting at an empty glass, there is one.
 
-Every move goes through `Bar.play`, so one that's added later is held to some of this too. It can't
-change the bottles, the menu, the takings, what's been bought or the night's number, or seat a ninth
-guest. It can only leave the glass alone or empty it. If it closes the bar it has to settle the
-rent, and it can't otherwise change the safe.
+An order has at most 150 answers when it's given, and on the first night at least 8. If the bottles
+are too low for such an order, any that can be made will do. With full bottles, the median order has
+fewer answers on each night up to the fifth.
 
-The compiler also checks that the page writes to storage in only two functions: `make` in game.stet,
-which plays a move, and `toggle` in sound.stet, which saves the sound's switch.
+While the bottles allow, the first night brings a layered order, a plain one, a topping and "plus
+anything you like". Shaken orders wait for the second night, which opens with "two parts lime to one
+part soda, with cherry on top".
+
+A slip can leave an order with no answer, but it stands until a dump or the spoon empties the glass.
+The guest then orders again only if it has none.
+
+### Hints and giving up
+
+Hint sells the next letter of one answer, as long as that word is *within reach*. That's when you
+could still finish it with no top-up, by typing on, by spooning first or by dumping first. Hints
+that you've bought stand until the glass is emptied, and are forgiven then if their word can't be
+poured.
+
+Give up empties the glass, counts the guest as missed and shows the whole word, even if a slip has
+put it out of reach.
+
+### Nights
+
+A night has eight guests, and there's no clock. The bar closes earlier only if no listed word can be
+poured. If you serve five guests and pay the rent, you go on to the next night, and otherwise you
+play this one again.
+
+| Night | 1 | 2 | 3 | 4 | 5 and later |
+|-|-|-|-|-|-|
+| Measures in each bottle | 20 | 16 | 14 | 12 | 10 |
+| Rent | $15 | $20 | $25 | $30 | $35 |
+
+### Money
+
+A drink pays $1 a measure, $3 more if it's new to the menu, and $2 more if nothing was spilled. Each
+hint takes off $2, down to a minimum of $1. The bill counts toward the night's *till*, and goes into
+your *safe*, which starts at $0 and lasts from night to night. Spending never changes the till or
+your best till.
+
+The rent is taken from the safe once, however the bar closes. If the safe holds too little, nothing
+is taken and no debt is kept.
+
+Until the bar closes, the tag on a bottle buys a top-up. That costs $5 and adds 4 measures, unless
+it would take the bottle over 20, and it changes nothing else. After closing, the shop sells each of
+these once, for good.
+
+| Ware | Price | What it does |
+|-|-|-|
+| A cellar | $60 | Every night opens with 2 more measures in each bottle, up to 20. |
+| A gramophone | $80 | A guest whose bill has no hints on it adds a $2 tip. Forgiven hints don't count. |
+| The deed | $300, with 50 drinks on the menu | You see the ending, which the shop can show again, and play on with no rent. |
+
+### Remarks
+
+A move that's refused changes nothing and costs nothing, and the page says why in a remark. The shop
+gives its own reasons. A remark also tells of a new order, of forgiven hints or of a damaged save.
+
+A remark stays until you try another move, or another tab saves the game. There are two exceptions.
+A hint that's sold ends only the remark that hints are free, and Delete with nothing to dump ends
+only the remark on a damaged save.
+
+### Keys, clicks and small screens
+
+- A held key counts once, and typing never buys anything.
+- Tab reaches every button, including the tags and Shop. A button that's reached that way takes its
+  own Enter, and the next Enter is the game's again.
+- A double click skips no bill or guest, and buys one top-up or one ware. On a letter, SPOON or
+  Hint, it counts twice.
+- A press that slides off a button or a drawn key changes nothing, not even what Enter does next.
+- A remark stays above the tags, and a tap on it does nothing.
+- The closing buttons stay in view, and in a short window the bill scrolls behind them.
+- The ticket, the glass and the keys fit an upright phone together, though a short one has to be
+  scrolled past the header.
+
+### Saves
+
+The game is saved in the browser at every move, and checked as it's read. Its glass has to match its
+letters, a waiting guest's answer has to be listed and fill the order, a satisfied guest's drink has
+to be right, and each price has to be possible. The page says what it couldn't read, and leaves the
+damaged save in place until you make a move.
+
+- If the night can't be read, it starts over. You keep the menu, the best till, the safe and the
+  wares.
+- If the safe or a ware can't be read, you lose only that, so such a safe holds $0.
+- If the menu or the best till can't be read, or the text isn't JSON, a new game starts.
+
+A save that simply lacks its menu or its wares opens without them, and with no remark. One with no
+safe is taken to be from before there was one, and opens with that night's till in it. If its bar
+had closed, that night's rent counts as paid, at no cost.
+
+## Limits
+
+- On a phone that's held sideways at 640 by 360 or smaller, the ticket and the keys don't fit
+  together.
+- A tap on a tag within half a second of the last is dropped with no remark, even on another bottle.
+- Some real words are refused, and some listed ones lack their verb forms, such as FARED, CORED and
+  MALTED. The spelling hasn't been checked against a dictionary.
+- With reduced motion, no spoonful is seen to go.
+- The menu, the best till, the bottles' levels, the safe, the rent and the wares in a save are taken
+  on trust, so someone who edits their own can cheat.
+- Stet's pages are experimental, and this one has been tried only in Chromium. Nobody has listened
+  to its sounds.
+
+## What's proved, and what's only tested
+
+`stet prove` checks the proofs, which are about the code in site/src/rules. `stet test` runs the
+tests, and needs Chromium.
+
+| The rules on | What's proved | What's only tested |
+|-|-|-|
+| Pouring | What a letter, a shake, the spoon and a dump do is proved, and when each works. So is that the glass's letters always match its measures. | Which key leads to which bottle is tested, as is that the paper shows the glass's letters. |
+| How an order is read | Every right drink is accepted and no other, and its word goes on the menu. | How the word list is put together is tested, as is that a guest's words say the order that's judged. |
+| What guests order | There's an answer at an empty glass, and it can be typed and served. An order stands or changes as described. It's within the limits on answers, if the guest thought of any such order. | That guests do think of one is tested, as are the falling median and the orders of the first two nights. |
+| Hints and giving up | When a hint is sold or forgiven is proved, and so is what giving up does. Their word is listed, and fills the order. | That the page shows the word's letters is tested. |
+| Nights | When the bar closes, which night comes next and each night's rent are proved. So is that the bottles open with less on each night up to the fifth. | The exact number of measures is tested. |
+| Money | The bills, the rent, top-ups and the wares are proved, and so is that nothing else changes the safe or adds to a bottle during a night. | The ending is tested, as is what the shop says you lack. |
+| Remarks | A refused move changes nothing. | The reasons and when they end are tested. What the page says of hints is checked after each event of every page test. |
+| Keys, clicks and small screens | None of them is proved. | They're tested with keys, a mouse and emulated touch. The remark and the closing buttons are tried in 54 sizes of window. |
+| Saves | A save whose menu and best till can be read keeps them, and the savings that are found in it. A loss is reported just when part can't be read, and the menu is called safe only when it is. | Finding the safe and telling an older save are tested. So is that a game reads back as it was saved, and that a night which starts over keeps its number and the cellar's measures. |
+
+Every move goes through `Bar.play`, whose claims also bind a move that's added later. It couldn't
+change the bottles, the menu, the till, the wares or the night's number, seat a ninth guest, do
+anything to the glass but empty it, or touch the safe except to settle the rent. The compiler stops
+the page from changing a `Bar` except by a move, and from writing to storage outside `game.make` and
+`sound.toggle`.
 
 The proofs stop at these places.
 
-- They don't say what a new move should do, or that `Bar.play` passes each move to the right code.
-- They don't say that the page makes the right move for a key or a button, or shows the result. The
-  compiler does stop it from changing any part of a `Bar` except by a move. That `make` and `toggle`
-  save nothing else is only tested.
-- They take the word list and the keys' plumbing as they find them. Typing a word assumes that it's
-  one to eight letters from a to z, which a test checks of every listed word.
+- They don't say that each key or button leads to the right move, or that the page shows the result
+  and saves nothing else. Page tests play whole nights, and read back the text and the canvas's
+  pixels.
+- They assume that every listed word is one to eight letters from a to z, which a test checks.
 - They say nothing of a call that panics, as serving would if the safe went over 2^56 dollars.
 
-A saved game is checked as it's read. Its glass has to match its letters, a waiting guest's answer
-has to be listed and fill the order, a satisfied guest's drink has to be right, and each price has
-to be possible. Otherwise that night starts over.
-
-It's proved that such a save keeps its menu, its best till and whatever can be read of its savings,
-and that a new game starts only if the menu or the best till can't be read. It's also proved that a
-remark is chosen just when part of the save can't be read, and says that the menu is safe only when
-it is. That doesn't cover a part that's missing altogether: a save with no menu, no purchases or no
-safe opens without them, and with no remark.
-
-The menu's words, the best till, the bottles' levels, the safe, the rent's settlement and what's
-been bought are taken on trust, so someone who edits their own save can cheat.
-
-These are only tested.
-
-- **That a guest says the order that's judged.** Every order of up to three parts that fits in a
-  glass is put into words, and read back by separate code. Guests are tested to think of no others.
-- Which keys lead to which bottle, how the word list is put together, and how much each night's
-  bottles start with. It's proved that the amount falls on each night up to the fifth.
-- Difficulty. The limits and the falling median are checked on 20 draws of each of the first five
-  nights, with full bottles. The limits are also checked as the bottles are drained, and on random
-  low levels. Other tests check the first night's kinds of order, and the second's opening one.
-- That a game reads back as it was saved, that a night which starts over keeps its number and gets
-  the cellar's measures, that the page says what was lost, and that a damaged save doesn't break the
-  page. Finding the safe in a save, and telling an older save by its lack of one, are only tested.
-- The reason that's given for a refused purchase, spoonful or hint, and what the shop says is
-  lacking.
-- What the page does and shows. Page tests play whole nights and saved games from later ones, and
-  read back the guest's words, the ticket, the bills, the menu, the bottles' levels, and the pixels
-  of the glass, the bottles, the keys and what's been bought. They also check that typing buys
-  nothing, and that the ticket, the glass and the keys fit a phone together. A short phone has to be
-  scrolled past the header.
-- That a double click skips no bill or guest, and buys one top-up or one thing from the shop. On a
-  letter, SPOON or Hint, it counts twice.
-- That a press which slides off changes nothing. That's tried with a mouse, on every button of every
-  screen and on every drawn key.
-- That the page calls hints free only while none is on the ticket, and says that one was refused
-  only while its word is out of reach. That's checked after each event of every page test.
-- That a remark hides no tag, and that a tap on it buys nothing. That's tried in 54 sizes of window.
-- That the closing bill's buttons stay in view, and that the bill can be read clear of them, in the
-  same 54 windows as the remark.
-- That a held Backspace takes one letter, and that each spoonful is seen to go. The paper is read
-  back by the color under each letter.
-
-The judge is also compared with a slow one, on every listed word and on all that four keys can type
-in seven strokes. The money is compared with a plain ledger, over random play with a reload after
-every move. The glass is compared with a plain line of letters, over random typing and spooning.
-"Within reach" is compared with trying each way on by real moves, over random slips and low bottles.
-
-The tests run the code that makes the sounds, but nobody has listened to them. The words' spelling
-hasn't been checked against a dictionary. No test times a guest's arrival, which took under 35 ms in
-Chromium when it was measured by hand.
+Tests also compare the judge, the glass, the money and "within reach" with slow, plain models. No
+test times a guest's arrival, which took under 35 ms when it was measured by hand.
 
 ## The code
 
-| In site/src | |
+| In site/src | What's there |
 |-|-|
-| rules/ | The game, with no vars or views. ideas.stet proposes orders, and request.stet decides which can be made. |
-| rules/bargain.stet | What it means to fill an order, written apart from the judge and proved to match it. |
-| rules/shop.stet, rent.stet | The prices. bar.stet takes the money, and savings.stet finds it in a damaged save. |
-| rules/promises.stet | Proofs about several moves in a row. |
-| rules/words/ | The word lists, by the endings that they take. Orders are thought up only from those whose names don't start with more_. |
-| game.stet | The state, and what the player can do to it. |
-| scene/ | The drawing on the canvas, and its animation. |
-| views/ | The markup around the canvas. |
+| rules/ | This is the game, with no vars or views. bar.stet has the moves, and save.stet opens a save. |
+| rules/bargain.stet | It says what filling an order means, apart from the judge, which is proved to match it. |
+| rules/words/ | The words are listed by their endings. No order is thought up from a file that starts with more_. |
+| game.stet, remarks.stet | These hold the page's state, what the player can do to it, and what ends each remark. |
+| scene/ | It draws and animates the canvas. |
+| views/ | It has the markup, and the page's tests in a file for each subject. |
+| fixtures.tests, helpers.tests | Tests share these saves, and these ways to drive and read the page. |
 
-A saved game is checked against the word list as it's read, so removing a word restarts any night
-whose current order rests on it. A test asks for a check by ear of any new word whose endings the
-rules might misspell. Stet has to be told after any change to the list:
+Removing a word from the list restarts any saved night whose order rests on it. A test asks for a
+check by ear of any new word whose endings might be misspelled. Stet has to be told after any change
+to the list:
 
     stet accept site/src/app.stet site/src/rules/night.Night:same site/src/rules/request.Request:same
 
-The answers to each order that guests know are counted as the page is built. That takes about a
-second, and Stet notes that `repertoire` is slow to work out.
+Stet notes that `repertoire` is slow to work out. It counts each order's answers as the page is
+built, which takes about a second.
 
-Of Stet's parts, it uses the look, icons, the dialog and tooltips. It leaves shortcuts, since every
-letter is a typewriter key and not a command. It leaves toasts, since a remark has to stay until the
-next key and no longer. It leaves data_table, since the bills, the menu and the shop are plain
-lists, with no columns to sort or filter.
+Of Stet's parts, the page uses the look, icons, the dialog and tooltips. It leaves shortcuts, since
+every letter is a typewriter key and not a command. It leaves toasts, since a move and not a timer
+ends a remark. It leaves data_table, since the bills, the menu and the shop are plain lists.
